@@ -1,0 +1,129 @@
+// Where each marble is, and the only ways in which that can change. The physics proposes moves, and
+// the code here decides what comes of them, so its claims hold whatever the physics says.
+import ./cabinet
+import ./marble { Id }
+import ./place { Flight, Place, Ride, Roll, Side, steps_a_second }
+import ./plane { Vector, xy }
+
+const tray_step = 300.0 / F64(steps_a_second)
+const lift_step = 0.7 / F64(steps_a_second)
+const out_of_spout = Flight { position: cabinet.spout, velocity: xy(70.0, 0.0), near: 0.0 }
+
+// What one step would do to a marble that's on the wire or in the air.
+pub data Move {
+  // The force with which the wire has to push, for the marble to end the step touching it. It's
+  // negative if the wire would have to pull.
+  push: F64 = -1.0,
+  side: Side = :running,
+  along: F64 = 0.0,
+  position: Vector = plane.zero,
+  velocity: Vector = plane.zero,
+}
+
+pub type Moves = [Move; marble.count]
+
+// Each marble has exactly one place, so none can be lost or doubled.
+pub type Places = [Place; marble.count]
+
+pub type Marbles { pub readonly places: Places }
+
+pub fn Marbles.new(places: Places) -> Marbles { Marbles { places } }
+
+// Any two marbles that have stayed on the wire are in the order that they were in.
+pub spec fn keeps_order(before: Places, after: Places) -> Bool {
+  every a in 0..marble.count {
+    every b in 0..marble.count {
+      if before[a].is_behind(before[b]) and after[a] is :wire(_) and after[b] is :wire(_) {
+        after[a].is_behind(after[b])
+      }
+    }
+  }
+}
+
+// A marble on the wire takes to the air if the wire would have to pull it, and otherwise stays on.
+spec fn leaves_only_if_pulled(before: Place, move: Move, after: Place) -> Bool {
+  if before is :wire(_) {
+    if move.push < 0.0 { after is :air(_) } else { after is :wire(_) }
+  }
+}
+
+// A marble that has come down to the floor doesn't stay in the air, so it can't fall through.
+spec fn is_caught(before: Place, after: Place) -> Bool {
+  if before is :air(_) and after is :air(flight) { flight.position.y < cabinet.drain.y }
+}
+
+// A marble on the floor counts down its steps, and is in the tray after the last.
+pub spec fn heads_home(before: Place, after: Place) -> Bool {
+  if before is :floor(roll) {
+    if roll.steps_left == 0 {
+      after is :tray(_)
+    } else {
+      after is :floor(next) and next.steps_left == roll.steps_left - 1
+    }
+  }
+}
+
+// Takes every marble one step on.
+pub fn Marbles.step(edit self, moves: Moves) {
+  claim keeps_order(old @places, @places)
+  claim every id in 0..marble.count {
+    leaves_only_if_pulled(old @places[id], moves[id], @places[id])
+  }
+
+  claim every id in 0..marble.count { is_caught(old @places[id], @places[id]) }
+  claim every id in 0..marble.count { heads_home(old @places[id], @places[id]) }
+
+  for id in 0..marble.count { @places[id] = @next_place(id, moves[id]) }
+}
+
+fn Marbles.next_place(self, id: Id, move: Move) -> Place {
+  match @places[id] {
+    :wire(_) if move.push < 0.0 => :air(flight_of(move))
+    :wire(ride) => :wire(@ride_on(ride, move))
+    :air(_) => fly_on(id, move)
+    :floor(roll) if roll.steps_left == 0 => :tray(cabinet.tray_entrance)
+    :floor(roll) => :floor(Roll { ..roll, steps_left: roll.steps_left - 1 })
+    :tray(from_gate) => :tray(@close_up(id, from_gate))
+    :lift(progress) if progress >= 1.0 => :air(out_of_spout)
+    :lift(progress) => :lift(progress + lift_step)
+    :hand(position) => :hand(position)
+  }
+}
+
+fn flight_of(move: Move) -> Flight {
+  Flight { position: move.position, velocity: move.velocity, near: move.along }
+}
+
+// Collisions keep marbles apart. Should one ever be driven past another, it waits where it is.
+fn Marbles.ride_on(self, ride: Ride, move: Move) -> Ride {
+  moved = Ride { ..ride, along: move.along, velocity: move.velocity }
+  (from, to) = (Place.wire(ride), Place.wire(moved))
+  would_pass = @places.any(
+    other => (from.is_behind(other) and not to.is_behind(other))
+      or (other.is_behind(from) and not other.is_behind(to))
+  )
+  if would_pass { Ride { ..ride, velocity: plane.zero } } else { moved }
+}
+
+fn fly_on(id: Id, move: Move) -> Place {
+  if move.push > 0.0 {
+    return :wire(Ride { side: move.side, along: move.along, velocity: move.velocity })
+  }
+
+  (x, y) = (move.position.x, move.position.y)
+  if y < cabinet.floor_at(x) - marble.radius(id) { return :air(flight_of(move)) }
+  :floor(Roll { from_x: x, steps_left: cabinet.steps_to_drain(x) })
+}
+
+// A marble in the tray rolls toward the gate until it touches the one in front.
+fn Marbles.close_up(self, id: Id, from_gate: F64) -> F64 {
+  var next = max(from_gate - tray_step, 0.0)
+  for other in 0..marble.count {
+    :tray(ahead) = @places[other] else continue
+    if ahead < from_gate or (ahead == from_gate and other < id) {
+      next = max(next, ahead + marble.radius(other) + marble.radius(id))
+    }
+  }
+
+  min(next, from_gate)
+}
