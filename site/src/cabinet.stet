@@ -43,7 +43,7 @@ pub fn in_tray(from_gate: F64, radius: F64) -> Vector {
 // `progress` runs from 0 to 1. The marble starts gently, and slows down again for the spout.
 pub fn in_lift(progress: F64, radius: F64) -> Vector {
   rise = gate.y - radius - spout.y - lift_bend
-  eased = 0.1 * progress + 0.9 * progress * progress * (3.0 - 2.0 * progress)
+  eased = 0.1 * progress + 0.9 * plane.eased(progress)
   traveled = eased * (rise + lift_bend * pi / 2.0)
   if traveled <= rise { return xy(gate.x, gate.y - radius - traveled) }
   angle = (traveled - rise) / lift_bend

@@ -15,6 +15,7 @@ pub data Ride { side: Side, along: F64, velocity: Vector }
 pub data Flight { position: Vector, velocity: Vector, near: F64 }
 
 pub const steps_a_second = 960
+pub const step_seconds = 1.0 / F64(steps_a_second)
 
 // No marble spends more than three seconds on the floor.
 pub const longest_roll = 3 * steps_a_second

@@ -14,5 +14,11 @@ pub fn limited(vector: Vector, length: F64) -> Vector {
   if vector.length() <= length { vector } else { vector * (length / vector.length()) }
 }
 
+// Goes from 0 to 1 as `time` does, starting and stopping gently.
+pub fn eased(time: F64) -> F64 {
+  t = time.clamp(0.0, 1.0)
+  t * t * (3.0 - 2.0 * t)
+}
+
 expect limited(xy(6.0, 8.0), 5.0) == xy(3.0, 4.0)
 expect limited(zero, 0.0) == zero

@@ -1,0 +1,139 @@
+// The spring wire, as a row of small masses. Every force grows with how far the wire is from the
+// shape that it was curled into, so it always springs back and can't be tangled.
+import ./curve { Blend }
+import ./place { step_seconds }
+import ./plane { Vector, limited, xy, zero }
+import ./track { Track }
+
+// A glass marble's mass is 1.
+const node_mass = 0.08
+
+// These are accelerations for each unit of displacement. A step is stable only while
+// 4 * (tension + stretching) + 16 * bending is well under 4 / step_seconds².
+const tension = 14_000.0
+const stretching = 90_000.0
+const bending = 80_000.0
+const memory = 150.0
+const clamp_stiffness = 50_000.0
+
+// These are accelerations for each unit of speed.
+const air_damping = 2.5
+const inner_damping = 40.0
+const clamp_damping = 120.0
+
+// A post goes no further than this from where it began, and no faster.
+pub const post_range = xy(50.0, 70.0)
+const post_speed = 360.0
+
+// `shift` is how far the post has been moved, and `goal` is the shift that it's heading for.
+pub data Post { node: Int, shift: Vector = zero, goal: Vector = zero }
+
+pub type Wire {
+  // The shape that it was made in.
+  pub readonly curled: List<Vector>,
+  // The shape that it springs back to, with the posts where they are now.
+  pub readonly relaxed: List<Vector>,
+  pub readonly nodes: List<Vector>,
+  pub readonly velocities: List<Vector>,
+  pub readonly posts: List<Post>,
+}
+
+pub fn Wire.new(track: Track) -> Wire {
+  nodes = track.nodes()
+  Wire {
+    curled: nodes,
+    relaxed: nodes,
+    nodes,
+    velocities: List.filled(nodes.size, zero),
+    posts: track.posts.map(node => Post { node }),
+  }
+}
+
+pub fn Wire.point(self, along: F64) -> Vector { curve.point(@nodes, along) }
+
+pub fn Wire.end(self) -> F64 { curve.end(@nodes) }
+
+// Moves the wire one step on, as if there were no marbles.
+pub fn Wire.step(edit self) {
+  @slide_posts()
+  @pull_neighbors()
+
+  // The lift holds the start of the wire.
+  @clamp(1, @relaxed[1])
+  for i in 0..@posts.size { @clamp(@posts[i].node, @relaxed[@posts[i].node]) }
+
+  for i in 0..@nodes.size {
+    @velocities[i] -= (@offset(i) * memory + @velocities[i] * air_damping) * step_seconds
+    @nodes[i] += @velocities[i] * step_seconds
+  }
+}
+
+fn Wire.offset(self, node: Int) -> Vector { @nodes[node] - @relaxed[node] }
+
+// Each link pulls equally on the nodes at its two ends.
+fn Wire.pull_neighbors(edit self) {
+  var strain = @offset(1) - @offset(0)
+  var last_kink = zero, last_pull = zero
+  for i in 0..@nodes.size - 1 {
+    next_strain = if i + 2 < @nodes.size { @offset(i + 2) - @offset(i + 1) } else { strain }
+    kink = next_strain - strain
+    link = @relaxed[i + 1] - @relaxed[i]
+    stretch = link * (strain.dot(link) / link.length_squared())
+    spring = strain * tension + stretch * stretching + (last_kink - kink) * bending
+    pull = spring + (@velocities[i + 1] - @velocities[i]) * inner_damping
+    @velocities[i] += (pull - last_pull) * step_seconds
+    (strain, last_kink, last_pull) = (next_strain, kink, pull)
+  }
+
+  @velocities[@nodes.size - 1] -= last_pull * step_seconds
+}
+
+// Holds a node near `target` for one step, as a post or a hand does.
+pub fn Wire.clamp(edit self, node: Int, target: Vector) {
+  pull = (target - @nodes[node]) * clamp_stiffness - @velocities[node] * clamp_damping
+  @velocities[node] += pull * step_seconds
+}
+
+// The speed that a spot gains from each unit of impulse.
+pub fn give(spot: Blend) -> F64 { spot.weights.sum(weight => weight * weight) / node_mass }
+
+// Adds an impulse to the step that has just been taken.
+pub fn Wire.shove(edit self, spot: Blend, impulse: Vector) {
+  for i, weight in spot.weights {
+    change = impulse * (weight / node_mass)
+    @velocities[spot.first + i] += change
+    @nodes[spot.first + i] += change * step_seconds
+  }
+}
+
+pub fn Wire.move_post(edit self, post: Int, shift: Vector) {
+  (x, y) = (post_range.x, post_range.y)
+  @posts[post].goal = xy(shift.x.clamp(-x, x), shift.y.clamp(-y, y))
+}
+
+fn Wire.slide_posts(edit self) {
+  if @posts.all(post => post.shift == post.goal) { return }
+  for edit post in @posts {
+    // A post slows down as it arrives, so that it doesn't throw the marbles off.
+    left = post.goal - post.shift
+    slide = limited(left * 12.0, post_speed) * step_seconds
+    post.shift = if left.length() < 0.01 { post.goal } else { post.shift + slide }
+  }
+
+  for i in 0..@nodes.size { @relaxed[i] = @curled[i] + @shift_at(i) }
+}
+
+// The wire between two posts follows both, and the nearer one more.
+fn Wire.shift_at(self, node: Int) -> Vector {
+  var last = Post { node: 0 }
+  for post in @posts {
+    if node <= post.node {
+      share = F64(node - last.node) / F64(post.node - last.node)
+      return last.shift.mix(post.shift, plane.eased(share))
+    }
+
+    last = post
+  }
+
+  last.shift
+}

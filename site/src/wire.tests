@@ -1,0 +1,34 @@
+import ./place { steps_a_second }
+import ./plane { distance }
+
+fn run(edit wire: Wire, seconds: Int) {
+  for _ in 0..seconds * steps_a_second { wire.step() }
+}
+
+fn Wire.is_at_rest(self) -> Bool {
+  List.filled_by(@nodes.size, i => @offset(i)).all(offset => offset.length() < 0.2)
+}
+
+test "a struck wire rings, and then goes back to its shape" {
+  var wire = Wire(track.classic)
+  wire.shove(curve.blend(wire.nodes, 95.0), xy(0.0, 900.0))
+  var highest = 0.0, lowest = 0.0
+  for _ in 0..steps_a_second {
+    wire.step()
+    (highest, lowest) = (min(highest, wire.offset(95).y), max(lowest, wire.offset(95).y))
+  }
+
+  expect lowest > 10.0 and highest < -5.0
+  run(edit wire, 5)
+  expect wire.is_at_rest()
+}
+
+test "a post carries the wire as far as its range, and leaves the other posts alone" {
+  var wire = Wire(track.classic)
+  wire.move_post(1, xy(30.0, -500.0))
+  run(edit wire, 6)
+  for i, post in wire.posts {
+    shift = if i == 1 { xy(30.0, -70.0) } else { zero }
+    expect distance(wire.nodes[post.node], wire.curled[post.node] + shift) < 0.2
+  }
+}
