@@ -4,10 +4,10 @@ import math { pi }
 import ./place { RollSteps, longest_roll, steps_a_second }
 import ./plane { Vector, xy }
 
-pub const width = 1280.0
+pub const width = 1440.0
 pub const height = 700.0
 
-pub const drain = xy(440.0, 618.0)
+pub const drain = xy(480.0, 618.0)
 const floor_slope = 0.03
 const floor_acceleration = 260.0
 
@@ -19,7 +19,7 @@ const tray_length = drain.x - gate.x
 pub const tray_entrance = tray_length + gate.y - drain.y
 
 // The lift goes straight up, and turns a quarter of a circle to its spout.
-pub const spout = xy(84.0, 46.0)
+pub const spout = xy(72.0, 32.0)
 pub const lift_bend = spout.x - gate.x
 
 pub fn floor_at(x: F64) -> F64 { drain.y - (x - drain.x).abs() * floor_slope }

@@ -4,9 +4,10 @@ pub const count = 12
 
 pub type Id = Int where 0 <= it < count
 
-pub table Kind | radius: F64 | mass: F64 {
-  steel        | 18.0        | 7.0
-  glass        | 12.5        | 1.0
+// `drag` is the share of its speed that the air takes in a second.
+pub table Kind | radius: F64 | mass: F64 | drag: F64 {
+  steel        | 18.0        | 6.0       | 0.02
+  glass        | 12.5        | 1.0       | 0.07
 }
 
 pub data Marble { kind: Kind, hue: Int }
@@ -28,3 +29,4 @@ pub const all: [Marble; count] = [
 
 pub fn radius(id: Id) -> F64 { all[id].kind.radius }
 pub fn mass(id: Id) -> F64 { all[id].kind.mass }
+pub fn drag(id: Id) -> F64 { all[id].kind.drag }

@@ -33,6 +33,15 @@ pub type Place =
   | air(Flight)
   | floor(Roll)
 
+// It's none unless the marble is on the wire or in the air.
+pub fn Place.velocity(self) -> Vector? {
+  match self {
+    :wire(ride) => ride.velocity
+    :air(flight) => flight.velocity
+    else => none
+  }
+}
+
 // Whether both marbles are on the same side of the wire, with this one nearer to its start.
 pub fn Place.is_behind(self, other: Place) -> Bool {
   self is :wire(a) and other is :wire(b) and a.side == b.side and a.along < b.along

@@ -4,8 +4,8 @@ import ./plane { Vector, xy }
 // The length of wire from one node to the next.
 pub const spacing = 15.0
 
-const first_node = xy(54.0, 62.0)
-const first_heading = -24.0
+const first_node = xy(58.0, 48.0)
+const first_heading = -42.0
 
 // A length of wire, and the degrees that it turns through. Valleys and loops are positive.
 pub type Bend = (F64, F64)
@@ -15,11 +15,14 @@ pub data Track { bends: List<Bend>, posts: List<Int> }
 
 pub const classic = Track {
   bends: [
-    (30.0, 0.0), (70.0, -28.0), (30.0, 0.0), (140.0, 78.0), (210.0, -88.0), (190.0, 0.0),
-    (240.0, 94.0), (85.0, 56.0), (235.0, 180.0), (85.0, 58.0), (400.0, 92.0), (130.0, 0.0),
-    (170.0, -58.0), (60.0, 20.0),
+    // A dip, a hill and a plunge.
+    (110.0, 0.0), (150.0, 62.0), (100.0, -42.0), (150.0, -28.0), (260.0, 0.0), (290.0, 94.0),
+    // The loop.
+    (90.0, 60.0), (175.0, 168.0), (120.0, 52.0),
+    // A wide valley, a second hill and the climb to the end.
+    (370.0, 100.0), (110.0, 0.0), (110.0, -64.0), (60.0, 66.0), (50.0, 0.0),
   ],
-  posts: [24, 48, 108, 135],
+  posts: [25, 46, 118, 133],
 }
 
 pub fn Track.nodes(self) -> List<Vector> {

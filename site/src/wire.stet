@@ -1,5 +1,6 @@
 // The spring wire, as a row of small masses. Every force grows with how far the wire is from the
 // shape that it was curled into, so it always springs back and can't be tangled.
+import ./cabinet
 import ./curve { Blend }
 import ./place { step_seconds }
 import ./plane { Vector, limited, xy, zero }
@@ -13,17 +14,23 @@ const node_mass = 0.08
 const tension = 14_000.0
 const stretching = 90_000.0
 const bending = 80_000.0
-const memory = 150.0
+const memory = 100.0
+const hardening = 1800.0
+const post_stiffness = 7_000.0
 const clamp_stiffness = 50_000.0
 
+// Half of the hardening has set in at this displacement.
+const hardening_offset = 45.0
+
 // These are accelerations for each unit of speed.
-const air_damping = 2.5
-const inner_damping = 40.0
+const air_damping = 5.0
+const inner_damping = 25.0
 const clamp_damping = 120.0
 
 // A post goes no further than this from where it began, and no faster.
-pub const post_range = xy(50.0, 70.0)
+pub const post_range = xy(40.0, 60.0)
 const post_speed = 360.0
+const knob_drop = 72.0
 
 // `shift` is how far the post has been moved, and `goal` is the shift that it's heading for.
 pub data Post { node: Int, shift: Vector = zero, goal: Vector = zero }
@@ -53,6 +60,9 @@ pub fn Wire.point(self, along: F64) -> Vector { curve.point(@nodes, along) }
 
 pub fn Wire.end(self) -> F64 { curve.end(@nodes) }
 
+// Where a post's handle is.
+pub fn Wire.knob(self, post: Int) -> Vector { @relaxed[@posts[post].node] + xy(0.0, knob_drop) }
+
 // Moves the wire one step on, as if there were no marbles.
 pub fn Wire.step(edit self) {
   @slide_posts()
@@ -60,12 +70,22 @@ pub fn Wire.step(edit self) {
 
   // The lift holds the start of the wire.
   @clamp(1, @relaxed[1])
-  for i in 0..@posts.size { @clamp(@posts[i].node, @relaxed[@posts[i].node]) }
+  for post in @posts {
+    @velocities[post.node] -= @offset(post.node) * (post_stiffness * step_seconds)
+  }
 
   for i in 0..@nodes.size {
-    @velocities[i] -= (@offset(i) * memory + @velocities[i] * air_damping) * step_seconds
+    @velocities[i] -= (recoil(@offset(i)) + @velocities[i] * air_damping) * step_seconds
+    if @nodes[i].y > cabinet.floor_at(@nodes[i].x) { @velocities[i].y = min(@velocities[i].y, 0.0) }
     @nodes[i] += @velocities[i] * step_seconds
   }
+}
+
+// The wire stiffens as it bends. So a marble's weight makes a hollow that's plain to see, and yet a
+// loop holds up under five times that weight.
+fn recoil(offset: Vector) -> Vector {
+  bent = offset.length_squared()
+  offset * (memory + hardening * bent / (bent + hardening_offset * hardening_offset))
 }
 
 fn Wire.offset(self, node: Int) -> Vector { @nodes[node] - @relaxed[node] }
@@ -88,7 +108,7 @@ fn Wire.pull_neighbors(edit self) {
   @velocities[@nodes.size - 1] -= last_pull * step_seconds
 }
 
-// Holds a node near `target` for one step, as a post or a hand does.
+// Holds a node near `target` for one step, as a hand does.
 pub fn Wire.clamp(edit self, node: Int, target: Vector) {
   pull = (target - @nodes[node]) * clamp_stiffness - @velocities[node] * clamp_damping
   @velocities[node] += pull * step_seconds

@@ -28,7 +28,7 @@ test "a post carries the wire as far as its range, and leaves the other posts al
   wire.move_post(1, xy(30.0, -500.0))
   run(edit wire, 6)
   for i, post in wire.posts {
-    shift = if i == 1 { xy(30.0, -70.0) } else { zero }
+    shift = if i == 1 { xy(30.0, -60.0) } else { zero }
     expect distance(wire.nodes[post.node], wire.curled[post.node] + shift) < 0.2
   }
 }

@@ -1,0 +1,138 @@
+// Works out one step of the marbles and the wire together. Everything first moves freely. Then each
+// marble and the wire are pushed apart by just enough that they end the step touching. Neighbors
+// disturb each other through the wire, so this is repeated until the pushes agree.
+import ./body { Body }
+import ./curve { Blend }
+import ./marble
+import ./place { step_seconds }
+import ./plane { Vector }
+import ./rules { Move, Moves, Places }
+import ./wire { Wire, give }
+
+const rounds = 6
+
+// There's a stop this many nodes in from each end of the wire, so no marble just rolls off.
+pub const stop_inset = 1.0
+const stop_bounce = 0.5
+
+const marble_bounce = 0.35
+const softest_clack = 25.0
+const parting_speed = 40.0
+
+// Marbles that are further apart along the wire than this are on different strands.
+const strand_nodes = 12.0
+
+// Where a body would meet the wire at the end of the step.
+type Contact {
+  body: Int,
+  spot: Blend,
+  normal: Vector,
+  standoff: F64,
+  // The impulse that would keep them touching. Only a positive one is ever given.
+  needed: F64 = 0.0,
+}
+
+// Moves the wire, and proposes a move for each marble.
+pub fn step(edit wire: Wire, places: Places) -> Moves {
+  var bodies = List<Body>()
+  for id in 0..marble.count {
+    if Body.of(wire, id, places[id]) is some(loose) { bodies.push(loose) }
+  }
+
+  wire.step()
+  var contacts = List<Contact>()
+  for i in 0..bodies.size {
+    bodies[i].fall()
+    bodies[i].bounce_off_cabinet()
+    if find_contact(wire, bodies[i], i) is some(contact) { contacts.push(contact) }
+  }
+
+  pairs = close_pairs(bodies)
+  for _ in 0..rounds {
+    for (a, b) in pairs { collide(edit bodies, a, b) }
+    for edit contact in contacts {
+      meet_stops(wire, edit bodies[contact.body])
+      contact.press(edit wire, edit bodies[contact.body])
+    }
+  }
+
+  moves_of(wire, bodies, contacts)
+}
+
+fn find_contact(wire: Wire, body: Body, index: Int) -> Contact? {
+  standoff = try body.standoff
+  along = curve.foot(wire.nodes, body.end(), body.along)
+  normal = curve.normal(wire.nodes, along) * body.side.sign
+  Contact { body: index, spot: curve.blend(wire.nodes, along), normal, standoff }
+}
+
+fn Contact.press(edit self, edit wire: Wire, edit body: Body) {
+  gap = (body.end() - @spot.of(wire.nodes)).dot(@normal) - @standoff
+  given = max(@needed, 0.0)
+  @needed = given - gap / step_seconds / (1.0 / marble.mass(body.id) + give(@spot))
+
+  // Pushing along the normal that the step began with is what stops a curve from draining energy.
+  impulse = body.normal * (max(@needed, 0.0) - given)
+  body.shove(impulse)
+  wire.shove(@spot, -impulse)
+}
+
+fn meet_stops(wire: Wire, edit body: Body) {
+  if body.along <= curve.start + stop_inset {
+    _ = body.bounce(curve.tangent(wire.nodes, body.along), stop_bounce)
+  } else if body.along >= wire.end() - stop_inset {
+    _ = body.bounce(-curve.tangent(wire.nodes, body.along), stop_bounce)
+  }
+}
+
+fn close_pairs(bodies: [Body]) -> List<(Int, Int)> {
+  var pairs = List<(Int, Int)>()
+  for b in 0..bodies.size {
+    for a in 0..b {
+      if could_meet(bodies[a], bodies[b]) { pairs.push((a, b)) }
+    }
+  }
+
+  pairs
+}
+
+fn could_meet(a: Body, b: Body) -> Bool {
+  are_level = a.is_clear_of_wire or b.is_clear_of_wire or (a.along - b.along).abs() < strand_nodes
+  are_level and gap_between(a, b) < 2.0 * body.top_speed * step_seconds
+}
+
+fn gap_between(a: Body, b: Body) -> F64 {
+  plane.distance(a.start, b.start) - marble.radius(a.id) - marble.radius(b.id)
+}
+
+fn collide(edit bodies: [Body], a: Int, b: Int) {
+  toward = (bodies[b].start - bodies[a].start).normalize() else plane.xy(1.0, 0.0)
+  closing = (bodies[a].velocity - bodies[b].velocity).dot(toward)
+
+  // They may close the gap between them. If they overlap, they have to ease apart.
+  allowed = max(gap_between(bodies[a], bodies[b]) / step_seconds, -parting_speed)
+  if closing <= allowed { return }
+  rebound = if closing > softest_clack { closing * marble_bounce } else { 0.0 }
+  lightness = 1.0 / marble.mass(bodies[a].id) + 1.0 / marble.mass(bodies[b].id)
+  impulse = toward * ((closing - allowed + rebound) / lightness)
+  bodies[a].shove(-impulse)
+  bodies[b].shove(impulse)
+}
+
+fn moves_of(wire: Wire, bodies: [Body], contacts: [Contact]) -> Moves {
+  var moves: Moves = [Move {}; marble.count]
+  for body in bodies {
+    moves[body.id] = Move {
+      side: body.side,
+      along: curve.foot(wire.nodes, body.end(), body.along),
+      position: body.end(),
+      velocity: body.velocity,
+    }
+  }
+
+  for contact in contacts {
+    moves[bodies[contact.body].id].push = contact.needed / step_seconds
+  }
+
+  moves
+}

@@ -1,0 +1,58 @@
+// The wire and its marbles together.
+import ./body
+import ./cabinet
+import ./marble { Id }
+import ./physics
+import ./place { Place, Ride }
+import ./plane { Vector }
+import ./rules { Marbles, Places }
+import ./track { Track }
+import ./wire { Wire }
+
+// This many marbles begin on the wire, with a steel one in front.
+const first_procession = 4
+
+pub type Sculpture { pub readonly wire: Wire, pub readonly marbles: Marbles }
+
+pub fn Sculpture.new(track: Track, places: Places = opening_places()) -> Sculpture {
+  Sculpture { wire: Wire(track), marbles: Marbles(places) }
+}
+
+fn opening_places() -> Places {
+  var places: Places = [Place.tray(0.0); marble.count]
+  for id in 0..first_procession {
+    along = 2.2 + row_length(id, first_procession - 1) / track.spacing
+    places[id] = :wire(Ride { side: :running, along, velocity: plane.zero })
+  }
+
+  for id in first_procession..marble.count { places[id] = :tray(row_length(first_procession, id)) }
+  places
+}
+
+// The distance between two marbles' centers, when they and those between are in a row.
+fn row_length(first: Id, last: Id) -> F64 {
+  var length = 0.0
+  for id in first..last { length += marble.radius(id) + marble.radius(id + 1) }
+  length
+}
+
+pub fn Sculpture.step(edit self) {
+  claim rules.keeps_order(old @marbles.places, @marbles.places)
+  claim every id in 0..marble.count {
+    rules.heads_home(old @marbles.places[id], @marbles.places[id])
+  }
+
+  @marbles.step(physics.step(edit @wire, @marbles.places))
+}
+
+pub fn Sculpture.position(self, id: Id) -> Vector {
+  radius = marble.radius(id)
+  match @marbles.places[id] {
+    :tray(from_gate) => cabinet.in_tray(from_gate, radius)
+    :lift(progress) => cabinet.in_lift(progress, radius)
+    :hand(position) => position
+    :wire(ride) => body.center(@wire, ride, radius)
+    :air(flight) => flight.position
+    :floor(roll) => cabinet.on_floor(roll, radius)
+  }
+}

@@ -1,0 +1,50 @@
+// The wire, and the posts that it stands on.
+import ./cabinet
+import ./curve
+import ./plane { Vector, xy }
+import ./svg
+
+// Marbles touch the line that's simulated, so the drawn wire lies just under that.
+const half_thickness = 2.5
+const spring_turns = 10
+
+fn outline(nodes: [Vector]) -> Text {
+  svg.points(List.filled_by(2 * (nodes.size - 3) + 1, i => {
+    along = curve.start + F64(i) / 2.0
+    curve.point(nodes, along) - curve.normal(nodes, along) * half_thickness
+  }))
+}
+
+// A dotted line shows where the wire would lie if nothing were bending it.
+pub view RelaxedShape(nodes: [Vector]) {
+  <polyline class="relaxed" points={outline(nodes)}/>
+}
+
+pub view SpringWire(nodes: [Vector]) {
+  live points = outline(nodes)
+
+  <polyline class="shadow" points={@points} transform="translate(9 14)"/>
+  <polyline class="wire" points={@points}/>
+  <polyline class="shine" points={@points} transform="translate(-0.5 -1)"/>
+}
+
+fn zigzag(from: Vector, to: Vector) -> Text {
+  svg.points(List.filled_by(spring_turns + 1, i => {
+    sway = if i == 0 or i == spring_turns { 0.0 } else if i % 2 == 0 { 6.0 } else { -6.0 }
+    from.mix(to, F64(i) / F64(spring_turns)) + xy(sway, 0.0)
+  }))
+}
+
+// A post is a rod with a knob on it, and a short spring from there to the wire.
+pub view Post(knob: Vector, top: Vector) {
+  live floor = cabinet.floor_at(knob.x)
+
+  <polyline class="spring" points={zigzag(knob - xy(0.0, 12.0), top + xy(0.0, 4.0))}/>
+  <path class="shadow" d="M {svg.point(knob + xy(9.0, 14.0))} V {@floor}"/>
+  <path class="rod" d="M {svg.point(knob)} V {@floor}"/>
+  <path class="foot" d="M {knob.x - 20.0} {@floor + 2.0} l 13 -12 v -22 h 14 v 22 l 13 12 z"/>
+  <g class="knob" transform={svg.translate(knob)}>
+    <circle r="14"/>
+    <path d="M 0 -9 l 3 4 h -6 z M 0 9 l 3 -4 h -6 z M -9 0 l 4 3 v -6 z M 9 0 l -4 3 v -6 z"/>
+  </g>
+}
