@@ -8,7 +8,7 @@
   --font-heading: "Iowan Old Style", "Palatino Linotype", Palatino, Georgia, serif;
 }
 
-body, main { background: #081216; }
+html, body, main { background: #081216; }
 
 /* The page narrows in a short window, so that the sculpture and its buttons show together. */
 main {
@@ -36,7 +36,9 @@ h1 { color: var(--brass); font-size: 1.75rem; font-weight: 500; }
   box-shadow: 0 16px 48px #000a;
 }
 
-#stage { display: block; width: 100%; }
+#stage { display: block; width: 100%; touch-action: none; user-select: none; }
+#stage.can-take { cursor: grab; }
+#stage.holding { cursor: grabbing; }
 
 .controls { display: flex; flex-wrap: wrap; gap: 0.5rem 1rem; justify-content: space-between; }
 .controls .row { --gap: 0.375rem; }

@@ -1,5 +1,7 @@
 // The page's state, and the clock that runs it.
 import ./place { step_seconds }
+import ./plane { Vector }
+import ./pointers { Pointers, Target }
 import ./sculpture { Sculpture }
 import ./track
 import ./wake { Wakes }
@@ -8,6 +10,7 @@ import ./wake { Wakes }
 const longest_frame = 0.05
 
 pub var sculpture = Sculpture(track.classic)
+pub var pointers = Pointers()
 pub var wakes = Wakes(@sculpture)
 pub var is_paused = Window.matches_media("(prefers-reduced-motion: reduce)")
 pub var is_slow = false
@@ -28,7 +31,11 @@ task run {
 }
 
 fn advance(steps: Int) {
-  for _ in 0..steps { @sculpture.step() }
+  for _ in 0..steps {
+    @pointers.step(edit @sculpture)
+    @sculpture.step()
+  }
+
   @wakes.follow(@sculpture)
 }
 
@@ -38,5 +45,21 @@ pub fn toggle_slow() { @is_slow = not @is_slow }
 
 pub fn start_over() {
   @sculpture = Sculpture(track.classic)
+  @pointers = Pointers()
   @wakes = Wakes(@sculpture)
+}
+
+// Nothing moves during a pause, so touching the sculpture ends one.
+pub fn press(pointer: Int, at: Vector, target: Target) {
+  @is_paused = false
+  @pointers.press(@sculpture, pointer, at, target)
+}
+
+pub fn move(pointer: Int, to: Vector) { @pointers.move(edit @sculpture, pointer, to) }
+
+pub fn release(pointer: Int) { @pointers.release(pointer) }
+
+pub fn nudge_post(post: Int, by: Vector) {
+  @is_paused = false
+  @sculpture.wire.move_post(post, @sculpture.wire.posts[post].goal + by)
 }

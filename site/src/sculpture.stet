@@ -12,7 +12,7 @@ import ./wire { Wire }
 // This many marbles begin on the wire, with a steel one in front.
 const first_procession = 4
 
-pub type Sculpture { pub readonly wire: Wire, pub readonly marbles: Marbles }
+pub type Sculpture { pub wire: Wire, pub readonly marbles: Marbles }
 
 pub fn Sculpture.new(track: Track, places: Places = opening_places()) -> Sculpture {
   Sculpture { wire: Wire(track), marbles: Marbles(places) }

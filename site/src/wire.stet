@@ -30,7 +30,11 @@ const clamp_damping = 120.0
 // A post goes no further than this from where it began, and no faster.
 pub const post_range = xy(40.0, 60.0)
 const post_speed = 360.0
+const floor_clearance = 5.0
 const knob_drop = 72.0
+
+// How many nodes a hand moves, on each side of the one that it holds.
+const hand_span = 20
 
 // `shift` is how far the post has been moved, and `goal` is the shift that it's heading for.
 pub data Post { node: Int, shift: Vector = zero, goal: Vector = zero }
@@ -76,8 +80,12 @@ pub fn Wire.step(edit self) {
 
   for i in 0..@nodes.size {
     @velocities[i] -= (recoil(@offset(i)) + @velocities[i] * air_damping) * step_seconds
-    if @nodes[i].y > cabinet.floor_at(@nodes[i].x) { @velocities[i].y = min(@velocities[i].y, 0.0) }
     @nodes[i] += @velocities[i] * step_seconds
+    lowest = cabinet.floor_at(@nodes[i].x) - floor_clearance
+    if @nodes[i].y > lowest {
+      @nodes[i].y = lowest
+      @velocities[i].y = 0.0
+    }
   }
 }
 
@@ -88,7 +96,7 @@ fn recoil(offset: Vector) -> Vector {
   offset * (memory + hardening * bent / (bent + hardening_offset * hardening_offset))
 }
 
-fn Wire.offset(self, node: Int) -> Vector { @nodes[node] - @relaxed[node] }
+pub fn Wire.offset(self, node: Int) -> Vector { @nodes[node] - @relaxed[node] }
 
 // Each link pulls equally on the nodes at its two ends.
 fn Wire.pull_neighbors(edit self) {
@@ -108,8 +116,18 @@ fn Wire.pull_neighbors(edit self) {
   @velocities[@nodes.size - 1] -= last_pull * step_seconds
 }
 
-// Holds a node near `target` for one step, as a hand does.
-pub fn Wire.clamp(edit self, node: Int, target: Vector) {
+// Draws a node aside for one step. The wire on both sides is helped along too, so that it takes a
+// long curve that marbles can roll over, and not a kink.
+pub fn Wire.hold(edit self, node: Int, pull: Vector) {
+  for i in max(node - hand_span, 0)..min(node + hand_span, @nodes.size) {
+    share = plane.eased(1.0 - F64((i - node).abs()) / F64(hand_span))
+    @velocities[i] += recoil(pull * share) * step_seconds
+  }
+
+  @clamp(node, @relaxed[node] + pull)
+}
+
+fn Wire.clamp(edit self, node: Int, target: Vector) {
   pull = (target - @nodes[node]) * clamp_stiffness - @velocities[node] * clamp_damping
   @velocities[node] += pull * step_seconds
 }

@@ -32,3 +32,14 @@ test "a post carries the wire as far as its range, and leaves the other posts al
     expect distance(wire.nodes[post.node], wire.curled[post.node] + shift) < 0.2
   }
 }
+
+test "a hand can't pull the wire through the floor" {
+  var wire = Wire(track.classic)
+  for _ in 0..steps_a_second {
+    wire.hold(105, xy(0.0, 150.0))
+    wire.step()
+  }
+
+  expect wire.offset(105).y > 60.0
+  expect wire.nodes.all(node => node.y < cabinet.floor_at(node.x))
+}

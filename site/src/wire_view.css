@@ -8,3 +8,7 @@ polyline { fill: none; stroke-linecap: round; stroke-linejoin: round; }
 .foot { fill: #486268; }
 .knob circle { fill: #12292f; stroke: #9db4b8; stroke-width: 2.5; }
 .knob path { fill: #d7e6e8; }
+.knob:focus { outline: none; }
+.knob:is(:hover, :focus-visible) circle { stroke: var(--brass); stroke-width: 5; }
+.pinch { fill: #fff2; stroke: #fff9; stroke-width: 2; }
+.pinch.closed { fill: #fff6; stroke: #fff; stroke-width: 3; }

@@ -36,15 +36,20 @@ fn zigzag(from: Vector, to: Vector) -> Text {
 }
 
 // A post is a rod with a knob on it, and a short spring from there to the wire.
-pub view Post(knob: Vector, top: Vector) {
+pub view Post(knob: Vector, top: Vector, ...g) {
   live floor = cabinet.floor_at(knob.x)
 
   <polyline class="spring" points={zigzag(knob - xy(0.0, 12.0), top + xy(0.0, 4.0))}/>
   <path class="shadow" d="M {svg.point(knob + xy(9.0, 14.0))} V {@floor}"/>
   <path class="rod" d="M {svg.point(knob)} V {@floor}"/>
   <path class="foot" d="M {knob.x - 20.0} {@floor + 2.0} l 13 -12 v -22 h 14 v 22 l 13 12 z"/>
-  <g class="knob" transform={svg.translate(knob)}>
+  <g class="knob" transform={svg.translate(knob)} ...>
     <circle r="14"/>
     <path d="M 0 -9 l 3 4 h -6 z M 0 9 l 3 -4 h -6 z M -9 0 l 4 3 v -6 z M 9 0 l -4 3 v -6 z"/>
   </g>
+}
+
+// A ring where a hand has the wire, or could take it.
+pub view Pinch(at: Vector, is_closed: Bool) {
+  <circle class="pinch" class.closed={is_closed} r="13" transform={svg.translate(at)}/>
 }

@@ -1,0 +1,78 @@
+import test_tabs { css, open_tab, wait }
+import ./plane { distance }
+import ./reading { distance_to_wire, drawn_at }
+
+with test_tabs
+
+const stage = css("#stage")
+
+// The bottom of the wide valley, which no marble reaches in the first three seconds.
+const valley = xy(1012.0, 526.0)
+
+test "the wire follows a drag, and springs back when it's let go" {
+  tab = open_tab("/")
+  expect distance_to_wire(tab, valley) < 5.0
+  tab.point_at(stage, valley.x, valley.y)
+  expect tab.count(css(".pinch")) == 1
+  tab.pointer_down()
+  tab.point_at(stage, valley.x, valley.y - 50.0)
+  wait(500ms)
+
+  // A grip is a stiff spring, which gives by about 3 here.
+  expect distance_to_wire(tab, valley - xy(0.0, 47.0)) < 5.0
+  tab.pointer_up()
+  wait(1500ms)
+  expect distance_to_wire(tab, valley) < 5.0
+}
+
+test "a drag that goes far out of the picture pulls only so far" {
+  tab = open_tab("/")
+  tab.point_at(stage, valley.x, valley.y)
+  tab.pointer_down()
+  tab.point_at(stage, valley.x, -60.0)
+  wait(1s)
+  expect distance(drawn_at(tab, ".pinch"), valley - xy(0.0, 80.0)) < 12.0
+}
+
+test "two fingers squeeze the loop, and an interrupted touch lets it go" {
+  (left, right) = (xy(828.0, 385.0), xy(951.0, 385.0))
+  tab = open_tab("/")
+  tab.finger_down(stage, left.x, left.y)
+  tab.finger_down(stage, right.x, right.y, finger: 2)
+  tab.finger_move(stage, left.x + 30.0, left.y)
+  tab.finger_move(stage, right.x - 30.0, right.y, finger: 2)
+  wait(500ms)
+  expect distance_to_wire(tab, left) > 20.0 and distance_to_wire(tab, right) > 20.0
+  expect tab.count(css(".pinch.closed")) == 2
+  tab.cancel_touch()
+  wait(1500ms)
+  expect tab.count(css(".pinch")) == 0
+  expect distance_to_wire(tab, left) < 8.0 and distance_to_wire(tab, right) < 8.0
+}
+
+test "a press on nothing takes nothing, and a press on the wire ends a pause" {
+  tab = open_tab("/")
+  tab.click("Pause")
+  tab.point_at(stage, 900.0, 100.0)
+  tab.pointer_down()
+  tab.point_at(stage, valley.x, valley.y)
+  expect tab.count(css(".pinch.closed")) == 0 and tab.is_visible("Play")
+  tab.pointer_up()
+  tab.pointer_down()
+  expect tab.count(css(".pinch.closed")) == 1 and tab.is_visible("Pause")
+}
+
+test "a post moves by a drag or by the arrow keys, and the wire goes with it" {
+  knob = "[aria-label='Post 4']"
+  tab = open_tab("/")
+  home = drawn_at(tab, knob)
+  tab.point_at(stage, home.x + 5.0, home.y)
+  tab.pointer_down()
+  tab.point_at(stage, home.x - 15.0, home.y + 40.0)
+  tab.pointer_up()
+  tab.press_in(css(knob), "up")
+  wait(2s)
+  expect distance(drawn_at(tab, knob), home + xy(-20.0, 30.0)) < 1.5
+  expect tab.attribute(css(knob), "aria-valuenow") == "-30"
+  expect distance_to_wire(tab, home + xy(-20.0, 30.0 - 72.0)) < 5.0
+}
