@@ -60,6 +60,7 @@ fn flying(wire: Wire, id: Id, flight: Flight) -> Body {
   side = if offset.dot(normal) >= 0.0 { Side.running } else { Side.back }
   is_clear_of_wire = offset.length() > radius + strand_depth
   can_land = not is_clear_of_wire and curve.start < along < wire.end()
+    and not is_beneath(wire, flight.position, along.to_int_clamped())
   Body {
     id,
     side,
@@ -74,12 +75,18 @@ fn flying(wire: Wire, id: Id, flight: Flight) -> Body {
 }
 
 // Where a loop crosses itself, one strand is really in front of the other. So a marble that hops
-// stays with its own strand, and it never takes up one that it's passing across.
+// stays with its own strand, and one that's tossed goes past the underside of any. Otherwise it
+// would be wedged under the crossing, and squeezed through the strand below.
 fn landing_spot(wire: Wire, flight: Flight, radius: F64) -> F64 {
   here = flight.position
-  if distance(here, wire.point(flight.near)) <= radius + strand_depth { return flight.near }
-  nearest = curve.nearest(wire.nodes, here)
-  if distance(here, wire.point(nearest)) < radius { flight.near } else { nearest }
+  is_hop = distance(here, wire.point(flight.near)) <= radius + strand_depth
+  if is_hop and not is_beneath(wire, here, flight.near.to_int_clamped()) { return flight.near }
+  curve.nearest_where(wire.nodes, here, node => not is_beneath(wire, here, node))
+}
+
+fn is_beneath(wire: Wire, position: Vector, node: Int) -> Bool {
+  link = wire.nodes[node + 1] - wire.nodes[node]
+  link.x > 0.0 and link.cross(position - wire.nodes[node]) > 0.0
 }
 
 // Where the step would end at the present velocity.

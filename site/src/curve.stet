@@ -67,11 +67,14 @@ pub fn foot(nodes: [Vector], target: Vector, guess: F64) -> F64 {
 }
 
 // The spot that's nearest to `target`, on any strand.
-pub fn nearest(nodes: [Vector], target: Vector) -> F64 {
-  var best = 0, least = F64.infinity()
-  for i, node in nodes {
-    away = (node - target).length_squared()
-    if away < least { (best, least) = (i, away) }
+pub fn nearest(nodes: [Vector], target: Vector) -> F64 { nearest_where(nodes, target, _ => true) }
+
+// The same, starting from the nearest of the nodes that `counts` accepts.
+pub fn nearest_where(nodes: [Vector], target: Vector, counts: fn(Int) -> Bool) -> F64 {
+  var best = 1, least = F64.infinity()
+  for i in 1..nodes.size - 1 {
+    away = (nodes[i] - target).length_squared()
+    if away < least and counts(i) { (best, least) = (i, away) }
   }
 
   foot(nodes, target, F64(best))

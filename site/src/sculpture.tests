@@ -121,6 +121,11 @@ test "a marble that comes down on the loop's back slides off it, and lands on th
   expect sculpture.run_until(glass, place => place is :wire(ride) and ride.side == :running)
 }
 
+test "a marble that's thrown in under the loop's crossing isn't squeezed through the wire" {
+  var sculpture = with_flyer(xy(990.0, 430.0), xy(each(-200.0, -300.0, -500.0), 0.0))
+  expect not sculpture.run_until(glass, place => place is :floor(_))
+}
+
 test "the fastest marble can't go through the wire" {
   var sculpture = with_flyer(xy(1060.0, 100.0), xy(0.0, 1e6))
   expect sculpture.run_until(glass, place => place is not :air(_))
