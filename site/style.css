@@ -14,7 +14,7 @@ html, body, main { background: #081216; }
 main {
   display: grid;
   gap: 0.75rem;
-  width: min(100%, max(58rem, (100dvh - 10.5rem) * 1440 / 700));
+  width: min(100%, max(58rem, (100dvh - 10.5rem) * 1440 / 730));
   margin-inline: auto;
   padding: 0.75rem 1rem 3rem;
 }

@@ -2,11 +2,13 @@ import ./controls { Controls }
 import ./stage { Stage }
 
 view Page() {
-  <main class="dark">
+  <main class="dark" on.keydown={controls.hear_key(event)}>
     <header>
       <hgroup>
         <h1>"The Sagging Marble Loop"</h1>
-        <p>"A marble run made of soft spring wire."</p>
+        <p>
+          "Grab the wire. Lift it as marbles sweep through a valley, or pull it down and let go."
+        </p>
       </hgroup>
     </header>
     <div class="frame"><Stage/></div>

@@ -13,8 +13,8 @@ test "four marbles set off by themselves, drawn on the wire, and eight wait in t
   // The wire's middle is a radius away, and half its own thickness.
   expect distance_to_wire(tab, marble_at(tab, 0)).is_near(20.5, 0.6)
   expect distance_to_wire(tab, marble_at(tab, 3)).is_near(15.0, 0.6)
-  expect marble_at(tab, 4) == xy(44.0, 663.5)
-  expect marble_at(tab, 8) == xy(149.5, 658.0)
+  expect marble_at(tab, 4) == xy(44.0, 693.5)
+  expect marble_at(tab, 8) == xy(149.5, 688.0)
 }
 
 test "Pause holds the marbles, Play lets them go on, and Start over puts them back" {

@@ -59,7 +59,8 @@ fn flying(wire: Wire, id: Id, flight: Flight) -> Body {
   offset = flight.position - wire.point(along)
   side = if offset.dot(normal) >= 0.0 { Side.running } else { Side.back }
   is_clear_of_wire = offset.length() > radius + strand_depth
-  can_land = not is_clear_of_wire and curve.start < along < wire.end()
+  can_land = not is_clear_of_wire
+    and curve.start < along < wire.end()
     and not is_beneath(wire, flight.position, along.to_int_clamped())
   Body {
     id,

@@ -5,14 +5,14 @@ import ./place { RollSteps, longest_roll, steps_a_second }
 import ./plane { Vector, xy }
 
 pub const width = 1440.0
-pub const height = 700.0
+pub const height = 730.0
 
-pub const drain = xy(480.0, 618.0)
+pub const drain = xy(480.0, 648.0)
 const floor_slope = 0.03
 const floor_acceleration = 260.0
 
 // The gate is on the tray's bed, at the foot of the lift.
-pub const gate = xy(44.0, 676.0)
+pub const gate = xy(44.0, 706.0)
 const tray_length = drain.x - gate.x
 
 // How far a marble has to go from the drain to the gate.

@@ -39,7 +39,7 @@ pub view Plinth() {
   for line in 0..6 {
     <path
       class="grain"
-      d="M 0 {628 + line * 13} q {200 + line * 50} {9 - line * 3} 700 0 t 740 -12"
+      d="M 0 {658 + line * 13} q {200 + line * 50} {9 - line * 3} 700 0 t 740 -12"
     />
   }
   <path class="edging" d={floor}/>
@@ -51,7 +51,7 @@ pub view Plinth() {
 pub view Lift() {
   <path class="tube" d={tube}/>
   <path class="glint" d="M {gate.x - 13.0} {spout.y + lift_bend} V {floor_at(gate.x)}"/>
-  for y in [210, 400, 594] {
+  for y in [220, 420, 624] {
     <rect class="collar" x={gate.x - 24.0} y={y} width="48" height="11" rx="3"/>
   }
   <rect class="collar" x={spout.x - 6.0} y={spout.y - 24.0} width="10" height="48" rx="3"/>

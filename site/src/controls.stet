@@ -1,9 +1,46 @@
 // The buttons under the sculpture.
 import icons { Icon }
+import widgets/shortcuts { Command, KeyCaps, Keys }
 import ./play
+
+type Action = pump | pluck
+
+const commands: List<Command<Action>> = [
+  Command { id: Action.pump, label: "Pump", keys: "a" },
+  Command { id: Action.pluck, label: "Pluck", keys: "s" },
+]
+
+var listener = shortcuts.Listener()
+
+fn run(action: Action) {
+  match action {
+    :pump => play.pump()
+    :pluck => play.pluck()
+  }
+}
+
+pub fn hear_key(event: KeyEvent) {
+  if not event.repeat and @listener.press(event, commands) is some(action) { run(action) }
+}
 
 pub view Controls() {
   <div class="controls">
+    <div class="row" role="group" aria-label="Hands on">
+      for command in commands key command.id {
+        <button
+          class.primary={command.id == :pump}
+          aria-label={command.label}
+          aria-keyshortcuts={command.keys}
+          disabled={play.procession is none}
+          on.click={run(command.id)}
+        >
+          {command.label}<span class="wide-only"><KeyCaps keys={command.keys}/></span>
+        </button>
+      }
+      <button aria-pressed={play.is_automatic} on.click={play.toggle_automatic()}>
+        <Icon name={icons.sparkles}/>"Play itself"
+      </button>
+    </div>
     <div class="row" role="group" aria-label="Settings">
       <button class="ghost" aria-pressed={play.is_slow} on.click={play.toggle_slow()}>
         <Icon name={icons.snail}/>"Slow"

@@ -3,7 +3,7 @@ import ./place { step_seconds }
 import ./plane { Vector, limited }
 import ./wire { Wire }
 
-pub const longest_pull = 80.0
+pub const longest_pull = 95.0
 
 // A pointer jumps from one position to the next. The hand follows smoothly, at this rate.
 const quickness = 22.0

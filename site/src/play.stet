@@ -2,7 +2,9 @@
 import ./place { step_seconds }
 import ./plane { Vector }
 import ./pointers { Pointers, Target }
+import ./procession { Procession }
 import ./sculpture { Sculpture }
+import ./stroke { Stroke }
 import ./track
 import ./wake { Wakes }
 
@@ -11,9 +13,13 @@ const longest_frame = 0.05
 
 pub var sculpture = Sculpture(track.classic)
 pub var pointers = Pointers()
+pub var playing: Stroke? = none
 pub var wakes = Wakes(@sculpture)
 pub var is_paused = Window.matches_media("(prefers-reduced-motion: reduce)")
 pub var is_slow = false
+pub var is_automatic = false
+
+pub live procession = Procession.of(@sculpture)
 
 task run {
   run while not @is_paused
@@ -31,12 +37,35 @@ task run {
 }
 
 fn advance(steps: Int) {
+  if @is_automatic { lend_a_hand() }
   for _ in 0..steps {
+    if edit @playing is some(current) and not current.step(edit @sculpture) { @playing = none }
     @pointers.step(edit @sculpture)
     @sculpture.step()
   }
 
   @wakes.follow(@sculpture)
+}
+
+// The sculpture pumps itself, except while someone has hold of it.
+fn lend_a_hand() {
+  if @playing is none and not @pointers.is_holding() { @playing = stroke.timely_pump(@sculpture) }
+}
+
+// A new stroke takes over from the last, so a press counts at the moment when it's made.
+fn begin(take next: Stroke?) {
+  if next is none { return }
+  @playing = next
+  @is_paused = false
+}
+
+pub fn pump() { begin(stroke.pump(@sculpture)) }
+
+pub fn pluck() { begin(stroke.pluck(@sculpture)) }
+
+pub fn toggle_automatic() {
+  @is_automatic = not @is_automatic
+  if @is_automatic { @is_paused = false }
 }
 
 pub fn toggle_pause() { @is_paused = not @is_paused }
@@ -46,6 +75,7 @@ pub fn toggle_slow() { @is_slow = not @is_slow }
 pub fn start_over() {
   @sculpture = Sculpture(track.classic)
   @pointers = Pointers()
+  @playing = none
   @wakes = Wakes(@sculpture)
 }
 
@@ -57,7 +87,9 @@ pub fn press(pointer: Int, at: Vector, target: Target) {
 
 pub fn move(pointer: Int, to: Vector) { @pointers.move(edit @sculpture, pointer, to) }
 
-pub fn release(pointer: Int) { @pointers.release(pointer) }
+pub fn release(pointer: Int) { begin(@pointers.release(@sculpture, pointer)) }
+
+pub fn cancel(pointer: Int) { @pointers.cancel(pointer) }
 
 pub fn nudge_post(post: Int, by: Vector) {
   @is_paused = false

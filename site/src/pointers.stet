@@ -1,10 +1,12 @@
 // What the mouse or each finger has hold of, and what moving it does.
 import ./curve
 import ./grip { Grip }
+import ./stroke { Stroke }
 import ./plane { Vector, distance }
 import ./sculpture { Sculpture }
 
 const most_pointers = 3
+const tap_wobble = 8.0
 const knob_radius = 14.0
 
 pub type Target = wire(node: Int) | post(Int)
@@ -13,7 +15,7 @@ type Held = wire(Grip) | post(Int)
 
 // What's held moves as the pointer does, so it doesn't jump when it's taken. With the pointer at
 // `origin`, it would have no pull or shift.
-type Hold { held: Held, origin: Vector }
+type Hold { held: Held, origin: Vector, pressed_at: Vector, is_tap: Bool = true }
 
 pub type Pointers { holds: Map<Int, Hold> }
 
@@ -36,17 +38,17 @@ pub fn target_at(sculpture: Sculpture, at: Vector, reach: F64) -> Target? {
 
 pub fn Pointers.press(edit self, sculpture: Sculpture, pointer: Int, at: Vector, target: Target) {
   if @holds.has(pointer) or @holds.size >= most_pointers { return }
-  @holds[pointer] = match target {
-    :wire(node) => Hold {
-      held: :wire(Grip(sculpture.wire, node)),
-      origin: at - sculpture.wire.offset(node),
-    }
-    :post(post) => Hold { held: :post(post), origin: at - sculpture.wire.posts[post].goal }
+  (held, offset) = match target {
+    :wire(node) => (Held.wire(Grip(sculpture.wire, node)), sculpture.wire.offset(node))
+    :post(post) => (Held.post(post), sculpture.wire.posts[post].goal)
   }
+
+  @holds[pointer] = Hold { held, origin: at - offset, pressed_at: at }
 }
 
 pub fn Pointers.move(edit self, edit sculpture: Sculpture, pointer: Int, to: Vector) {
   if edit @holds.get(pointer) is some(hold) {
+    if distance(to, hold.pressed_at) > tap_wobble { hold.is_tap = false }
     match edit hold.held {
       :wire(grip) => grip.goal = to - hold.origin
       :post(post) => sculpture.wire.move_post(post, to - hold.origin)
@@ -54,7 +56,13 @@ pub fn Pointers.move(edit self, edit sculpture: Sculpture, pointer: Int, to: Vec
   }
 }
 
-pub fn Pointers.release(edit self, pointer: Int) { _ = @holds.swap_remove(pointer) }
+// A tap on the wire gives it a flick.
+pub fn Pointers.release(edit self, sculpture: Sculpture, pointer: Int) -> Stroke? {
+  hold = try @holds.swap_remove(pointer)
+  if hold.is_tap and hold.held is :wire(grip) { Stroke(:flick, sculpture, grip.node) } else { none }
+}
+
+pub fn Pointers.cancel(edit self, pointer: Int) { _ = @holds.swap_remove(pointer) }
 
 pub fn Pointers.step(edit self, edit sculpture: Sculpture) {
   for _, edit hold in @holds {

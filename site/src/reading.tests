@@ -1,6 +1,13 @@
 // Helpers that read the drawing back, for the page's tests.
-import test_tabs { BrowserTab, css }
+import test_tabs { BrowserTab, css, open_tab }
 import ./plane { Vector, distance, xy }
+
+// Fewer frames make a test quicker, and the sculpture takes the same steps.
+pub fn open_page() -> BrowserTab {
+  tab = open_tab("/")
+  tab.set_frame_rate(21)
+  tab
+}
 
 fn parse_point(text: Str) -> Vector {
   numbers = text.split(',').list().map(number => number.to_float() else panic("not a number"))

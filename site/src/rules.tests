@@ -31,7 +31,7 @@ test "a marble can't pass another, unless the wire is between them" {
 }
 
 test "twelve marbles that fall on one spot line up in the tray, each touching the next" {
-  position = xy(each(20.0, cabinet.drain.x, 1260.0), 650.0)
+  position = xy(each(20.0, cabinet.drain.x, 1260.0), 700.0)
   var marbles = Marbles([Place.air(out_of_spout); marble.count])
   marbles.step([Move { position }; marble.count])
   expect marbles.places.all(place => place is :floor(_))

@@ -12,7 +12,7 @@ const level = Track { bends: [(30.0, 42.0), (1200.0, 0.0)], posts: [80] }
 const hoop = Track { bends: [(400.0, 0.0), (100.0, 42.0), (300.0, 0.0), (558.5, 320.0)], posts: [] }
 
 // Each of these marbles is on the wire, with its spot and speed. The rest are in the tray.
-fn with_riders(track: Track, riders: [(Id, F64, F64)]) -> Sculpture {
+pub fn with_riders(track: Track, riders: [(Id, F64, F64)]) -> Sculpture {
   var places: Places = [Place.tray(0.0); marble.count]
   for (id, along, speed) in riders {
     velocity = curve.tangent(track.nodes(), along) * speed
@@ -28,8 +28,8 @@ fn with_flyer(position: Vector, velocity: Vector) -> Sculpture {
   Sculpture(track.classic, places: places)
 }
 
-fn Sculpture.run(edit self, seconds: F64) {
-  for _ in 0..(seconds / step_seconds).to_int_clamped() { @step() }
+pub fn run(edit sculpture: Sculpture, seconds: F64) {
+  for _ in 0..(seconds / step_seconds).to_int_clamped() { sculpture.step() }
 }
 
 // Returns false if the marble isn't in such a place within ten seconds.
@@ -50,7 +50,7 @@ fn Sculpture.gap(self, a: Id, b: Id) -> F64 {
 
 test "every marble bends the wire, and a steel one digs a hollow" {
   var sculpture = with_riders(level, [(steel, 25.0, 0.0), (glass, 60.0, 0.0)])
-  sculpture.run(1.0)
+  run(edit sculpture, 1.0)
   expect 1.0 < sculpture.sag(60) < 6.0
   expect 9.0 < sculpture.sag(25) < 25.0
   expect sculpture.sag(43) < sculpture.sag(25) / 3.0
@@ -59,7 +59,7 @@ test "every marble bends the wire, and a steel one digs a hollow" {
 test "a rolling steel marble gathers a slower follower, which a glass one leaves behind" {
   leader = each(steel, 2)
   var sculpture = with_riders(level, [(leader, 25.0, 120.0), (glass, 20.0, 90.0)])
-  sculpture.run(4.0)
+  run(edit sculpture, 4.0)
   expect sculpture.position(leader).x > 650.0
   expect (sculpture.gap(leader, glass) < 5.0) == (leader == steel)
 }
@@ -108,9 +108,9 @@ test "the wire never pulls a marble, and one that leaves it really is moving awa
 
 test "the opening procession goes round the loop, and comes to rest if it's left alone" {
   var sculpture = Sculpture(track.classic)
-  sculpture.run(5.5)
+  run(edit sculpture, 5.5)
   expect List.filled_by(first_procession, id => sculpture.position(id).x).all(x => x > 1100.0)
-  sculpture.run(240.0)
+  run(edit sculpture, 240.0)
   expect sculpture.marbles.places.count(place => place is :wire(_)) == first_procession
   expect sculpture.marbles.places.all(place => (place.velocity()?.length() else 0.0) < 30.0)
 }

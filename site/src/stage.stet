@@ -49,7 +49,7 @@ pub view Stage() {
       @hovered = if play.pointers.is_holding() { none } else { target_of(event) }
     }
     on.pointerup={play.release(event.id)}
-    on.pointercancel={play.release(event.id)}
+    on.pointercancel={play.cancel(event.id)}
     on.pointerleave={@hovered = none}
   >
     <marble_view.Glazes/>
@@ -57,6 +57,12 @@ pub view Stage() {
     <wire_view.RelaxedShape nodes={play.sculpture.wire.relaxed}/>
     <Posts/>
     <cabinet_view.Plinth/>
+    if play.procession is some(procession) {
+      <wire_view.Cue
+        under={play.sculpture.wire.relaxed[procession.valley]}
+        is_lit={procession.is_sweeping()}
+      />
+    }
     <wire_view.SpringWire nodes={play.sculpture.wire.nodes}/>
     <Marbles/>
     <cabinet_view.Lift/>
@@ -65,6 +71,9 @@ pub view Stage() {
     }
     for i, node in play.pointers.gripped_nodes() key i {
       <wire_view.Pinch at={play.sculpture.wire.nodes[node]} is_closed={true}/>
+    }
+    if play.playing is some(stroke) {
+      <wire_view.Pinch at={play.sculpture.wire.nodes[stroke.grip.node]} is_closed={true}/>
     }
   </svg>
 }

@@ -1,6 +1,6 @@
-import test_tabs { css, open_tab, wait }
+import test_tabs { css, wait }
 import ./plane { distance }
-import ./reading { distance_to_wire, drawn_at }
+import ./reading { distance_to_wire, drawn_at, open_page }
 
 with test_tabs
 
@@ -10,7 +10,7 @@ const stage = css("#stage")
 const valley = xy(1012.0, 526.0)
 
 test "the wire follows a drag, and springs back when it's let go" {
-  tab = open_tab("/")
+  tab = open_page()
   expect distance_to_wire(tab, valley) < 5.0
   tab.point_at(stage, valley.x, valley.y)
   expect tab.count(css(".pinch")) == 1
@@ -26,17 +26,26 @@ test "the wire follows a drag, and springs back when it's let go" {
 }
 
 test "a drag that goes far out of the picture pulls only so far" {
-  tab = open_tab("/")
+  tab = open_page()
   tab.point_at(stage, valley.x, valley.y)
   tab.pointer_down()
   tab.point_at(stage, valley.x, -60.0)
   wait(1s)
-  expect distance(drawn_at(tab, ".pinch"), valley - xy(0.0, 80.0)) < 12.0
+  expect distance(drawn_at(tab, ".pinch"), valley - xy(0.0, 95.0)) < 12.0
+}
+
+test "a tap flicks the wire" {
+  tab = open_page()
+  tab.point_at(stage, valley.x, valley.y)
+  tab.pointer_down()
+  tab.pointer_up()
+  wait(160ms)
+  expect distance_to_wire(tab, valley) > 20.0
 }
 
 test "two fingers squeeze the loop, and an interrupted touch lets it go" {
   (left, right) = (xy(828.0, 385.0), xy(951.0, 385.0))
-  tab = open_tab("/")
+  tab = open_page()
   tab.finger_down(stage, left.x, left.y)
   tab.finger_down(stage, right.x, right.y, finger: 2)
   tab.finger_move(stage, left.x + 30.0, left.y)
@@ -51,7 +60,7 @@ test "two fingers squeeze the loop, and an interrupted touch lets it go" {
 }
 
 test "a press on nothing takes nothing, and a press on the wire ends a pause" {
-  tab = open_tab("/")
+  tab = open_page()
   tab.click("Pause")
   tab.point_at(stage, 900.0, 100.0)
   tab.pointer_down()
@@ -64,7 +73,7 @@ test "a press on nothing takes nothing, and a press on the wire ends a pause" {
 
 test "a post moves by a drag or by the arrow keys, and the wire goes with it" {
   knob = "[aria-label='Post 4']"
-  tab = open_tab("/")
+  tab = open_page()
   home = drawn_at(tab, knob)
   tab.point_at(stage, home.x + 5.0, home.y)
   tab.pointer_down()

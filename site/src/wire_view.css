@@ -12,3 +12,9 @@ polyline { fill: none; stroke-linecap: round; stroke-linejoin: round; }
 .knob:is(:hover, :focus-visible) circle { stroke: var(--brass); stroke-width: 5; }
 .pinch { fill: #fff2; stroke: #fff9; stroke-width: 2; }
 .pinch.closed { fill: #fff6; stroke: #fff; stroke-width: 3; }
+
+.cue path { fill: none; stroke: #fff3; stroke-width: 4; stroke-linecap: round; }
+.cue text { fill: #ffe27a; font: italic 22px var(--font-heading); opacity: 0; }
+.cue path, .cue text { transition: stroke 0.3s, opacity 0.3s; }
+.cue.lit path { stroke: #ffe27a; transition: none; }
+.cue.lit text { opacity: 1; transition: none; }

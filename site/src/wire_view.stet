@@ -53,3 +53,11 @@ pub view Post(knob: Vector, top: Vector, ...g) {
 pub view Pinch(at: Vector, is_closed: Bool) {
   <circle class="pinch" class.closed={is_closed} r="13" transform={svg.translate(at)}/>
 }
+
+// An arrow under the procession's valley, which lights up when it's time to lift.
+pub view Cue(under: Vector, is_lit: Bool) {
+  <g class="cue" class.lit={is_lit} transform={svg.translate(under + xy(0.0, 42.0))}>
+    <path d="M -13 3 l 13 -11 l 13 11 M -13 14 l 13 -11 l 13 11"/>
+    <text x="24" y="11">"Now!"</text>
+  </g>
+}

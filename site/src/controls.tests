@@ -1,0 +1,37 @@
+import test_tabs { becomes_true, css, wait }
+import ./plane { distance, xy }
+import ./reading { distance_to_wire, drawn_at, marble_at, open_page }
+
+with test_tabs
+
+test "the cue lights as the steel marble passes over it, and Pump lifts the wire there" {
+  tab = open_page()
+  wait(5500ms)
+  expect tab.count(css(".cue.lit")) == 0
+  expect becomes_true(3s, () => tab.count(css(".cue.lit")) == 1)
+  expect distance(drawn_at(tab, ".cue"), xy(1012.0, 568.0)) < 10.0
+  expect marble_at(tab, 0).x.is_near(1012.0, 110.0)
+  if each(true, false) { tab.click("Pump") } else { tab.press("a") }
+  wait(500ms)
+  expect distance(drawn_at(tab, ".pinch"), xy(1012.0, 526.0 - 37.0)) < 10.0
+  wait(600ms)
+  expect tab.count(css(".pinch")) == 0
+}
+
+test "Pluck throws the steel marble clear of the wire, even if it's pressed twice" {
+  tab = open_page()
+  wait(5500ms)
+  tab.click("Pluck")
+  tab.press("s")
+  expect tab.count(css(".pinch")) == 1
+  expect becomes_true(4s, () => distance_to_wire(tab, marble_at(tab, 0)) > 70.0)
+}
+
+test "Play itself pumps until it's turned off, and Start over drops a stroke" {
+  tab = open_page()
+  tab.click("Play itself")
+  expect becomes_true(5s, () => tab.count(css(".pinch")) == 1)
+  tab.click("Play itself")
+  tab.click("Start over")
+  expect not becomes_true(5s, () => tab.count(css(".pinch")) == 1)
+}
