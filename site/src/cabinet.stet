@@ -24,6 +24,10 @@ pub const lift_bend = spout.x - gate.x
 
 pub fn floor_at(x: F64) -> F64 { drain.y - (x - drain.x).abs() * floor_slope }
 
+pub fn kept_inside(center: Vector, radius: F64) -> Vector {
+  xy(center.x.clamp(radius, width - radius), center.y.clamp(radius, gate.y - radius))
+}
+
 pub fn steps_to_drain(from_x: F64) -> RollSteps {
   seconds = (2.0 * (from_x - drain.x).abs() / floor_acceleration).sqrt()
   (seconds * F64(steps_a_second)).to_int_clamped(1, longest_roll - 1)

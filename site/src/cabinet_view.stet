@@ -44,7 +44,9 @@ pub view Plinth() {
   }
   <path class="edging" d={floor}/>
   <path class="tray" d={tray}/>
-  <text class="engraving" x={drain.x + 40.0} y={gate.y - 14.0}>"Tray"</text>
+  <text class="engraving" x={drain.x + 40.0} y={gate.y - 14.0}>
+    "← Drag a marble out of the tray, and drop it anywhere"
+  </text>
 }
 
 // The lift is a glass tube, so it's drawn over the marbles.

@@ -3,19 +3,25 @@ import icons { Icon }
 import widgets/shortcuts { Command, KeyCaps, Keys }
 import ./play
 
-type Action = pump | pluck
+type Action = pump | pluck | send
 
 const commands: List<Command<Action>> = [
   Command { id: Action.pump, label: "Pump", keys: "a" },
   Command { id: Action.pluck, label: "Pluck", keys: "s" },
+  Command { id: Action.send, label: "Send a marble", keys: "d" },
 ]
 
 var listener = shortcuts.Listener()
+
+fn can_run(action: Action) -> Bool {
+  if action == :send { play.can_send } else { play.procession is not none }
+}
 
 fn run(action: Action) {
   match action {
     :pump => play.pump()
     :pluck => play.pluck()
+    :send => play.send()
   }
 }
 
@@ -31,7 +37,7 @@ pub view Controls() {
           class.primary={command.id == :pump}
           aria-label={command.label}
           aria-keyshortcuts={command.keys}
-          disabled={play.procession is none}
+          disabled={not can_run(command.id)}
           on.click={run(command.id)}
         >
           {command.label}<span class="wide-only"><KeyCaps keys={command.keys}/></span>

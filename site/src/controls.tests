@@ -35,3 +35,17 @@ test "Play itself pumps until it's turned off, and Start over drops a stroke" {
   tab.click("Start over")
   expect not becomes_true(5s, () => tab.count(css(".pinch")) == 1)
 }
+
+test "quick presses send one marble each, in the tray's order, until it's empty" {
+  tab = open_page()
+  for _ in 0..2 { tab.click("Send a marble") }
+  wait(1s)
+  expect marble_at(tab, 4).y < marble_at(tab, 5).y < 650.0
+  wait(2s)
+  expect distance_to_wire(tab, marble_at(tab, 4)) < 40.0
+  expect marble_at(tab, 6) == xy(44.0, 693.5)
+  for _ in 0..5 { tab.press("d") }
+  expect tab.is_enabled("Send a marble")
+  tab.press("d")
+  expect tab.is_disabled("Send a marble")
+}

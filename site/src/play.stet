@@ -1,4 +1,5 @@
 // The page's state, and the clock that runs it.
+import ./marble
 import ./place { step_seconds }
 import ./plane { Vector }
 import ./pointers { Pointers, Target }
@@ -19,7 +20,11 @@ pub var is_paused = Window.matches_media("(prefers-reduced-motion: reduce)")
 pub var is_slow = false
 pub var is_automatic = false
 
+// How many marbles have been sent for, and are still waiting their turn in the lift.
+var orders = 0
+
 pub live procession = Procession.of(@sculpture)
+pub live can_send = @orders < @sculpture.marbles.in_tray()
 
 task run {
   run while not @is_paused
@@ -38,6 +43,8 @@ task run {
 
 fn advance(steps: Int) {
   if @is_automatic { lend_a_hand() }
+  @orders = min(@orders, @sculpture.marbles.in_tray())
+  if @orders > 0 and @sculpture.marbles.send() { @orders -= 1 }
   for _ in 0..steps {
     if edit @playing is some(current) and not current.step(edit @sculpture) { @playing = none }
     @pointers.step(edit @sculpture)
@@ -47,8 +54,10 @@ fn advance(steps: Int) {
   @wakes.follow(@sculpture)
 }
 
-// The sculpture pumps itself, except while someone has hold of it.
+// The sculpture keeps half of its marbles in play, and pumps itself, except while someone has hold
+// of it.
 fn lend_a_hand() {
+  if @sculpture.marbles.in_tray() > marble.count / 2 { @orders = max(@orders, 1) }
   if @playing is none and not @pointers.is_holding() { @playing = stroke.timely_pump(@sculpture) }
 }
 
@@ -62,6 +71,12 @@ fn begin(take next: Stroke?) {
 pub fn pump() { begin(stroke.pump(@sculpture)) }
 
 pub fn pluck() { begin(stroke.pluck(@sculpture)) }
+
+pub fn send() {
+  if not @can_send { return }
+  @orders += 1
+  @is_paused = false
+}
 
 pub fn toggle_automatic() {
   @is_automatic = not @is_automatic
@@ -82,14 +97,14 @@ pub fn start_over() {
 // Nothing moves during a pause, so touching the sculpture ends one.
 pub fn press(pointer: Int, at: Vector, target: Target) {
   @is_paused = false
-  @pointers.press(@sculpture, pointer, at, target)
+  @pointers.press(edit @sculpture, pointer, at, target)
 }
 
 pub fn move(pointer: Int, to: Vector) { @pointers.move(edit @sculpture, pointer, to) }
 
-pub fn release(pointer: Int) { begin(@pointers.release(@sculpture, pointer)) }
+pub fn release(pointer: Int) { begin(@pointers.release(edit @sculpture, pointer)) }
 
-pub fn cancel(pointer: Int) { @pointers.cancel(pointer) }
+pub fn cancel(pointer: Int) { _ = @pointers.release(edit @sculpture, pointer) }
 
 pub fn nudge_post(post: Int, by: Vector) {
   @is_paused = false

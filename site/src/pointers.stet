@@ -1,6 +1,7 @@
 // What the mouse or each finger has hold of, and what moving it does.
 import ./curve
 import ./grip { Grip }
+import ./marble { Id }
 import ./stroke { Stroke }
 import ./plane { Vector, distance }
 import ./sculpture { Sculpture }
@@ -9,9 +10,9 @@ const most_pointers = 3
 const tap_wobble = 8.0
 const knob_radius = 14.0
 
-pub type Target = wire(node: Int) | post(Int)
+pub type Target = wire(node: Int) | post(Int) | marble(Id)
 
-type Held = wire(Grip) | post(Int)
+type Held = wire(Grip) | post(Int) | marble(Id)
 
 // What's held moves as the pointer does, so it doesn't jump when it's taken. With the pointer at
 // `origin`, it would have no pull or shift.
@@ -32,18 +33,32 @@ pub fn target_at(sculpture: Sculpture, at: Vector, reach: F64) -> Target? {
     choices.push((:post(i), distance(wire.knob(i), at) - knob_radius))
   }
 
+  for id in 0..marble.count {
+    if sculpture.marbles.places[id] is :tray(_) {
+      choices.push((:marble(id), distance(sculpture.position(id), at) - marble.radius(id)))
+    }
+  }
+
   (target, away) = try choices.min_by(choice => choice.1)
   if away <= reach { target } else { none }
 }
 
-pub fn Pointers.press(edit self, sculpture: Sculpture, pointer: Int, at: Vector, target: Target) {
+pub fn Pointers.press(
+  edit self,
+  edit sculpture: Sculpture,
+  pointer: Int,
+  at: Vector,
+  target: Target,
+) {
   if @holds.has(pointer) or @holds.size >= most_pointers { return }
   (held, offset) = match target {
     :wire(node) => (Held.wire(Grip(sculpture.wire, node)), sculpture.wire.offset(node))
     :post(post) => (Held.post(post), sculpture.wire.posts[post].goal)
+    :marble(id) => (Held.marble(id), sculpture.position(id))
   }
 
   @holds[pointer] = Hold { held, origin: at - offset, pressed_at: at }
+  @move(edit sculpture, pointer, at)
 }
 
 pub fn Pointers.move(edit self, edit sculpture: Sculpture, pointer: Int, to: Vector) {
@@ -52,17 +67,17 @@ pub fn Pointers.move(edit self, edit sculpture: Sculpture, pointer: Int, to: Vec
     match edit hold.held {
       :wire(grip) => grip.goal = to - hold.origin
       :post(post) => sculpture.wire.move_post(post, to - hold.origin)
+      :marble(id) => sculpture.carry(id, to - hold.origin)
     }
   }
 }
 
-// A tap on the wire gives it a flick.
-pub fn Pointers.release(edit self, sculpture: Sculpture, pointer: Int) -> Stroke? {
+// If it was a tap on the wire, this returns the flick that it gives.
+pub fn Pointers.release(edit self, edit sculpture: Sculpture, pointer: Int) -> Stroke? {
   hold = try @holds.swap_remove(pointer)
+  if hold.held is :marble(id) { sculpture.marbles.drop(id) }
   if hold.is_tap and hold.held is :wire(grip) { Stroke(:flick, sculpture, grip.node) } else { none }
 }
-
-pub fn Pointers.cancel(edit self, pointer: Int) { _ = @holds.swap_remove(pointer) }
 
 pub fn Pointers.step(edit self, edit sculpture: Sculpture) {
   for _, edit hold in @holds {

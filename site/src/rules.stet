@@ -7,6 +7,7 @@ import ./plane { Vector, xy }
 
 const tray_step = 300.0 / F64(steps_a_second)
 const lift_step = 0.7 / F64(steps_a_second)
+const lift_spacing = 0.28
 const out_of_spout = Flight { position: cabinet.spout, velocity: xy(70.0, 0.0), near: 0.0 }
 
 // What one step would do to a marble that's on the wire or in the air.
@@ -115,7 +116,8 @@ fn fly_on(id: Id, move: Move) -> Place {
   :floor(Roll { from_x: x, steps_left: cabinet.steps_to_drain(x) })
 }
 
-// A marble in the tray rolls toward the gate until it touches the one in front.
+// A marble in the tray rolls toward the gate until it touches the one in front, and backs up if one
+// is put in there.
 fn Marbles.close_up(self, id: Id, from_gate: F64) -> F64 {
   var next = max(from_gate - tray_step, 0.0)
   for other in 0..marble.count {
@@ -125,5 +127,43 @@ fn Marbles.close_up(self, id: Id, from_gate: F64) -> F64 {
     }
   }
 
-  min(next, from_gate)
+  min(next, min(from_gate + tray_step, cabinet.tray_entrance))
 }
+
+// No marble that's on the wire, in the air or on the floor has been moved.
+spec fn spares_the_loose(before: Places, after: Places) -> Bool {
+  every id in 0..marble.count {
+    if before[id] is :wire(_) | :air(_) | :floor(_) { identical(after[id], before[id]) }
+  }
+}
+
+// Starts the marble at the gate up the lift. Returns false if there's none, or no room for it yet.
+pub fn Marbles.send(edit self) -> Bool {
+  claim spares_the_loose(old @places, @places)
+
+  if @places.any(place => place is :lift(progress) and progress < lift_spacing) { return false }
+  id = @places.find_where(place => place is :tray(from_gate) and from_gate <= 0.0) else return false
+  @places[id] = :lift(0.0)
+  true
+}
+
+// Only a marble in the tray can be picked up, since nothing may take one off the wire.
+pub fn Marbles.carry(edit self, id: Id, to: Vector) {
+  claim spares_the_loose(old @places, @places)
+
+  if @places[id] is :tray(_) | :hand(_) { @places[id] = :hand(to) }
+}
+
+pub fn Marbles.drop(edit self, id: Id) {
+  claim spares_the_loose(old @places, @places)
+  claim @places[id] is not :hand(_)
+
+  :hand(position) = @places[id] else return
+  @places[id] = if position.y > cabinet.floor_at(position.x) and position.x < cabinet.drain.x {
+    :tray(max(position.x - cabinet.gate.x, 0.0))
+  } else {
+    :air(Flight { position, velocity: plane.zero, near: 0.0 })
+  }
+}
+
+pub fn Marbles.in_tray(self) -> Int { @places.count(place => place is :tray(_)) }

@@ -41,3 +41,11 @@ test "twelve marbles that fall on one spot line up in the tray, each touching th
   expect marbles.places[..3] == [Place.tray(0.0), Place.tray(30.5), Place.tray(55.5)]
   expect marbles.places[11] == :tray(291.5)
 }
+
+test "a marble that's put back among the others makes room for itself" {
+  var marbles = marbles_at([Place.tray(0.0), Place.tray(30.5)])
+  marbles.carry(2, cabinet.gate + xy(20.0, -12.5))
+  marbles.drop(2)
+  idle(edit marbles, steps_a_second)
+  expect marbles.places[..3] == [Place.tray(0.0), Place.tray(55.5), Place.tray(30.5)]
+}

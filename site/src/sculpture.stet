@@ -1,6 +1,7 @@
 // The wire and its marbles together.
 import ./body
 import ./cabinet
+import ./curve
 import ./marble { Id }
 import ./physics
 import ./place { Place, Ride }
@@ -12,7 +13,7 @@ import ./wire { Wire }
 // This many marbles begin on the wire, with a steel one in front.
 const first_procession = 4
 
-pub type Sculpture { pub wire: Wire, pub readonly marbles: Marbles }
+pub data Sculpture { wire: Wire, marbles: Marbles }
 
 pub fn Sculpture.new(track: Track, places: Places = opening_places()) -> Sculpture {
   Sculpture { wire: Wire(track), marbles: Marbles(places) }
@@ -43,6 +44,19 @@ pub fn Sculpture.step(edit self) {
   }
 
   @marbles.step(physics.step(edit @wire, @marbles.places))
+}
+
+// A marble in the hand stays in the cabinet. Held against the wire, it sits on the running side.
+pub fn Sculpture.carry(edit self, id: Id, to: Vector) {
+  radius = marble.radius(id)
+  along = curve.nearest(@wire.nodes, to)
+  position = if plane.distance(@wire.point(along), to) < radius {
+    body.center(@wire, Ride { side: :running, along, velocity: plane.zero }, radius)
+  } else {
+    to
+  }
+
+  @marbles.carry(id, cabinet.kept_inside(position, radius))
 }
 
 pub fn Sculpture.position(self, id: Id) -> Vector {

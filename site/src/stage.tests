@@ -1,6 +1,6 @@
 import test_tabs { css, wait }
 import ./plane { distance }
-import ./reading { distance_to_wire, drawn_at, open_page }
+import ./reading { distance_to_wire, drawn_at, marble_at, open_page }
 
 with test_tabs
 
@@ -84,4 +84,26 @@ test "a post moves by a drag or by the arrow keys, and the wire goes with it" {
   expect distance(drawn_at(tab, knob), home + xy(-20.0, 30.0)) < 1.5
   expect tab.attribute(css(knob), "aria-valuenow") == "-30"
   expect distance_to_wire(tab, home + xy(-20.0, 30.0 - 72.0)) < 5.0
+}
+
+test "a marble from the tray that's let go on the wire, even a little low, rests on it" {
+  tab = open_page()
+  tab.point_at(stage, marble_at(tab, 8).x, marble_at(tab, 8).y)
+  tab.pointer_down()
+  tab.point_at(stage, valley.x, valley.y + 10.0)
+  tab.pointer_up()
+  wait(2s)
+  expect distance(marble_at(tab, 8), valley) < 25.0
+
+  // The next marble has rolled into its place.
+  expect marble_at(tab, 9) == xy(144.0, 693.5)
+}
+
+test "a marble that's dropped under the wire, or by an interrupted touch, rolls back to the tray" {
+  tab = open_page()
+  tab.finger_down(stage, 44.0, 693.5)
+  tab.finger_move(stage, 420.0, 560.0)
+  if each(true, false) { tab.finger_up() } else { tab.cancel_touch() }
+  wait(3s)
+  expect marble_at(tab, 4) == xy(230.0, 693.5)
 }
