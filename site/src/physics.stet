@@ -17,7 +17,8 @@ const stop_bounce = 0.5
 
 const marble_bounce = 0.35
 const softest_clack = 25.0
-const parting_speed = 40.0
+const parting_rate = 60.0
+const parting_speed = 140.0
 
 // Marbles that are further apart along the wire than this are on different strands.
 const strand_nodes = 12.0
@@ -110,7 +111,8 @@ fn collide(edit bodies: [Body], a: Int, b: Int) {
   closing = (bodies[a].velocity - bodies[b].velocity).dot(toward)
 
   // They may close the gap between them. If they overlap, they have to ease apart.
-  allowed = max(gap_between(bodies[a], bodies[b]) / step_seconds, -parting_speed)
+  gap = gap_between(bodies[a], bodies[b])
+  allowed = if gap > 0.0 { gap / step_seconds } else { max(gap * parting_rate, -parting_speed) }
   if closing <= allowed { return }
   rebound = if closing > softest_clack { closing * marble_bounce } else { 0.0 }
   lightness = 1.0 / marble.mass(bodies[a].id) + 1.0 / marble.mass(bodies[b].id)
