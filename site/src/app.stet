@@ -1,4 +1,5 @@
 import ./controls { Controls }
+import ./scoreboard { Feats, Figures }
 import ./stage { Stage }
 
 view Page() {
@@ -10,8 +11,10 @@ view Page() {
           "Grab the wire. Lift it as marbles sweep through a valley, or pull it down and let go."
         </p>
       </hgroup>
+      <Figures/>
     </header>
     <div class="frame"><Stage/></div>
     <Controls/>
+    <Feats/>
   </main>
 }

@@ -26,6 +26,7 @@ pub data Body {
   // How far its center is from the wire when they touch. It's none if they can't in this step.
   standoff: F64?,
   is_clear_of_wire: Bool = false,
+  has_struck_bell: Bool = false,
 }
 
 pub fn center(wire: Wire, ride: Ride, radius: F64) -> Vector {

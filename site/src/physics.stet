@@ -11,7 +11,8 @@ import ./wire { Wire, give }
 
 const rounds = 6
 
-// There's a stop this many nodes in from each end of the wire, so no marble just rolls off.
+// There's a stop this many nodes in from each end of the wire, so no marble just rolls off. The
+// far one is the bell.
 pub const stop_inset = 1.0
 const stop_bounce = 0.5
 
@@ -22,6 +23,8 @@ const parting_speed = 140.0
 
 // Marbles that are further apart along the wire than this are on different strands.
 const strand_nodes = 12.0
+
+pub type Happening = clacked(speed: F64) | looped(marble.Id) | rang
 
 // Where a body would meet the wire at the end of the step.
 type Contact {
@@ -34,7 +37,7 @@ type Contact {
 }
 
 // Moves the wire, and proposes a move for each marble.
-pub fn step(edit wire: Wire, places: Places) -> Moves {
+pub fn step(edit wire: Wire, places: Places, edit happenings: List<Happening>) -> Moves {
   var bodies = List<Body>()
   for id in 0..marble.count {
     if Body.of(wire, id, places[id]) is some(loose) { bodies.push(loose) }
@@ -50,14 +53,32 @@ pub fn step(edit wire: Wire, places: Places) -> Moves {
 
   pairs = close_pairs(bodies)
   for _ in 0..rounds {
-    for (a, b) in pairs { collide(edit bodies, a, b) }
+    for (a, b) in pairs {
+      speed = collide(edit bodies, a, b)
+      if speed > softest_clack { happenings.push(:clacked(speed)) }
+    }
+
     for edit contact in contacts {
       meet_stops(wire, edit bodies[contact.body])
       contact.press(edit wire, edit bodies[contact.body])
     }
   }
 
-  moves_of(wire, bodies, contacts)
+  moves = moves_of(wire, bodies, contacts)
+  for body in bodies {
+    if body.has_struck_bell { happenings.push(:rang) }
+    if tops_a_loop(wire, body, moves[body.id].along) { happenings.push(:looped(body.id)) }
+  }
+
+  moves
+}
+
+fn tops_a_loop(wire: Wire, body: Body, to: F64) -> Bool {
+  if body.side == :back or body.is_clear_of_wire or body.along.floor() == to.floor() {
+    return false
+  }
+
+  wire.is_loop_top(max(body.along, to).to_int_clamped())
 }
 
 fn find_contact(wire: Wire, body: Body, index: Int) -> Contact? {
@@ -82,7 +103,8 @@ fn meet_stops(wire: Wire, edit body: Body) {
   if body.along <= curve.start + stop_inset {
     _ = body.bounce(curve.tangent(wire.nodes, body.along), stop_bounce)
   } else if body.along >= wire.end() - stop_inset {
-    _ = body.bounce(-curve.tangent(wire.nodes, body.along), stop_bounce)
+    speed = body.bounce(-curve.tangent(wire.nodes, body.along), stop_bounce)
+    if speed > softest_clack { body.has_struck_bell = true }
   }
 }
 
@@ -106,19 +128,21 @@ fn gap_between(a: Body, b: Body) -> F64 {
   plane.distance(a.start, b.start) - marble.radius(a.id) - marble.radius(b.id)
 }
 
-fn collide(edit bodies: [Body], a: Int, b: Int) {
+// Returns the speed at which they met.
+fn collide(edit bodies: [Body], a: Int, b: Int) -> F64 {
   toward = (bodies[b].start - bodies[a].start).normalize() else plane.xy(1.0, 0.0)
   closing = (bodies[a].velocity - bodies[b].velocity).dot(toward)
 
   // They may close the gap between them. If they overlap, they have to ease apart.
   gap = gap_between(bodies[a], bodies[b])
   allowed = if gap > 0.0 { gap / step_seconds } else { max(gap * parting_rate, -parting_speed) }
-  if closing <= allowed { return }
+  if closing <= allowed { return 0.0 }
   rebound = if closing > softest_clack { closing * marble_bounce } else { 0.0 }
   lightness = 1.0 / marble.mass(bodies[a].id) + 1.0 / marble.mass(bodies[b].id)
   impulse = toward * ((closing - allowed + rebound) / lightness)
   bodies[a].shove(-impulse)
   bodies[b].shove(impulse)
+  closing
 }
 
 fn moves_of(wire: Wire, bodies: [Body], contacts: [Contact]) -> Moves {

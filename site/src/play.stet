@@ -4,6 +4,7 @@ import ./place { step_seconds }
 import ./plane { Vector }
 import ./pointers { Pointers, Target }
 import ./procession { Procession }
+import ./score { Score }
 import ./sculpture { Sculpture }
 import ./stroke { Stroke }
 import ./track
@@ -15,6 +16,7 @@ const longest_frame = 0.05
 pub var sculpture = Sculpture(track.classic)
 pub var pointers = Pointers()
 pub var playing: Stroke? = none
+pub var score = Score {}
 pub var wakes = Wakes(@sculpture)
 pub var is_paused = Window.matches_media("(prefers-reduced-motion: reduce)")
 pub var is_slow = false
@@ -49,9 +51,10 @@ fn advance(steps: Int) {
     if edit @playing is some(current) and not current.step(edit @sculpture) { @playing = none }
     @pointers.step(edit @sculpture)
     @sculpture.step()
+    @score.record(@sculpture)
   }
 
-  @wakes.follow(@sculpture)
+  @wakes.follow(@sculpture, F64(steps) * step_seconds)
 }
 
 // The sculpture keeps half of its marbles in play, and pumps itself, except while someone has hold
@@ -91,6 +94,8 @@ pub fn start_over() {
   @sculpture = Sculpture(track.classic)
   @pointers = Pointers()
   @playing = none
+  @orders = 0
+  @score = Score {}
   @wakes = Wakes(@sculpture)
 }
 

@@ -1,4 +1,5 @@
 // The main body of marbles, which is what the Pump and Pluck buttons act on.
+import ./body
 import ./curve
 import ./track
 import ./marble
@@ -14,9 +15,12 @@ pub data Procession {
   // How many nodes past that their center of mass is, and its speed toward the wire's end.
   lead: F64,
   speed: F64,
+  // The y that they could climb to, if they turned all of their speed into height.
+  reach: F64,
 }
 
-type Tally { mass: F64 = 0.0, moment: F64 = 0.0, momentum: F64 = 0.0 }
+// Each of these sums is weighted by mass.
+type Tally { mass: F64 = 0.0, moment: F64 = 0.0, momentum: F64 = 0.0, reach: F64 = 0.0 }
 
 // The marbles in whichever valley has the most weight. It's none if no marble is on or over the
 // wire.
@@ -34,6 +38,8 @@ pub fn Procession.of(sculpture: Sculpture) -> Procession? {
     tally.mass += marble.mass(id)
     tally.moment += marble.mass(id) * along
     tally.momentum += marble.mass(id) * velocity.dot(curve.tangent(shape, along))
+    climb = velocity.length_squared() / (2.0 * body.gravity)
+    tally.reach += marble.mass(id) * (sculpture.position(id).y - climb)
   }
 
   (valley, most) = try valleys.map((node, tally) => (node, tally)).max_by(entry => entry.1.mass)
@@ -41,6 +47,7 @@ pub fn Procession.of(sculpture: Sculpture) -> Procession? {
     valley,
     lead: most.moment / most.mass - F64(valley),
     speed: most.momentum / most.mass,
+    reach: most.reach / most.mass,
   }
 }
 

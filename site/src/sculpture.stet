@@ -3,7 +3,7 @@ import ./body
 import ./cabinet
 import ./curve
 import ./marble { Id }
-import ./physics
+import ./physics { Happening }
 import ./place { Place, Ride }
 import ./plane { Vector }
 import ./rules { Marbles, Places }
@@ -13,7 +13,12 @@ import ./wire { Wire }
 // This many marbles begin on the wire, with a steel one in front.
 const first_procession = 4
 
-pub data Sculpture { wire: Wire, marbles: Marbles }
+pub data Sculpture {
+  wire: Wire,
+  marbles: Marbles,
+  // These are from the latest step only.
+  happenings: List<Happening> = [],
+}
 
 pub fn Sculpture.new(track: Track, places: Places = opening_places()) -> Sculpture {
   Sculpture { wire: Wire(track), marbles: Marbles(places) }
@@ -43,7 +48,8 @@ pub fn Sculpture.step(edit self) {
     rules.heads_home(old @marbles.places[id], @marbles.places[id])
   }
 
-  @marbles.step(physics.step(edit @wire, @marbles.places))
+  @happenings.clear()
+  @marbles.step(physics.step(edit @wire, @marbles.places, edit @happenings))
 }
 
 // A marble in the hand stays in the cabinet. Held against the wire, it sits on the running side.

@@ -55,6 +55,7 @@ pub view Stage() {
     <marble_view.Glazes/>
     <cabinet_view.Backboard/>
     <wire_view.RelaxedShape nodes={play.sculpture.wire.relaxed}/>
+    if play.wakes.reach is some(y) { <wire_view.Reach y={y}/> }
     <Posts/>
     <cabinet_view.Plinth/>
     if play.procession is some(procession) {
@@ -64,6 +65,7 @@ pub view Stage() {
       />
     }
     <wire_view.SpringWire nodes={play.sculpture.wire.nodes}/>
+    <wire_view.Bell nodes={play.sculpture.wire.nodes} rings={play.score.rings}/>
     <Marbles/>
     <cabinet_view.Lift/>
     if @hovered is :wire(node) and play.sculpture.wire.nodes.get(node) is some(at) {

@@ -1,20 +1,29 @@
-// What's kept only to draw a marble's motion: how far it has turned, and where it has just been.
+// What's kept only to draw motion, such as how far a marble has turned and where it has just been.
 import ./marble
 import ./plane { Vector, distance }
+import ./procession { Procession }
 import ./sculpture { Sculpture }
 import ./curve
 
 const trail_frames = 12
+const sinking_rate = 0.9
 
 pub data Wake { trail: List<Vector>, angle: F64 = 0.0, direction: F64 = 1.0 }
 
-pub type Wakes { pub readonly all: List<Wake> }
+// `reach` is the procession's, steadied for drawing.
+pub type Wakes { pub readonly all: List<Wake>, pub readonly reach: F64? = none }
 
 pub fn Wakes.new(sculpture: Sculpture) -> Wakes {
   Wakes { all: List.filled_by(marble.count, id => Wake { trail: [sculpture.position(id)] }) }
 }
 
-pub fn Wakes.follow(edit self, sculpture: Sculpture) {
+// In every valley the wire borrows energy and gives it back, so the reach is shown sinking slowly.
+fn steadied(shown: F64, reach: F64, seconds: F64) -> F64 {
+  min(reach, shown + (reach - shown) * sinking_rate * seconds)
+}
+
+pub fn Wakes.follow(edit self, sculpture: Sculpture, seconds: F64) {
+  @reach = Procession.of(sculpture).map(now => steadied(@reach else now.reach, now.reach, seconds))
   for id in 0..marble.count {
     edit wake = @all[id]
     (last, here) = (wake.trail[0], sculpture.position(id))

@@ -64,6 +64,12 @@ pub fn Wire.point(self, along: F64) -> Vector { curve.point(@nodes, along) }
 
 pub fn Wire.end(self) -> F64 { curve.end(@nodes) }
 
+// The top of a loop is a summit at which the wire runs backward.
+pub fn Wire.is_loop_top(self, node: Int) -> Bool {
+  (before, here, after) = (@curled[node - 1], @curled[node], @curled[node + 1])
+  after.x < before.x and here.y < before.y and here.y <= after.y
+}
+
 // Where a post's handle is.
 pub fn Wire.knob(self, post: Int) -> Vector { @relaxed[@posts[post].node] + xy(0.0, knob_drop) }
 

@@ -18,3 +18,25 @@ polyline { fill: none; stroke-linecap: round; stroke-linejoin: round; }
 .cue path, .cue text { transition: stroke 0.3s, opacity 0.3s; }
 .cue.lit path { stroke: #ffe27a; transition: none; }
 .cue.lit text { opacity: 1; transition: none; }
+
+.reach { transition: transform 0.25s linear; }
+.reach path { stroke: #8fe3d6; stroke-dasharray: 10 8; opacity: 0.25; }
+.reach text { fill: #8fc9c2; font: italic 18px var(--font-heading); text-anchor: end; }
+
+.bracket { fill: none; stroke: #c8922f; stroke-width: 4.5; stroke-linecap: round; }
+.dome { stroke: #7d5a1c; stroke-width: 1.5; transform-origin: 0 -44px; }
+.bell circle { fill: none; stroke: #ffe27a; stroke-width: 2; opacity: 0; transform-origin: 0 -18px; }
+.ringing .dome { animation: swing 1.2s ease-out; }
+.ringing circle { animation: peal 1.2s ease-out; }
+
+@keyframes swing {
+  10% { rotate: -24deg; }
+  35% { rotate: 16deg; }
+  60% { rotate: -9deg; }
+  82% { rotate: 4deg; }
+}
+
+@keyframes peal {
+  from { opacity: 1; }
+  to { scale: 4; }
+}

@@ -61,3 +61,33 @@ pub view Cue(under: Vector, is_lit: Bool) {
     <text x="24" y="11">"Now!"</text>
   </g>
 }
+
+pub view Reach(y: F64) {
+  <g class="reach" transform={svg.translate(xy(0.0, max(y, 24.0)))}>
+    <path d="M 76 0 H {cabinet.width}"/>
+    <text x="1150" y="-7">"They could climb this high"</text>
+  </g>
+}
+
+// The bell stands on the end of the wire. Its key makes the animation start again at each ring.
+pub view Bell(nodes: [Vector], rings: Int) {
+  live tip = curve.point(nodes, curve.end(nodes))
+
+  <linearGradient id="bell-metal">
+    <stop offset="0" stop-color="#b9852c"/>
+    <stop offset="0.36" stop-color="#fff1bf"/>
+    <stop offset="0.6" stop-color="#dba640"/>
+    <stop offset="1" stop-color="#7d5a1c"/>
+  </linearGradient>
+  <g class="bell" transform={svg.translate(@tip + xy(-12.0, -8.0))}>
+    <path class="bracket" d="M 14 8 C 46 -22 30 -66 0 -46"/>
+    <g key={rings} class.ringing={rings > 0}>
+      <circle cy="-18" r="30"/>
+      <path
+        class="dome"
+        fill="url(#bell-metal)"
+        d="M 0 -44 C -18 -44 -12 -14 -23 -5 V 0 H 23 V -5 C 12 -14 18 -44 0 -44"
+      />
+    </g>
+  </g>
+}
