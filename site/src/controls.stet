@@ -2,6 +2,7 @@
 import icons { Icon }
 import widgets/shortcuts { Command, KeyCaps, Keys }
 import ./play
+import ./sound
 
 type Action = pump | pluck | send
 
@@ -48,6 +49,9 @@ pub view Controls() {
       </button>
     </div>
     <div class="row" role="group" aria-label="Settings">
+      <button class="ghost" aria-pressed={sound.is_on} on.click={sound.toggle()}>
+        <Icon name={if sound.is_on { icons.volume_2 } else { icons.volume_x }}/>"Sound"
+      </button>
       <button class="ghost" aria-pressed={play.is_slow} on.click={play.toggle_slow()}>
         <Icon name={icons.snail}/>"Slow"
       </button>

@@ -49,3 +49,12 @@ test "quick presses send one marble each, in the tray's order, until it's empty"
   tab.press("d")
   expect tab.is_disabled("Send a marble")
 }
+
+test "sound is off until it's asked for, and the sculpture runs with it on" {
+  tab = open_page()
+  expect tab.attribute("Sound", "aria-pressed") == "false"
+  tab.click("Sound")
+  expect tab.attribute("Sound", "aria-pressed") == "true"
+  wait(5s)
+  expect marble_at(tab, 0).x > 1100.0
+}

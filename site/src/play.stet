@@ -6,6 +6,7 @@ import ./pointers { Pointers, Target }
 import ./procession { Procession }
 import ./score { Score }
 import ./sculpture { Sculpture }
+import ./sound
 import ./stroke { Stroke }
 import ./track
 import ./wake { Wakes }
@@ -48,10 +49,15 @@ fn advance(steps: Int) {
   @orders = min(@orders, @sculpture.marbles.in_tray())
   if @orders > 0 and @sculpture.marbles.send() { @orders -= 1 }
   for _ in 0..steps {
-    if edit @playing is some(current) and not current.step(edit @sculpture) { @playing = none }
+    if edit @playing is some(current) and not current.step(edit @sculpture) {
+      sound.twang(current.grip.pull.length())
+      @playing = none
+    }
+
     @pointers.step(edit @sculpture)
     @sculpture.step()
     @score.record(@sculpture)
+    for happening in @sculpture.happenings { sound.play(happening) }
   }
 
   @wakes.follow(@sculpture, F64(steps) * step_seconds)
@@ -107,7 +113,10 @@ pub fn press(pointer: Int, at: Vector, target: Target) {
 
 pub fn move(pointer: Int, to: Vector) { @pointers.move(edit @sculpture, pointer, to) }
 
-pub fn release(pointer: Int) { begin(@pointers.release(edit @sculpture, pointer)) }
+pub fn release(pointer: Int) {
+  if @pointers.grip_of(pointer) is some(grip) { sound.twang(grip.pull.length()) }
+  begin(@pointers.release(edit @sculpture, pointer))
+}
 
 pub fn cancel(pointer: Int) { _ = @pointers.release(edit @sculpture, pointer) }
 

@@ -87,6 +87,10 @@ pub fn Pointers.step(edit self, edit sculpture: Sculpture) {
 
 pub fn Pointers.is_holding(self) -> Bool { @holds.size > 0 }
 
+pub fn Pointers.grip_of(self, pointer: Int) -> Grip? {
+  if (try @holds.get(pointer)).held is :wire(grip) { grip } else { none }
+}
+
 pub fn Pointers.gripped_nodes(self) -> List<Int> {
-  @holds.values().filter_map(hold => if hold.held is :wire(grip) { grip.node } else { none })
+  @holds.keys().filter_map(pointer => @grip_of(pointer)?.node)
 }
