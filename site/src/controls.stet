@@ -3,6 +3,7 @@ import icons { Icon }
 import widgets/shortcuts { Command, KeyCaps, Keys }
 import ./play
 import ./sound
+import ./track { Shape }
 
 type Action = pump | pluck | send
 
@@ -47,6 +48,13 @@ pub view Controls() {
       <button aria-pressed={play.is_automatic} on.click={play.toggle_automatic()}>
         <Icon name={icons.sparkles}/>"Play itself"
       </button>
+    </div>
+    <div class="segmented" role="group" aria-label="Track">
+      for shape in Shape.all {
+        <button aria-pressed={shape == play.shape} on.click={play.choose(shape)}>
+          {shape.title}
+        </button>
+      }
     </div>
     <div class="row" role="group" aria-label="Settings">
       <button class="ghost" aria-pressed={sound.is_on} on.click={sound.toggle()}>

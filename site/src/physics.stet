@@ -11,6 +11,9 @@ import ./wire { Wire, give }
 
 const rounds = 6
 
+// The cosine of the most that smooth wire turns under a marble in one step.
+const sharpest_turn = 0.9
+
 // There's a stop this many nodes in from each end of the wire, so no marble just rolls off. The
 // far one is the bell.
 pub const stop_inset = 1.0
@@ -30,7 +33,9 @@ pub type Happening = clacked(speed: F64) | looped(marble.Id) | rang
 type Contact {
   body: Int,
   spot: Blend,
+  // The gap is measured along `normal`, and the push goes along `direction`.
   normal: Vector,
+  direction: Vector,
   standoff: F64,
   // The impulse that would keep them touching. Only a positive one is ever given.
   needed: F64 = 0.0,
@@ -85,16 +90,24 @@ fn find_contact(wire: Wire, body: Body, index: Int) -> Contact? {
   standoff = try body.standoff
   along = curve.foot(wire.nodes, body.end(), body.along)
   normal = curve.normal(wire.nodes, along) * body.side.sign
-  Contact { body: index, spot: curve.blend(wire.nodes, along), normal, standoff }
+  spot = curve.blend(wire.nodes, along)
+
+  // Pushing along the normal that the step began with is what stops a curve from draining energy.
+  if normal.dot(body.normal) > sharpest_turn {
+    return Contact { body: index, spot, normal, direction: body.normal, standoff }
+  }
+
+  // Hands can crumple the wire into a corner, where that normal is no guide. There the marble is
+  // only kept from going further in.
+  apart = (body.start - spot.of(wire.nodes)).dot(normal)
+  Contact { body: index, spot, normal, direction: normal, standoff: min(standoff, apart) }
 }
 
 fn Contact.press(edit self, edit wire: Wire, edit body: Body) {
   gap = (body.end() - @spot.of(wire.nodes)).dot(@normal) - @standoff
   given = max(@needed, 0.0)
   @needed = given - gap / step_seconds / (1.0 / marble.mass(body.id) + give(@spot))
-
-  // Pushing along the normal that the step began with is what stops a curve from draining energy.
-  impulse = body.normal * (max(@needed, 0.0) - given)
+  impulse = @direction * (max(@needed, 0.0) - given)
   body.shove(impulse)
   wire.shove(@spot, -impulse)
 }

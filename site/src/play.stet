@@ -8,13 +8,14 @@ import ./score { Score }
 import ./sculpture { Sculpture }
 import ./sound
 import ./stroke { Stroke }
-import ./track
+import ./track { Shape }
 import ./wake { Wakes }
 
 // A hidden tab gets no frames, so a longer gap than this counts as this.
 const longest_frame = 0.05
 
-pub var sculpture = Sculpture(track.classic)
+pub var shape = Shape.classic
+pub var sculpture = Sculpture(@shape.track)
 pub var pointers = Pointers()
 pub var playing: Stroke? = none
 pub var score = Score {}
@@ -96,8 +97,13 @@ pub fn toggle_pause() { @is_paused = not @is_paused }
 
 pub fn toggle_slow() { @is_slow = not @is_slow }
 
+pub fn choose(chosen: Shape) {
+  @shape = chosen
+  start_over()
+}
+
 pub fn start_over() {
-  @sculpture = Sculpture(track.classic)
+  @sculpture = Sculpture(@shape.track)
   @pointers = Pointers()
   @playing = none
   @orders = 0

@@ -5,7 +5,7 @@ import ./cabinet
 import ./place { steps_a_second }
 import ./plane { xy }
 import ./sculpture { run }
-import ./track { Track }
+import ./track { Shape, Track }
 
 // This counts the strands straight above the marble. The top of a loop runs backward, so it cancels
 // one.
@@ -120,5 +120,11 @@ fn is_stranded(sculpture: Sculpture, id: Id) -> Bool {
 
 test "in rough play no marble jumps, merges, falls through or is stranded" {
   set_time_limit(120s)
-  expect rough_play(track.classic, each(0..8)) is none
+  expect rough_play(each(Shape.all).track, each(0..3)) is none
+}
+
+test "a wire that's crumpled into a corner doesn't fire a marble across the cabinet" {
+  set_time_limit(120s)
+  (shape, seed) = each((Shape.camelback, 4), (Shape.camelback, 16), (Shape.twins, 22))
+  expect rough_play(shape.track, seed) is none
 }

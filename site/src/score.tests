@@ -25,3 +25,13 @@ test "the bell rings once for a marble that reaches it, and not for one that tur
 }
 
 expect Score { loops: 70 }.progress(:loops) == 50
+
+test "on every track the first four marbles loop by themselves, but none reaches the bell" {
+  var sculpture = Sculpture(each(track.Shape.all).track), score = Score {}
+  for _ in 0..15 * steps_a_second {
+    sculpture.step()
+    score.record(sculpture)
+  }
+
+  expect score.loops >= 4 and score.rings == 0
+}

@@ -107,3 +107,19 @@ test "a marble that's dropped under the wire, or by an interrupted touch, rolls 
   wait(3s)
   expect marble_at(tab, 4) == xy(230.0, 693.5)
 }
+
+test "choosing a shorter track in the middle of a drag lets go of the old one" {
+  tab = open_page()
+  tab.click("Twin Loops")
+  expect distance_to_wire(tab, valley) > 30.0
+  near_end = drawn_at(tab, "[aria-label='Post 4']") - xy(0.0, 72.0)
+  tab.point_at(stage, near_end.x, near_end.y)
+  tab.pointer_down()
+  expect tab.count(css(".pinch.closed")) == 1
+  tab.press_in("Big Dipper", "enter")
+  tab.point_at(stage, near_end.x, near_end.y + 50.0)
+  wait(200ms)
+  expect tab.count(css(".pinch.closed")) == 0
+  tab.pointer_up()
+  expect distance_to_wire(tab, valley) < 5.0
+}

@@ -25,6 +25,38 @@ pub const classic = Track {
   posts: [25, 46, 118, 133],
 }
 
+const camelback = Track {
+  bends: [
+    // A plunge into the loop.
+    (30.0, 0.0), (90.0, -16.0), (350.0, 0.0), (300.0, 100.0),
+    (140.0, 56.0), (175.0, 170.0), (90.0, 58.0),
+    // A long hill, and a valley beyond it.
+    (310.0, 82.0), (80.0, 0.0), (120.0, -18.0), (120.0, -54.0), (80.0, -12.0),
+    (220.0, 100.0), (90.0, 0.0),
+  ],
+  posts: [22, 94, 108, 138],
+}
+
+const twins = Track {
+  bends: [
+    // A plunge into the first loop.
+    (30.0, 0.0), (80.0, -18.0), (350.0, 0.0), (320.0, 104.0),
+    (90.0, 58.0), (165.0, 170.0), (120.0, 60.0),
+    // The second loop.
+    (290.0, 76.0), (70.0, 60.0), (155.0, 170.0), (70.0, 54.0),
+    // A valley, a hill and the climb to the end.
+    (270.0, 78.0), (80.0, 0.0), (170.0, -56.0), (100.0, 70.0), (90.0, 0.0),
+  ],
+  posts: [22, 79, 130, 152],
+}
+
+// The tracks that a person can choose from.
+pub table Shape | title: Str   | track: Track {
+  classic       | "Big Dipper" | classic
+  camelback     | "Camelback"  | camelback
+  twins         | "Twin Loops" | twins
+}
+
 pub fn Track.nodes(self) -> List<Vector> {
   length = @bends.sum(bend => bend.0)
   var nodes: List<Vector> = [first_node]
