@@ -43,9 +43,21 @@ h1 { color: var(--brass); font-size: 1.75rem; font-weight: 500; }
 .controls { display: flex; flex-wrap: wrap; gap: 0.5rem 1rem; justify-content: space-between; }
 .controls .row { --gap: 0.375rem; }
 
-@media (width < 40rem) {
+.controls > .row > [aria-pressed="true"] { color: var(--brass); }
+.turn-hint { display: none; font-size: 0.8125rem; text-align: center; }
+
+@media (width < 40rem) and (orientation: portrait) {
+  .turn-hint { display: block; }
+  #stage text { font-size: 34px; }
   main { padding-inline: 0.5rem; }
   h1 { font-size: 1.5rem; }
   .frame { margin-inline: -0.5rem; border-inline: 0; border-radius: 0; }
-  .controls .row, .controls button { flex-grow: 1; }
+  .controls > *, .controls button { flex-grow: 1; }
+}
+
+/* On a phone that's held sideways, the sculpture comes first. */
+@media (height < 32rem) {
+  main { gap: 0.375rem; padding-top: 0.25rem; }
+  .frame { order: -2; justify-self: center; width: min(100%, (100dvh - 3.5rem) * 1440 / 730); }
+  .controls { order: -1; }
 }

@@ -14,6 +14,7 @@ view Page() {
       <Figures/>
     </header>
     <div class="frame"><Stage/></div>
+    <p class="turn-hint muted">"Turn your phone sideways for a bigger sculpture."</p>
     <Controls/>
     <Feats/>
   </main>

@@ -1,4 +1,4 @@
-import test_tabs { css, open_tab, wait }
+import test_tabs { css, open_blank_tab, open_tab, wait }
 import ./plane { distance, xy }
 import ./reading { distance_to_wire, marble_at }
 
@@ -39,4 +39,22 @@ test "in slow motion, a second's travel takes nearly three" {
   tab.click("Start over")
   wait(3s)
   expect distance(marble_at(tab, 0), reached) < 15.0
+}
+
+test "it waits to be started for someone who prefers less motion" {
+  tab = open_blank_tab()
+  tab.set_reduced_motion(true)
+  tab.visit("/")
+  start = marble_at(tab, 0)
+  wait(500ms)
+  expect marble_at(tab, 0) == start and tab.is_visible("Play")
+}
+
+test "the sculpture and the Pump button fit on one screen" {
+  (width, height) = each((390, 750), (844, 390), (1280, 800))
+  tab = open_tab("/")
+  tab.resize(width, height)
+  expect not tab.overflows_horizontally(css("html"))
+  button = tab.bounding_box("Pump")
+  expect button.y + button.height <= F64(height)
 }

@@ -27,10 +27,12 @@ test "Pluck throws the steel marble clear of the wire, even if it's pressed twic
   expect becomes_true(4s, () => distance_to_wire(tab, marble_at(tab, 0)) > 70.0)
 }
 
-test "Play itself pumps until it's turned off, and Start over drops a stroke" {
+test "Play itself sends out half the marbles, and pumps until it's turned off" {
   tab = open_page()
   tab.click("Play itself")
   expect becomes_true(5s, () => tab.count(css(".pinch")) == 1)
+  wait(2s)
+  expect tab.texts(css(".figures div")).has("In the tray 6")
   tab.click("Play itself")
   tab.click("Start over")
   expect not becomes_true(5s, () => tab.count(css(".pinch")) == 1)

@@ -14,6 +14,9 @@ import ./wake { Wakes }
 // A hidden tab gets no frames, so a longer gap than this counts as this.
 const longest_frame = 0.05
 
+const slow_motion = 0.35
+const strokes_to_a_pluck = 6
+
 pub var shape = Shape.classic
 pub var sculpture = Sculpture(@shape.track)
 pub var pointers = Pointers()
@@ -26,6 +29,7 @@ pub var is_automatic = false
 
 // How many marbles have been sent for, and are still waiting their turn in the lift.
 var orders = 0
+var automatic_strokes = 0
 
 pub live procession = Procession.of(@sculpture)
 pub live can_send = @orders < @sculpture.marbles.in_tray()
@@ -37,11 +41,20 @@ task run {
   var owed = 0.0
   loop {
     now = await Window.next_frame()
-    owed += min((now - last_frame) / 1000.0, longest_frame) * (if @is_slow { 0.35 } else { 1.0 })
+    owed += min((now - last_frame) / 1000.0, longest_frame)
+      * (if @is_slow { slow_motion } else { 1.0 })
     last_frame = now
     steps = (owed / step_seconds).floor()
     owed -= steps * step_seconds
     advance(steps.to_int_clamped())
+  }
+}
+
+// A button that's let go in another window is never reported.
+task let_go_on_blur {
+  loop {
+    await Window.wait_for(["blur"])
+    for pointer in @pointers.all() { cancel(pointer) }
   }
 }
 
@@ -64,11 +77,18 @@ fn advance(steps: Int) {
   @wakes.follow(@sculpture, F64(steps) * step_seconds)
 }
 
-// The sculpture keeps half of its marbles in play, and pumps itself, except while someone has hold
-// of it.
+// The sculpture keeps half of its marbles in play, and pumps and plucks itself, except while
+// someone has hold of it.
 fn lend_a_hand() {
   if @sculpture.marbles.in_tray() > marble.count / 2 { @orders = max(@orders, 1) }
-  if @playing is none and not @pointers.is_holding() { @playing = stroke.timely_pump(@sculpture) }
+  if @playing is not none or @pointers.is_holding() { return }
+  timely = stroke.timely_pump(@sculpture) else return
+  @automatic_strokes += 1
+  @playing = if @automatic_strokes % strokes_to_a_pluck == 0 {
+    stroke.pluck(@sculpture)
+  } else {
+    timely
+  }
 }
 
 // A new stroke takes over from the last, so a press counts at the moment when it's made.

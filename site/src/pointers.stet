@@ -85,6 +85,8 @@ pub fn Pointers.step(edit self, edit sculpture: Sculpture) {
   }
 }
 
+pub fn Pointers.all(self) -> List<Int> { @holds.keys() }
+
 pub fn Pointers.is_holding(self) -> Bool { @holds.size > 0 }
 
 pub fn Pointers.grip_of(self, pointer: Int) -> Grip? {
@@ -92,5 +94,5 @@ pub fn Pointers.grip_of(self, pointer: Int) -> Grip? {
 }
 
 pub fn Pointers.gripped_nodes(self) -> List<Int> {
-  @holds.keys().filter_map(pointer => @grip_of(pointer)?.node)
+  @all().filter_map(pointer => @grip_of(pointer)?.node)
 }

@@ -123,3 +123,13 @@ test "choosing a shorter track in the middle of a drag lets go of the old one" {
   tab.pointer_up()
   expect distance_to_wire(tab, valley) < 5.0
 }
+
+test "going to another window lets go of the wire" {
+  tab = open_page()
+  tab.point_at(stage, valley.x, valley.y)
+  tab.pointer_down()
+  expect tab.count(css(".pinch.closed")) == 1
+  tab.hide()
+  tab.show()
+  expect tab.count(css(".pinch.closed")) == 0
+}
