@@ -16,8 +16,9 @@ const sharpest_turn = 0.9
 
 // There's a stop this many nodes in from each end of the wire, so no marble just rolls off. The
 // far one is the bell.
-pub const stop_inset = 1.0
+const stop_inset = 1.0
 const stop_bounce = 0.5
+const bell_radius = 18.0
 
 const marble_bounce = 0.35
 const softest_clack = 25.0
@@ -71,11 +72,18 @@ pub fn step(edit wire: Wire, places: Places, edit happenings: List<Happening>) -
 
   moves = moves_of(wire, bodies, contacts)
   for body in bodies {
-    if body.has_struck_bell { happenings.push(:rang) }
+    if body.has_struck_bell or flies_into_bell(wire, body) { happenings.push(:rang) }
     if tops_a_loop(wire, body, moves[body.id].along) { happenings.push(:looped(body.id)) }
   }
 
   moves
+}
+
+// The bell swings aside for a tossed marble, so it rings without stopping it.
+fn flies_into_bell(wire: Wire, body: Body) -> Bool {
+  if body.standoff is not none { return false }
+  touching = bell_radius + marble.radius(body.id)
+  plane.distance(body.end(), wire.bell()) < touching <= plane.distance(body.start, wire.bell())
 }
 
 fn tops_a_loop(wire: Wire, body: Body, to: F64) -> Bool {

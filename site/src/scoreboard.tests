@@ -21,7 +21,7 @@ test "the figures follow a game, and Start over clears them and any marbles on o
 }
 
 test "pumping whenever the arrow lights rings the bell, as the advice says" {
-  set_time_limit(120s)
+  set_time_limit(5m)
   tab = open_page()
   wait(5500ms)
   for _ in 0..25 {

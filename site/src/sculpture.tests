@@ -137,3 +137,13 @@ test "a marble that misses the wire bounces off the wall, and returns to the tra
   expect sculpture.run_until(glass, place => place is :floor(roll) and roll.from_x < cabinet.width)
   expect sculpture.run_until(glass, place => place is :tray(_))
 }
+
+test "a marble that's tossed through the bell rings it once" {
+  var sculpture = with_flyer(Wire(track.classic).bell() - xy(80.0, 15.0), xy(600.0, 0.0)), rings = 0
+  for _ in 0..steps_a_second / 5 {
+    sculpture.step()
+    if sculpture.happenings.has(:rang) { rings += 1 }
+  }
+
+  expect rings == 1
+}

@@ -65,7 +65,7 @@ pub view Stage() {
       />
     }
     <wire_view.SpringWire nodes={play.sculpture.wire.nodes}/>
-    <wire_view.Bell nodes={play.sculpture.wire.nodes} rings={play.score.rings}/>
+    <wire_view.Bell middle={play.sculpture.wire.bell()} rings={play.score.rings}/>
     <Marbles/>
     <cabinet_view.Lift/>
     if @hovered is :wire(node) and play.sculpture.wire.nodes.get(node) is some(at) {

@@ -70,6 +70,9 @@ pub fn Wire.is_loop_top(self, node: Int) -> Bool {
   after.x < before.x and here.y < before.y and here.y <= after.y
 }
 
+// The middle of the bell, which stands on the wire's end.
+pub fn Wire.bell(self) -> Vector { @point(@end()) + xy(-12.0, -28.0) }
+
 // Where a post's handle is.
 pub fn Wire.knob(self, post: Int) -> Vector { @relaxed[@posts[post].node] + xy(0.0, knob_drop) }
 

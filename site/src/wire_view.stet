@@ -69,17 +69,15 @@ pub view Reach(y: F64) {
   </g>
 }
 
-// The bell stands on the end of the wire. Its key makes the animation start again at each ring.
-pub view Bell(nodes: [Vector], rings: Int) {
-  live tip = curve.point(nodes, curve.end(nodes))
-
+// The key makes the animation start again at each ring.
+pub view Bell(middle: Vector, rings: Int) {
   <linearGradient id="bell-metal">
     <stop offset="0" stop-color="#b9852c"/>
     <stop offset="0.36" stop-color="#fff1bf"/>
     <stop offset="0.6" stop-color="#dba640"/>
     <stop offset="1" stop-color="#7d5a1c"/>
   </linearGradient>
-  <g class="bell" transform={svg.translate(@tip + xy(-12.0, -8.0))}>
+  <g class="bell" transform={svg.translate(middle + xy(0.0, 20.0))}>
     <path class="bracket" d="M 14 8 C 46 -22 30 -66 0 -46"/>
     <g key={rings} class.ringing={rings > 0}>
       <circle cy="-18" r="30"/>
