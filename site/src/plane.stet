@@ -1,4 +1,4 @@
-// Points and velocities in the picture, where y points down. A unit of length is a millimeter.
+// Points and velocities in the picture, where y points down.
 import vectors { Vec2 }
 
 pub type Vector = Vec2<F64>

@@ -48,9 +48,11 @@ spec fn leaves_only_if_pulled(before: Place, move: Move, after: Place) -> Bool {
   }
 }
 
-// A marble that has come down to the floor doesn't stay in the air, so it can't fall through.
+// A flight ends only on the wire or the floor, and never goes on below the floor's lowest point.
 spec fn is_caught(before: Place, after: Place) -> Bool {
-  if before is :air(_) and after is :air(flight) { flight.position.y < cabinet.drain.y }
+  if before is :air(_) {
+    after is :wire(_) | :floor(_) or (after is :air(flight) and flight.position.y < cabinet.drain.y)
+  }
 }
 
 // A marble on the floor counts down its steps, and is in the tray after the last.
