@@ -30,7 +30,7 @@ The sag, the hollow, pumping, plucking, the score and all that's drawn are only 
 
 ## What the brief left open
 
-- The wire has a stop at each end, so a marble can't leave just by rolling off. It falls to the floor only if it's tossed past an end, or dropped where there's no wire below it.
+- The wire has a stop at each end, so a marble can't leave just by rolling off. It falls to the floor if it's tossed past an end, or dropped where there's no wire below it.
 - The picture is flat, but a loop's two strands pass one behind the other. So marbles on different strands don't collide, and a tossed marble goes past the wire's underside. One that lands there can overlap another for a moment.
 - The wire is springy enough that marbles make many hops too small to see. Each is a real departure. The score counts a marble as tossed only when it's well clear, however it got there.
 - The wire always springs back to its curls, and a hand or a post moves it only so far. Gravity is gentle, to leave time to act.

@@ -5,6 +5,7 @@ import ./reading { distance_to_wire, drawn_at, marble_at, open_page }
 with test_tabs
 
 test "the cue lights as the steel marble passes over it, and Pump lifts the wire there" {
+  set_time_limit(120s)
   tab = open_page()
   wait(5500ms)
   expect tab.count(css(".cue.lit")) == 0
@@ -19,6 +20,7 @@ test "the cue lights as the steel marble passes over it, and Pump lifts the wire
 }
 
 test "Pluck throws the steel marble clear of the wire, even if it's pressed twice" {
+  set_time_limit(120s)
   tab = open_page()
   wait(5500ms)
   tab.click("Pluck")

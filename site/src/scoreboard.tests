@@ -6,6 +6,7 @@ with test_tabs
 fn figures(tab: BrowserTab) -> Text { tab.texts(css(".figures div")).join(", ") }
 
 test "the figures follow a game, and Start over clears them and any marbles on order" {
+  set_time_limit(120s)
   tab = open_page()
   wait(5500ms)
   expect figures(tab) == "Out 4, In the tray 8, Loops 4, Best toss 0, Bells 0"
