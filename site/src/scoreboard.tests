@@ -1,9 +1,11 @@
 import test_tabs { BrowserTab, becomes_true, css, wait }
-import ./reading { drawn_at, marble_at, open_page }
+import ./reading { distance_to_wire, drawn_at, marble_at, open_page }
 
 with test_tabs
 
 fn figures(tab: BrowserTab) -> Text { tab.texts(css(".figures div")).join(", ") }
+
+fn crowd(tab: BrowserTab) -> Text { tab.texts(css(".feats small"))[3] }
 
 test "the figures follow a game, and Start over clears them and any marbles on order" {
   set_time_limit(120s)
@@ -41,4 +43,45 @@ test "the dashed line stays near the height that the marbles fell from, as they 
   wait(2800ms)
   expect marble_at(tab, 0).y > 300.0
   expect 90.0 < drawn_at(tab, ".reach").y < 150.0
+}
+
+test "sending all twelve does the feat, though they end in a heap, until the game starts over" {
+  set_time_limit(10m)
+  tab = open_page()
+  if each(false, true) { tab.click("Camelback") }
+  for _ in 0..8 { tab.click("Send a marble") }
+  wait(60s)
+  expect figures(tab).starts_with("Out 12, In the tray 0,")
+  expect crowd(tab) == "12 of 12"
+  expect tab.texts(css(".done h2")).has("Put all twelve on 12 of 12")
+  tab.click("Pluck")
+  expect not becomes_true(2s, () => crowd(tab) != "12 of 12")
+  tab.click("Start over")
+  wait(1s)
+  expect crowd(tab) == "4 of 12"
+}
+
+test "a marble that's held against the wire isn't on until it's let go" {
+  set_time_limit(120s)
+  tab = open_page()
+  wait(1s)
+  tab.finger_down(css("#stage"), 44.0, 693.5)
+  tab.finger_move(css("#stage"), 1012.0, 526.0)
+  wait(5s)
+  expect distance_to_wire(tab, marble_at(tab, 4)) < 20.0
+  expect crowd(tab) == "4 of 12"
+  tab.finger_up()
+  expect becomes_true(2s, () => crowd(tab) == "5 of 12")
+}
+
+test "a marble that's dropped under the wire is never on, all the way back to the tray" {
+  set_time_limit(120s)
+  tab = open_page()
+  wait(1s)
+  tab.finger_down(css("#stage"), 44.0, 693.5)
+  tab.finger_move(css("#stage"), 1012.0, 600.0)
+  tab.finger_up()
+  expect figures(tab).starts_with("Out 5,")
+  expect not becomes_true(4s, () => crowd(tab) != "4 of 12")
+  expect figures(tab).starts_with("Out 4, In the tray 8,")
 }
