@@ -1,16 +1,23 @@
+import random
 import ./place { steps_a_second }
-import ./sculpture { with_riders }
-import ./track
+import ./plane { xy }
+import ./sculpture { run, with_riders }
+import ./track { Shape }
 
-// The score after one glass marble has set off from `along`.
-fn score_of(along: F64, speed: F64, seconds: Int) -> Score {
-  var sculpture = with_riders(track.classic, [(1, along, speed)]), score = Score {}
+// What's scored in the next few seconds alone.
+fn watch(take sculpture: Sculpture, seconds: Int) -> Score {
+  var score = Score {}
   for _ in 0..seconds * steps_a_second {
     sculpture.step()
     score.record(sculpture)
   }
 
   score
+}
+
+// The score after one glass marble has set off from `along`.
+fn score_of(along: F64, speed: F64, seconds: Int) -> Score {
+  watch(with_riders(track.classic, [(1, along, speed)]), seconds)
 }
 
 test "a loop counts once in either direction, and not if the marble falls short" {
@@ -27,11 +34,47 @@ test "the bell rings once for a marble that reaches it, and not for one that tur
 expect Score { loops: 70 }.progress(:loops) == 50
 
 test "on every track the first four marbles loop by themselves, but none reaches the bell" {
-  var sculpture = Sculpture(each(track.Shape.all).track), score = Score {}
-  for _ in 0..15 * steps_a_second {
-    sculpture.step()
-    score.record(sculpture)
+  score = watch(Sculpture(each(Shape.all).track), 15)
+  expect score.loops >= 4 and score.rings == 0
+}
+
+// All twelve are dropped on the wire near `x`, in any order, and left to settle.
+fn poured(shape: Shape, x: F64, seed: u64) -> Sculpture {
+  var rng = random.new(seed), sculpture = with_riders(shape.track, [])
+  heights = sculpture.wire.nodes.filter(node => node.x.is_near(x, 10.0)).map(node => node.y)
+  top = heights.min() else panic("there's no wire there")
+  var order = List.filled_by(marble.count, id => id)
+  rng.shuffle(edit order)
+  for id in order {
+    sculpture.carry(id, xy(x - 20.0 + rng.float() * 40.0, top - 90.0))
+    sculpture.marbles.drop(id)
+    run(edit sculpture, 0.4)
   }
 
-  expect score.loops >= 4 and score.rings == 0
+  var calm_steps = 0
+  for _ in 0..120 * steps_a_second {
+    sculpture.step()
+    is_calm = sculpture.marbles.places.all(place => (place.velocity()?.length() else 0.0) < 30.0)
+    calm_steps = if is_calm { calm_steps + 1 } else { 0 }
+    if calm_steps == steps_a_second { break }
+  }
+
+  sculpture
+}
+
+type OverWire = Int where 100 <= it <= 1300
+
+test "wherever marbles settle, all that are out are on" (shape: Shape, x: OverWire, seed: u64) {
+  set_time_limit(10m)
+  sculpture = poured(shape, F64(x), seed)
+  expect watch(sculpture, 2).progress(:crowd) == marble.count - sculpture.marbles.in_tray()
+}
+
+test "the top of a tall heap is on and not tossed, though it's as high as a toss" {
+  sculpture = poured(:classic, 1020.0, 4)
+  expect sculpture.marbles.places.any(
+    place => place is :air(top) and distance(top.position, sculpture.wire.point(top.near)) > 58.0
+  )
+  score = watch(sculpture, 2)
+  expect (score.progress(:crowd), score.best_toss) == (12, 0)
 }
