@@ -1,30 +1,17 @@
 // What has been achieved since the sculpture was set going.
 import ./marble
-import ./plane { distance }
 import ./sculpture { Sculpture }
+import ./standing { Standing }
 
-// A marble has been tossed once there's this much air between it and the wire.
-const toss_height = 40.0
-
-pub data Score { loops: Int = 0, rings: Int = 0, best_toss: Int = 0, most_riding: Int = 0 }
+pub data Score { loops: Int = 0, rings: Int = 0, best_toss: Int = 0, most_on: Int = 0 }
 
 // Adds what happened in the sculpture's latest step.
 pub fn Score.record(edit self, sculpture: Sculpture) {
   @loops += sculpture.happenings.count(happening => happening is :looped(_))
   @rings += sculpture.happenings.count(happening => happening is :rang)
-  @best_toss = max(@best_toss, tossed(sculpture))
-  @most_riding = max(@most_riding, sculpture.marbles.places.count(place => place is :wire(_)))
-}
-
-fn tossed(sculpture: Sculpture) -> Int {
-  var count = 0
-  for id in 0..marble.count {
-    :air(flight) = sculpture.marbles.places[id] else continue
-    clearance = distance(flight.position, sculpture.wire.point(flight.near)) - marble.radius(id)
-    if clearance > toss_height { count += 1 }
-  }
-
-  count
+  standings = List.filled_by(marble.count, id => Standing.of(sculpture, id))
+  @best_toss = max(@best_toss, standings.count(standing => standing == :tossed))
+  @most_on = max(@most_on, standings.count(standing => standing == :on))
 }
 
 pub table Feat | title: Str          | target: Int {
@@ -39,7 +26,7 @@ pub fn Score.progress(self, feat: Feat) -> Int {
     :bell => @rings
     :toss => @best_toss
     :loops => @loops
-    :crowd => @most_riding
+    :crowd => @most_on
   }
 
   min(so_far, feat.target)

@@ -1,6 +1,6 @@
 import random
 import ./place { steps_a_second }
-import ./plane { xy }
+import ./plane { distance, xy }
 import ./sculpture { run, with_riders }
 import ./track { Shape }
 
