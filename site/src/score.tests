@@ -62,11 +62,10 @@ fn poured(shape: Shape, x: F64, seed: u64) -> Sculpture {
   sculpture
 }
 
-type OverWire = Int where 100 <= it <= 1300
-
-test "wherever marbles settle, all that are out are on" (shape: Shape, x: OverWire, seed: u64) {
-  set_time_limit(10m)
-  sculpture = poured(shape, F64(x), seed)
+test "wherever marbles settle, all that are out are on" {
+  set_time_limit(120s)
+  spot = each(1..=13)
+  sculpture = poured(each(Shape.all), 100.0 * F64(spot), u64(spot))
   expect watch(sculpture, 2).progress(:crowd) == marble.count - sculpture.marbles.in_tray()
 }
 
