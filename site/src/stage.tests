@@ -1,4 +1,4 @@
-import test_tabs { css, wait }
+import test_tabs { BrowserTab, css, wait }
 import ./plane { distance }
 import ./reading { distance_to_wire, drawn_at, marble_at, open_page }
 
@@ -132,4 +132,19 @@ test "going to another window lets go of the wire" {
   tab.hide()
   tab.show()
   expect tab.count(css(".pinch.closed")) == 0
+}
+
+const tray_hint = "← Drag a marble out of the tray, and drop it anywhere"
+
+fn is_tray_empty(tab: BrowserTab) -> Bool { tab.texts(css(".figures div")).has("In the tray 0") }
+
+test "the tray's hint goes with its last marble, and Start over brings it back" {
+  set_time_limit(120s)
+  tab = open_page()
+  for _ in 0..8 { tab.click("Send a marble") }
+  wait(4s)
+  expect is_tray_empty(tab) and not tab.is_visible(tray_hint)
+  tab.click("Start over")
+  wait(1s)
+  expect tab.is_visible(tray_hint)
 }
