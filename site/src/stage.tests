@@ -1,4 +1,4 @@
-import test_tabs { BrowserTab, css, wait }
+import test_tabs { BrowserTab, becomes_true, css, wait }
 import ./plane { distance }
 import ./reading { distance_to_wire, drawn_at, marble_at, open_page }
 
@@ -147,4 +147,21 @@ test "the tray's hint goes with its last marble, and Start over brings it back" 
   tab.click("Start over")
   wait(1s)
   expect tab.is_visible(tray_hint)
+}
+
+type Exit = sent | held | put_back | dropped_on_floor | dropped_on_wire
+
+test "however the last marble comes and goes, the hint shows just while it's in the tray" {
+  set_time_limit(120s)
+  tab = open_page()
+  for _ in 0..7 { tab.click("Send a marble") }
+  wait(3s)
+  expect tab.is_visible(tray_hint)
+  exit = each(Exit.all)
+  if exit == :sent { tab.click("Send a marble") } else { tab.finger_down(stage, 44.0, 693.5) }
+  if exit == :dropped_on_floor { tab.finger_move(stage, 420.0, 560.0) }
+  if exit == :dropped_on_wire { tab.finger_move(stage, valley.x, valley.y) }
+  if exit is not :sent | :held { tab.finger_up() }
+  expect not becomes_true(2s, () => tab.is_visible(tray_hint) == is_tray_empty(tab))
+  expect tab.is_visible(tray_hint) == (exit is :put_back | :dropped_on_floor)
 }
