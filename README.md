@@ -12,7 +12,7 @@ It's a page of HTML and SVG, written in Stet. Stet's pages are experimental, and
 
 - **Drag the wire** anywhere. Lift a valley as marbles sweep through it, and they speed up. Pull it down and let go, and they're tossed. A tap flicks it, and two fingers squeeze a loop.
 - **Drag a post's knob,** or give it the focus and use the arrow keys.
-- **Drag a marble** out of the tray and drop it, or press **Send a marble** (D) for the lift.
+- **Drag a marble** out of the tray and drop it, or press **Send a marble** (D) for the lift. A hint points to the tray while there's a marble in it.
 - **Pump** (A) and **Pluck** (S) pull for you, under the heaviest group of marbles. An arrow lights when it's time to pump, and a dashed line shows roughly how high that group could climb. If they've stalled, Pump rocks them sideways.
 - **Play itself** sends, pumps and plucks, and **Slow** gives you more time. There are three tracks. Choosing one starts over, and nothing is saved.
 

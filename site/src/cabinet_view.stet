@@ -44,6 +44,9 @@ pub view Plinth() {
   }
   <path class="edging" d={floor}/>
   <path class="tray" d={tray}/>
+}
+
+pub view TrayHint() {
   <text class="engraving" x={drain.x + 40.0} y={gate.y - 14.0}>
     "← Drag a marble out of the tray, and drop it anywhere"
   </text>

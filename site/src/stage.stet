@@ -58,6 +58,7 @@ pub view Stage() {
     if play.wakes.reach is some(y) { <wire_view.Reach y={y}/> }
     <Posts/>
     <cabinet_view.Plinth/>
+    if play.sculpture.marbles.in_tray() > 0 { <cabinet_view.TrayHint/> }
     if play.procession is some(procession) {
       <wire_view.Cue
         under={play.sculpture.wire.relaxed[procession.valley]}
