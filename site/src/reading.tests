@@ -1,5 +1,6 @@
 // Helpers that read the drawing back, for the page's tests.
-import test_tabs { BrowserTab, css, open_tab }
+import test_tabs { BoundingBox, BrowserTab, css, open_tab }
+import ./cabinet
 import ./plane { Vector, distance, xy }
 
 // Fewer frames make a test quicker, and the sculpture takes the same steps.
@@ -22,8 +23,37 @@ pub fn drawn_at(tab: BrowserTab, selector: Str) -> Vector {
 
 pub fn marble_at(tab: BrowserTab, id: Int) -> Vector { drawn_at(tab, "#marble-{id}") }
 
-pub fn distance_to_wire(tab: BrowserTab, from: Vector) -> F64 {
+fn wire_points(tab: BrowserTab) -> List<Vector> {
   points = tab.attribute(css(".wire"), "points") else panic("the wire has no points")
-  distances = points.split(' ').list().map(point => distance(parse_point(point), from))
-  distances.min() else panic("the wire is empty")
+  points.split(' ').list().map(point => parse_point(point))
+}
+
+pub fn distance_to_wire(tab: BrowserTab, from: Vector) -> F64 {
+  wire_points(tab).map(point => distance(point, from)).min() else panic("the wire is empty")
+}
+
+fn grown(box: BoundingBox, margin: F64) -> BoundingBox {
+  (width, height) = (box.width + 2.0 * margin, box.height + 2.0 * margin)
+  BoundingBox { x: box.x - margin, y: box.y - margin, width, height }
+}
+
+// The kinds of thing that cross "They could climb this high", as the browser has laid it out. A box
+// leaves out its shape's stroke, which is all that there is of a rod, so each is grown a little.
+pub fn across_caption(tab: BrowserTab) -> List<Text> {
+  (words, stage) = (tab.bounding_box(css(".reach text")), tab.bounding_box(css("#stage")))
+  scale = stage.width / cabinet.width
+  wire = wire_points(tab).map(at => BoundingBox {
+    x: stage.x + at.x * scale,
+    y: stage.y + at.y * scale,
+    width: 0.0,
+    height: 0.0,
+  })
+
+  var found = List<Text>()
+  for kind in ["wire", "marble", "spring", "knob", "rod", "foot", "dome", "collar"] {
+    boxes = if kind == "wire" { wire } else { tab.bounding_boxes(css(".{kind}")) }
+    if boxes.any(box => grown(box, 4.0 * scale).overlaps(words)) { found.push(kind) }
+  }
+
+  found
 }

@@ -1,5 +1,5 @@
 import test_tabs { BrowserTab, becomes_true, css, wait }
-import ./reading { distance_to_wire, drawn_at, marble_at, open_page }
+import ./reading { across_caption, distance_to_wire, drawn_at, marble_at, open_page }
 
 with test_tabs
 
@@ -54,11 +54,14 @@ test "sending all twelve does the feat, though they end in a heap, until the gam
   expect figures(tab).starts_with("Out 12, In the tray 0,")
   expect crowd(tab) == "12 of 12"
   expect tab.texts(css(".done h2")).has("Put all twelve on 12 of 12")
+  expect across_caption(tab) == []
+  expect not tab.has_text(css("#stage"), "Drag a marble")
   tab.click("Pluck")
   expect not becomes_true(2s, () => crowd(tab) != "12 of 12")
   tab.click("Start over")
   wait(1s)
   expect crowd(tab) == "4 of 12"
+  expect tab.has_text(css("#stage"), "Drag a marble")
 }
 
 test "a marble that's held against the wire isn't on until it's let go" {
