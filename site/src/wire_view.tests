@@ -1,5 +1,5 @@
-import test_tabs { wait }
-import ./reading { across_caption, open_page }
+import test_tabs { becomes_true, css, wait }
+import ./reading { across_caption, drawn_at, open_page }
 import ./track { Shape }
 
 with test_tabs
@@ -10,4 +10,35 @@ test "when the opening four have settled, nothing crosses the dashed line's capt
   tab.click(each(Shape.all).title)
   wait(70s)
   expect across_caption(tab) == []
+}
+
+fn valleys(nodes: [Vector]) -> List<Vector> {
+  var found = List<Vector>()
+  for i in 8..nodes.size - 8 {
+    if nodes[i - 8..i + 8].all(node => node.y <= nodes[i].y) { found.push(nodes[i]) }
+  }
+
+  found
+}
+
+test "whichever valley marbles are heaped in, the caption is clear, on a phone too" {
+  set_time_limit(5m)
+  shape = each(Shape.all)
+  valley = each(valleys(shape.track.nodes()))
+  tab = open_page()
+  tab.click(shape.title)
+  wait(6s)
+  for i in 0..8 {
+    tab.finger_down(css("#stage"), 44.0, 693.5)
+    tab.finger_move(css("#stage"), valley.x + F64(i % 3 - 1) * 20.0, valley.y - 70.0)
+    tab.finger_up()
+    wait(400ms)
+  }
+
+  expect becomes_true(70s, () => drawn_at(tab, ".reach").y.is_near(valley.y, 30.0))
+  wait(3s)
+  for (width, height) in [(1280, 800), (844, 390), (390, 750)] {
+    tab.resize(width, height)
+    expect across_caption(tab) == []
+  }
 }
