@@ -37,6 +37,7 @@ The sag, the hollow, pumping, plucking, the rest of the score and all that's dra
 - The picture is flat, but a loop's two strands pass one behind the other. So marbles on different strands don't collide, and a tossed marble goes past the wire's underside. One that lands there can overlap another for a moment.
 - The wire is springy enough that marbles make many hops too small to see. Each is a real departure. The score counts a marble as tossed only when it's well clear of the wire and isn't on, however it got there. In a low hop it's neither.
 - The wire always springs back to its curls, and a hand or a post moves it only so far. Gravity is gentle, to leave time to act.
+- The dashed line's caption has two spots on each track, one for a high line and one for a low one. They're clear once play settles, if the posts haven't been moved. On an upright phone it takes two lines.
 - Touching the sculpture ends a pause. The page starts paused for anyone who prefers reduced motion.
 
 ## The code

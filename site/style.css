@@ -45,10 +45,16 @@ h1 { color: var(--brass); font-size: 1.75rem; font-weight: 500; }
 
 .controls > .row > [aria-pressed="true"] { color: var(--brass); }
 .turn-hint { display: none; font-size: 0.8125rem; text-align: center; }
+#stage .two-lines { display: none; }
 
 @media (width < 40rem) and (orientation: portrait) {
   .turn-hint { display: block; }
   #stage text { font-size: 34px; }
+
+  /* At that size, the dashed line's caption fits between the posts only on two lines. */
+  #stage .one-line { display: none; }
+  #stage .two-lines { display: inline; }
+
   main { padding-inline: 0.5rem; }
   h1 { font-size: 1.5rem; }
   .frame { margin-inline: -0.5rem; border-inline: 0; border-radius: 0; }

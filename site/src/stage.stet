@@ -55,7 +55,7 @@ pub view Stage() {
     <marble_view.Glazes/>
     <cabinet_view.Backboard/>
     <wire_view.RelaxedShape nodes={play.sculpture.wire.relaxed}/>
-    if play.wakes.reach is some(y) { <wire_view.Reach y={y}/> }
+    if play.wakes.reach is some(y) { <wire_view.Reach shape={play.shape} y={y}/> }
     <Posts/>
     <cabinet_view.Plinth/>
     if play.sculpture.marbles.in_tray() > 0 { <cabinet_view.TrayHint/> }

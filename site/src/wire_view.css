@@ -21,7 +21,7 @@ polyline { fill: none; stroke-linecap: round; stroke-linejoin: round; }
 
 .reach { transition: transform 0.25s linear; }
 .reach path { stroke: #8fe3d6; stroke-dasharray: 10 8; opacity: 0.25; }
-.reach text { fill: #8fc9c2; font: italic 18px var(--font-heading); text-anchor: end; }
+.reach text { fill: #8fc9c2; font: italic 18px var(--font-heading); text-anchor: middle; }
 
 .bracket { fill: none; stroke: #c8922f; stroke-width: 4.5; stroke-linecap: round; }
 .dome { stroke: #7d5a1c; stroke-width: 1.5; transform-origin: 0 -44px; }

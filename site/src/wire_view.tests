@@ -1,6 +1,5 @@
 import test_tabs { becomes_true, css, wait }
 import ./reading { across_caption, drawn_at, open_page }
-import ./track { Shape }
 
 with test_tabs
 
