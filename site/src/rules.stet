@@ -42,14 +42,14 @@ pub spec fn keeps_order(before: Places, after: Places) -> Bool {
 }
 
 // A marble on the wire takes to the air if the wire would have to pull it, and otherwise stays on.
-spec fn leaves_only_if_pulled(before: Place, move: Move, after: Place) -> Bool {
+pub spec fn leaves_only_if_pulled(before: Place, move: Move, after: Place) -> Bool {
   if before is :wire(_) {
     if move.push < 0.0 { after is :air(_) } else { after is :wire(_) }
   }
 }
 
 // A flight ends only on the wire or the floor, and never goes on below the floor's lowest point.
-spec fn is_caught(before: Place, after: Place) -> Bool {
+pub spec fn is_caught(before: Place, after: Place) -> Bool {
   if before is :air(_) {
     after is :wire(_) | :floor(_) or (after is :air(flight) and flight.position.y < cabinet.drain.y)
   }

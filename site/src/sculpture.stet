@@ -6,7 +6,7 @@ import ./marble { Id }
 import ./physics { Happening }
 import ./place { Place, Ride }
 import ./plane { Vector }
-import ./rules { Marbles, Places }
+import ./rules { Marbles, Moves, Places }
 import ./track { Track }
 import ./wire { Wire }
 
@@ -42,11 +42,22 @@ fn row_length(first: Id, last: Id) -> F64 {
   length
 }
 
+// What the physics will propose for the next step. Only claims and tests ask.
+pub fn Sculpture.next_moves(self) -> Moves {
+  var trial = copy @wire, happenings = List<Happening>()
+  physics.step(edit trial, @marbles.places, edit happenings)
+}
+
 pub fn Sculpture.step(edit self) {
-  claim rules.keeps_order(old @marbles.places, @marbles.places)
+  spec before = old @marbles.places
+  spec moves = old @next_moves()
+  claim rules.keeps_order(before, @marbles.places)
   claim every id in 0..marble.count {
-    rules.heads_home(old @marbles.places[id], @marbles.places[id])
+    rules.leaves_only_if_pulled(before[id], moves[id], @marbles.places[id])
   }
+
+  claim every id in 0..marble.count { rules.is_caught(before[id], @marbles.places[id]) }
+  claim every id in 0..marble.count { rules.heads_home(before[id], @marbles.places[id]) }
 
   @happenings.clear()
   @marbles.step(physics.step(edit @wire, @marbles.places, edit @happenings))
