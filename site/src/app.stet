@@ -1,6 +1,13 @@
 import ./controls { Controls }
+import ./play
+import ./rules { Marbles }
 import ./scoreboard { Feats, Figures }
+import ./sculpture { Sculpture }
 import ./stage { Stage }
+
+// Nothing on the page gets round the rules, by making up moves or places for the marbles.
+claim never uses Marbles.step except [Sculpture.step]
+claim never uses Marbles.new except [play.opening]
 
 view Page() {
   <main class="dark" on.keydown={controls.hear_key(event)}>

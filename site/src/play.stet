@@ -18,7 +18,7 @@ const slow_motion = 0.35
 const strokes_to_a_pluck = 6
 
 pub var shape = Shape.classic
-pub var sculpture = Sculpture(@shape.track)
+pub var sculpture = opening(@shape)
 pub var pointers = Pointers()
 pub var playing: Stroke? = none
 pub var score = Score {}
@@ -122,8 +122,10 @@ pub fn choose(chosen: Shape) {
   start_over()
 }
 
+pub fn opening(chosen: Shape) -> Sculpture { Sculpture(chosen.track) }
+
 pub fn start_over() {
-  @sculpture = Sculpture(@shape.track)
+  @sculpture = opening(@shape)
   @pointers = Pointers()
   @playing = none
   @orders = 0

@@ -27,6 +27,8 @@ pub type Moves = [Move; marble.count]
 pub type Places = [Place; marble.count]
 
 pub type Marbles { pub readonly places: Places }
+  // Only a step moves a loose marble. This covers any method that's added later, too.
+  claim every method except [step] { spares_the_loose(old @places, @places) }
 
 pub fn Marbles.new(places: Places) -> Marbles { Marbles { places } }
 
@@ -46,6 +48,37 @@ pub spec fn leaves_only_if_pulled(before: Place, move: Move, after: Place) -> Bo
   if before is :wire(_) {
     if move.push < 0.0 { after is :air(_) } else { after is :wire(_) }
   }
+}
+
+// A marble that stays on keeps its side. It goes where the physics says, or else waits where it is.
+spec fn rolls_or_waits(before: Place, move: Move, after: Place) -> Bool {
+  if before is :wire(was) and after is :wire(now) {
+    identical(now, Ride { side: was.side, along: move.along, velocity: move.velocity })
+      or identical(now, Ride { ..was, velocity: plane.zero })
+  }
+}
+
+// The order isn't kept by holding marbles up for nothing. One goes where the physics says, if
+// that's clear of where each other rider on its side is, and of where that one is going.
+spec fn rolls_if_clear(before: Places, moves: Moves, id: Id, after: Place) -> Bool {
+  if before[id] is :wire(was) and after is :wire(now) {
+    to = moves[id].along
+    is_clear = every other in 0..marble.count {
+      if other != id and before[other] is :wire(ride) and ride.side == was.side {
+        is_beyond(ride.along, was.along, to) and is_beyond(moves[other].along, was.along, to)
+      } else if before[other] is :air(_) and moves[other].push > 0.0 {
+        is_beyond(moves[other].along, was.along, to)
+      }
+    }
+
+    if is_clear {
+      identical(now.along, to) and identical(now.velocity, moves[id].velocity)
+    }
+  }
+}
+
+spec fn is_beyond(spot: F64, from: F64, to: F64) -> Bool {
+  (spot < from and spot < to) or (spot > from and spot > to)
 }
 
 // A flight ends only on the wire or the floor, and never goes on below the floor's lowest point.
@@ -73,10 +106,22 @@ pub fn Marbles.step(edit self, moves: Moves) {
     leaves_only_if_pulled(old @places[id], moves[id], @places[id])
   }
 
+  claim every id in 0..marble.count { rolls_or_waits(old @places[id], moves[id], @places[id]) }
+  claim every id in 0..marble.count { rolls_if_clear(old @places, moves, id, @places[id]) }
   claim every id in 0..marble.count { is_caught(old @places[id], @places[id]) }
   claim every id in 0..marble.count { heads_home(old @places[id], @places[id]) }
 
-  for id in 0..marble.count { @places[id] = @next_place(id, moves[id]) }
+  for id in 0..marble.count {
+    invariant every done in 0..id {
+      if old @places[done] is not :wire(_) and @places[done] is :wire(landed) {
+        old @places[done] is :air(_)
+          and moves[done].push > 0.0
+          and identical(landed.along, moves[done].along)
+      }
+    }
+
+    @places[id] = @next_place(id, moves[id])
+  }
 }
 
 fn Marbles.next_place(self, id: Id, move: Move) -> Place {
