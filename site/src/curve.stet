@@ -55,11 +55,15 @@ pub fn normal(nodes: [Vector], along: F64) -> Vector {
 // Slides from `guess` to the spot that's level with `target`. Since it only looks nearby, it stays
 // on its own strand where a loop crosses itself.
 pub fn foot(nodes: [Vector], target: Vector, guess: F64) -> F64 {
-  var along = guess.clamp(start, end(nodes))
+  var along = guess.clamp(start, end(nodes)), stride = 1.0, last_slide = 0.0
   for _ in 0..12 {
     forward = slope(nodes, along)
     slide = (target - point(nodes, along)).dot(forward) / max(forward.length_squared(), 1.0)
-    along = (along + slide.clamp(-1.0, 1.0)).clamp(start, end(nodes))
+
+    // Outside a sharp bend each slide overshoots, so it has to close in by halves.
+    if slide * last_slide < 0.0 { stride = last_slide.abs() / 2.0 }
+    last_slide = slide.clamp(-stride, stride)
+    along = (along + last_slide).clamp(start, end(nodes))
     if slide.abs() < 1e-4 { break }
   }
 

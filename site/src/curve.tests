@@ -21,3 +21,7 @@ test "foot keeps to its strand, though another is nearer" {
   expect foot(hairpin, xy(35.0, 15.0), 2.0).is_near(3.5, 1e-3)
   expect nearest(hairpin, xy(35.0, 15.0)).is_near(15.5, 1e-3)
 }
+
+test "foot finds the tip of a sharp bend from outside it" {
+  expect foot(hairpin, xy(each(102.0, 108.0, 120.0), 10.0), each(8.8, 9.4, 10.3)).is_near(9.5, 0.01)
+}

@@ -14,6 +14,9 @@ const rounds = 6
 // The cosine of the most that smooth wire turns under a marble in one step.
 const sharpest_turn = 0.9
 
+// The pushes never quite agree, so a marble that ends this near the wire is touching it.
+const seat_slack = 0.25
+
 // There's a stop this many nodes in from each end of the wire, so no marble just rolls off. The
 // far one is the bell.
 const stop_inset = 1.0
@@ -106,9 +109,10 @@ fn find_contact(wire: Wire, body: Body, index: Int) -> Contact? {
   }
 
   // Hands can crumple the wire into a corner, where that normal is no guide. There the marble is
-  // only kept from going further in.
-  apart = (body.start - spot.of(wire.nodes)).dot(normal)
-  Contact { body: index, spot, normal, direction: normal, standoff: min(standoff, apart) }
+  // only kept from going further in, by a push that's straight away from the spot.
+  away = (body.end() - spot.of(wire.nodes)).normalize() else normal
+  apart = (body.start - spot.of(wire.nodes)).dot(away)
+  Contact { body: index, spot, normal: away, direction: away, standoff: min(standoff, apart) }
 }
 
 fn Contact.press(edit self, edit wire: Wire, edit body: Body) {
@@ -178,8 +182,31 @@ fn moves_of(wire: Wire, bodies: [Body], contacts: [Contact]) -> Moves {
   }
 
   for contact in contacts {
-    moves[bodies[contact.body].id].push = contact.needed / step_seconds
+    touching = bodies[contact.body]
+    moves[touching.id].push = contact.needed / step_seconds
+    fit_to_wire(wire, touching, edit moves[touching.id])
   }
 
   moves
+}
+
+// A contact takes the wire to be straight, which a kink isn't. So the wire as it ends the step has
+// the last word on whether staying on would need a pull.
+fn fit_to_wire(wire: Wire, body: Body, edit move: Move) {
+  (radius, foot) = (marble.radius(body.id), wire.point(move.along))
+  has_sunk_in = body.standoff == radius and plane.distance(move.position, foot) < radius
+  if move.push < 0.0 and not has_sunk_in { return }
+  outward = (move.position - foot).normalize() else body.normal
+  if has_sunk_in {
+    (move.push, move.position) = (max(move.push, 0.0), foot + outward * radius)
+  }
+
+  // A kink can turn inside out, and take the side that the marble was on away from it. At either
+  // end of the wire, it's the stop that holds the marble back.
+  if not (curve.start < move.along < wire.end()) { return }
+  seat = foot + curve.normal(wire.nodes, move.along) * (body.side.sign * radius)
+  rise = (seat - move.position).dot(outward)
+  if rise < -seat_slack {
+    move.push = marble.mass(body.id) * rise / (step_seconds * step_seconds)
+  }
 }
