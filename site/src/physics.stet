@@ -27,6 +27,7 @@ const marble_bounce = 0.35
 const softest_clack = 25.0
 const parting_rate = 60.0
 const parting_speed = 140.0
+const deep_overlap = 3.0
 
 // Marbles that are further apart along the wire than this are on different strands.
 const strand_nodes = 12.0
@@ -63,8 +64,12 @@ pub fn step(edit wire: Wire, places: Places, edit happenings: List<Happening>) -
   pairs = close_pairs(bodies)
   for _ in 0..rounds {
     for (a, b) in pairs {
-      speed = collide(edit bodies, a, b)
+      toward = (bodies[b].start - bodies[a].start).normalize() else plane.xy(1.0, 0.0)
+      speed = collide(edit bodies, a, b, toward)
       if speed > softest_clack { happenings.push(:clacked(speed)) }
+      if way_to_part(wire, bodies[a], bodies[b]) is some(way) {
+        _ = collide(edit bodies, a, b, way)
+      }
     }
 
     for edit contact in contacts {
@@ -153,9 +158,17 @@ fn gap_between(a: Body, b: Body) -> F64 {
   plane.distance(a.start, b.start) - marble.radius(a.id) - marble.radius(b.id)
 }
 
-// Returns the speed at which they met.
-fn collide(edit bodies: [Body], a: Int, b: Int) -> F64 {
-  toward = (bodies[b].start - bodies[a].start).normalize() else plane.xy(1.0, 0.0)
+// A marble from a hand or another strand can arrive inside one that's here. Their centers could
+// slide round each other, so they're also parted along the wire, in the order that they're in.
+fn way_to_part(wire: Wire, a: Body, b: Body) -> Vector? {
+  if (a.along - b.along).abs() > 1.0 or a.side != b.side { return none }
+  if a.is_clear_of_wire or b.is_clear_of_wire or gap_between(a, b) > -deep_overlap { return none }
+  forward = curve.tangent(wire.nodes, (a.along + b.along) / 2.0)
+  if a.along <= b.along { forward } else { -forward }
+}
+
+// Pushes b along `toward`, and a the other way. Returns the speed at which they met.
+fn collide(edit bodies: [Body], a: Int, b: Int, toward: Vector) -> F64 {
   closing = (bodies[a].velocity - bodies[b].velocity).dot(toward)
 
   // They may close the gap between them. If they overlap, they have to ease apart.

@@ -5,7 +5,7 @@ import ./cabinet
 import ./curve
 import ./grip { Grip }
 import ./marble { Id }
-import ./place { step_seconds, steps_a_second }
+import ./place { Side, step_seconds, steps_a_second }
 import ./plane { Vector, distance, xy }
 import ./player { Player }
 import ./sculpture { Sculpture }
@@ -15,9 +15,21 @@ import ./wire { Wire }
 
 const longest_move = body.top_speed * step_seconds
 const kink_radius = 25.0
+const sunk_depth = 3.0
+
+// To a player, a marble in a hop that's no higher than this is still running along the wire.
+const low_hop = 8.0
 
 // A marble that's on the wire or in the air. `foot` is the wire's point at `along`.
-data Seen { id: Id, is_riding: Bool, center: Vector, velocity: Vector, along: F64, foot: Vector }
+data Seen {
+  id: Id,
+  is_riding: Bool,
+  side: Side,
+  center: Vector,
+  velocity: Vector,
+  along: F64,
+  foot: Vector,
+}
 
 // What one step did to a marble.
 data Change { was: Seen, now: Seen }
@@ -30,7 +42,9 @@ fn see(sculpture: Sculpture, id: Id) -> Seen? {
   }
 
   (center, foot) = (sculpture.position(id), sculpture.wire.point(along))
-  Seen { id, is_riding, center, velocity, along, foot }
+  height = (center - foot).dot(curve.normal(sculpture.wire.nodes, along))
+  side = if height >= 0.0 { Side.running } else { Side.back }
+  Seen { id, is_riding, side, center, velocity, along, foot }
 }
 
 // It's negative if the marble overlaps the wire.
@@ -42,8 +56,21 @@ fn gap(a: Seen, b: Seen) -> F64 {
   distance(a.center, b.center) - marble.radius(a.id) - marble.radius(b.id)
 }
 
+fn share_a_stretch(a: Seen, b: Seen) -> Bool {
+  (a.along - b.along).abs() < 4.0
+    and a.side == b.side
+    and max(a.clearance(), b.clearance()) <= low_hop
+}
+
+pub data Referee {
+  // How many more times a marble may be stopped dead.
+  stops_left: Int = 0,
+  // For how long each pair of marbles has been sunk into each other.
+  sunk_steps: [[Int; marble.count]; marble.count] = [[0; marble.count]; marble.count],
+}
+
 // Takes a step, and says which rule it broke.
-pub fn refereed_step(edit sculpture: Sculpture) -> Text? {
+pub fn Referee.step(edit self, edit sculpture: Sculpture) -> Text? {
   before = List.filled_by(marble.count, id => see(sculpture, id))
   sculpture.step()
   var changes = List<Change>()
@@ -53,22 +80,65 @@ pub fn refereed_step(edit sculpture: Sculpture) -> Text? {
     }
   }
 
-  for change in changes {
-    if change.fault(changes, sculpture.wire) is some(fault) {
+  for i, change in changes {
+    if change.is_stopped_dead() {
+      @stops_left -= 1
+      if @stops_left < 0 { return "marble {change.now.id} was stopped dead" }
+    } else if change.fault(changes, sculpture.wire) is some(fault) {
       return "marble {change.now.id} {fault}"
+    }
+
+    for other in changes[..i] {
+      if @pair_fault(other, change, sculpture.wire) is some(fault) {
+        return "marbles {other.now.id} and {change.now.id} {fault}"
+      }
     }
   }
 
   none
 }
 
+// A marble can arrive inside another, from a hand or from the other strand of a crossing. Even then
+// it mustn't come out on the other side, and they have to part.
+fn Referee.pair_fault(edit self, a: Change, b: Change, wire: Wire) -> Text? {
+  are_together = share_a_stretch(a.now, b.now)
+  edit sunk = @sunk_steps[a.now.id][b.now.id]
+  sunk = if are_together and gap(a.now, b.now) < -sunk_depth { sunk + 1 } else { 0 }
+  if sunk > steps_a_second / 4 { return "have merged" }
+  stayed_together =
+    are_together and share_a_stretch(a.was, b.was) and a.keeps_its_spot() and b.keeps_its_spot()
+  if stayed_together and have_swapped(a, b, wire) {
+    return "swapped with their centers {distance(a.now.center, b.now.center)} apart"
+  }
+
+  none
+}
+
+// It doesn't count if the marbles kept their places, and it was the wire that turned under them.
+fn have_swapped(a: Change, b: Change, wire: Wire) -> Bool {
+  if (a.was.along < b.was.along) == (a.now.along < b.now.along) { return false }
+  forward = curve.tangent(wire.nodes, a.now.along)
+  (b.was.center - a.was.center).dot(forward) * (b.now.center - a.now.center).dot(forward) < 0.0
+}
+
 fn Change.fault(self, all: [Change], wire: Wire) -> Text? {
-  if @is_stopped_dead() { return "was stopped dead" }
   if @was.is_riding and not @now.is_riding and @now.clearance() < -1e-6 {
     return "left the wire while overlapping it by {-@now.clearance()}"
   }
 
-  if not is_made_of(@kick(), @pushes(all, wire)) { return "was pulled" }
+  was_running = @was.side == :running
+    and -1e-6 < @was.clearance() <= low_hop
+    and curve.start < @was.along < wire.end()
+  if was_running and (@now.along - @was.along).abs() > 12.0 and not is_kinked(wire, @was.along) {
+    return "changed strand in a low hop"
+  }
+
+  // There's no telling which way a marble pushes one that's inside it.
+  neighbors = all
+    .map(other => other.was)
+    .filter(other => other.id != @was.id and gap(@was, other) < 2.0 * longest_move)
+  is_inside_one = neighbors.any(other => gap(@was, other) < -sunk_depth)
+  if not is_inside_one and not is_made_of(@kick(), @pushes(neighbors, wire)) { return "was pulled" }
 
   // A marble goes where its velocity takes it, unless a stop carries it or it's eased out of the
   // wire.
@@ -91,13 +161,9 @@ fn Change.kick(self) -> Vector {
 }
 
 // The ways in which the things that it touches can push it.
-fn Change.pushes(self, all: [Change], wire: Wire) -> List<Vector> {
+fn Change.pushes(self, neighbors: [Seen], wire: Wire) -> List<Vector> {
   var ways = @pushes_of(wire)
-  for other in all {
-    if other.was.id != @was.id and gap(@was, other.was) < 2.0 * longest_move {
-      ways.push(@was.away_from(other.was.center))
-    }
-  }
+  for other in neighbors { ways.push(@was.away_from(other.center)) }
 
   // A stop swings with the wire's end, so it's only roughly known which way it faces.
   if @is_at_a_stop(wire) {
@@ -119,7 +185,7 @@ fn Change.pushes_of(self, wire: Wire) -> List<Vector> {
   is_smooth = not is_kinked(wire, @now.along)
   if is_smooth and not @now.is_riding { return [] }
   var ways: List<Vector> = [@now.away_from(@now.foot)]
-  if @was.is_riding or @keeps_its_spot() { ways.push(@was.away_from(@was.foot)) }
+  if @was.clearance() <= low_hop or @keeps_its_spot() { ways.push(@was.away_from(@was.foot)) }
   if is_smooth and @keeps_its_spot() { return ways }
   for i in -80..=80 {
     at = wire.point((@now.along + F64(i) / 20.0).clamp(curve.start, wire.end()))
@@ -169,11 +235,12 @@ test is_made_of {
   xy(-1.0, -2.0), [xy(0.0, 1.0), xy(1.0, 0.0)] => false
 }
 
-pub fn drawn_game(shape: Shape, seed: Int) -> Text? {
+pub fn drawn_game(shape: Shape, seed: Int, dead_stops: Int = 0) -> Text? {
   var sculpture = Sculpture(shape.track), player = Player(seed)
+  var referee = Referee { stops_left: dead_stops }
   for step in 0..20 * steps_a_second {
     player.step(edit sculpture)
-    if refereed_step(edit sculpture) is some(fault) { return "in step {step}, {fault}" }
+    if referee.step(edit sculpture) is some(fault) { return "in step {step}, {fault}" }
   }
 
   none
@@ -184,29 +251,36 @@ test "no rule is broken in a drawn game" {
   expect drawn_game(each(Shape.all), each(0..30)) is none
 }
 
-// A search found these. In the first two a marble was stopped dead, and in the third one jumped
-// by 49. In the others, the wire's end whips about with a marble against its stop.
+// A wider search found these. A change to the physics makes them into other games.
+const roughest_games: List<(Shape, Int)> = [
+  // Marbles were stopped dead, or jumped.
+  (:classic, 129), (:twins, 73), (:twins, 50),
+  // The wire's end whips about with a marble against its stop.
+  (:classic, 208), (:twins, 155),
+  // The wire turns under two marbles that overlap.
+  (:classic, 442), (:twins, 57),
+]
+
 test "no rule is broken in the roughest games" {
   set_time_limit(120s)
-  (shape, seed) = each(
-    (Shape.classic, 129),
-    (Shape.twins, 73),
-    (Shape.twins, 50),
-    (Shape.classic, 208),
-    (Shape.twins, 155),
-  )
+  (shape, seed) = each(roughest_games)
   expect drawn_game(shape, seed) is none
+}
+
+// It's the only such game in 1,800.
+test "marbles that a kink squeezes together are stopped dead for no more than a moment" {
+  expect drawn_game(:camelback, 273, dead_stops: 5) is none
 }
 
 test "no rule is broken by a pluck while a hand holds the wire up" {
   set_time_limit(120s)
-  var sculpture = Sculpture(Shape.twins.track), pluck: Stroke? = none
+  var sculpture = Sculpture(Shape.twins.track), pluck: Stroke? = none, referee = Referee {}
   var hand = Grip { ..Grip(sculpture.wire, 10 * each(4..=13)), goal: xy(0.0, -grip.longest_pull) }
   pressed_at = each(2..=7) * steps_a_second
   for step in 0..pressed_at + 3 * steps_a_second {
     if step == pressed_at { pluck = stroke.pluck(sculpture) }
     if edit pluck is some(playing) and not playing.step(edit sculpture) { pluck = none }
     hand.step(edit sculpture.wire)
-    expect refereed_step(edit sculpture) is none
+    expect referee.step(edit sculpture) is none
   }
 }

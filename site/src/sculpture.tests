@@ -126,6 +126,19 @@ test "a marble that's thrown in under the loop's crossing isn't squeezed through
   expect not sculpture.run_until(glass, place => place is :floor(_))
 }
 
+// It's as if the glass one had just come over from the other strand of a crossing.
+test "a marble that arrives inside another doesn't go on through it" {
+  way = each(1.0, -1.0)
+  alone = with_riders(level, [(steel, 40.0, 0.0)])
+  var places = copy alone.marbles.places
+  position = alone.position(steel) + xy(-way * each(0.5, 2.0), each(-6.0, 5.0))
+  near = curve.nearest(alone.wire.nodes, position)
+  places[glass] = :air(Flight { position, velocity: xy(way * each(150.0, 600.0), 0.0), near })
+  var sculpture = Sculpture(level, places: places)
+  run(edit sculpture, 0.5)
+  expect (sculpture.position(steel).x - sculpture.position(glass).x) * way > 25.0
+}
+
 test "the fastest marble can't go through the wire" {
   var sculpture = with_flyer(xy(1060.0, 100.0), xy(0.0, 1e6))
   expect sculpture.run_until(glass, place => place is not :air(_))
