@@ -33,6 +33,10 @@ pub fn Player.step(edit self, edit sculpture: Sculpture) {
   @hands.step(edit sculpture)
 }
 
+pub fn Player.walk_away(edit self, edit sculpture: Sculpture) {
+  for finger in 0..fingers { @let_go(edit sculpture, finger) }
+}
+
 fn Player.act(edit self, edit sculpture: Sculpture) {
   finger = @rng.below(fingers)
   anywhere = xy(@rng.float() * cabinet.width, @rng.float() * cabinet.height)

@@ -1,0 +1,82 @@
+// Every loose marble ends up on, or back in the tray. Its flight needn't end, since to the physics
+// a marble that lies on a heap is in the air.
+import ./cabinet
+import ./marble
+import ./place { steps_a_second }
+import ./plane { xy }
+import ./player { Player }
+import ./sculpture { Sculpture, run, with_riders }
+import ./standing { Standing }
+import ./track { Shape }
+
+fn strays(sculpture: Sculpture) -> List<Int> {
+  List
+    .filled_by(marble.count, id => id)
+    .filter(
+      id => sculpture.marbles.places[id] is not :tray(_) and Standing.of(sculpture, id) != :on
+    )
+}
+
+// Marbles that are rolling make small hops, so this waits for a moment when none is astray.
+fn strays_after(edit sculpture: Sculpture, at_most_seconds: Int) -> List<Int> {
+  for _ in 0..at_most_seconds * steps_a_second {
+    if strays(sculpture).is_empty() { break }
+    sculpture.step()
+  }
+
+  strays(sculpture)
+}
+
+fn after_a_game(shape: Shape, seed: Int) -> Sculpture {
+  var sculpture = Sculpture(shape.track), player = Player(seed)
+  for _ in 0..30 * steps_a_second {
+    player.step(edit sculpture)
+    sculpture.step()
+  }
+
+  player.walk_away(edit sculpture)
+  sculpture
+}
+
+test "soon after any game every marble is on or in the tray, and still is a minute later" {
+  set_time_limit(120s)
+  var sculpture = after_a_game(each(Shape.all), each(0..8))
+  expect strays_after(edit sculpture, 15) == []
+  run(edit sculpture, 60.0)
+  expect strays_after(edit sculpture, 1) == []
+}
+
+test "a marble that's let go anywhere, even outside the cabinet, ends up on or in the tray" {
+  set_time_limit(120s)
+  (shape, id) = (each(Shape.all), each(0, 1))
+  for x in -40..=1480 by 40 {
+    for y in -40..=760 by 80 {
+      var sculpture = with_riders(shape.track, [])
+      sculpture.carry(id, xy(F64(x), F64(y)))
+      sculpture.marbles.drop(id)
+      expect (x, y, strays_after(edit sculpture, 5)) == (x, y, [])
+    }
+  }
+}
+
+test "marbles that have come back to the tray can all be sent out again" {
+  var sculpture = with_riders(each(Shape.all).track, [])
+  to = each(xy(700.0, 620.0), cabinet.gate, cabinet.drain)
+  for id in 0..marble.count {
+    sculpture.carry(id, to)
+    sculpture.marbles.drop(id)
+  }
+
+  run(edit sculpture, 4.0)
+  expect sculpture.marbles.in_tray() == 12
+  var have_ridden = Set<Int>()
+  for _ in 0..8 * steps_a_second {
+    _ = sculpture.marbles.send()
+    sculpture.step()
+    for id, here in sculpture.marbles.places {
+      if here is :wire(_) { _ = have_ridden.add(id) }
+    }
+  }
+
+  expect have_ridden.size == 12
+}
