@@ -51,7 +51,7 @@ pub spec fn leaves_only_if_pulled(before: Place, move: Move, after: Place) -> Bo
 }
 
 // A marble that stays on keeps its side. It goes where the physics says, or else waits where it is.
-spec fn rolls_or_waits(before: Place, move: Move, after: Place) -> Bool {
+pub spec fn rolls_or_waits(before: Place, move: Move, after: Place) -> Bool {
   if before is :wire(was) and after is :wire(now) {
     identical(now, Ride { side: was.side, along: move.along, velocity: move.velocity })
       or identical(now, Ride { ..was, velocity: plane.zero })
@@ -60,7 +60,7 @@ spec fn rolls_or_waits(before: Place, move: Move, after: Place) -> Bool {
 
 // The order isn't kept by holding marbles up for nothing. One goes where the physics says, if
 // that's clear of where each other rider on its side is, and of where that one is going.
-spec fn rolls_if_clear(before: Places, moves: Moves, id: Id, after: Place) -> Bool {
+pub spec fn rolls_if_clear(before: Places, moves: Moves, id: Id, after: Place) -> Bool {
   if before[id] is :wire(was) and after is :wire(now) {
     to = moves[id].along
     is_clear = every other in 0..marble.count {
@@ -88,6 +88,31 @@ pub spec fn is_caught(before: Place, after: Place) -> Bool {
   }
 }
 
+// A flying marble lands just when the wire pushes it. Otherwise it goes where the physics says,
+// until it reaches the floor.
+pub spec fn flies_until_it_lands(id: Id, before: Place, move: Move, after: Place) -> Bool {
+  if before is :air(_) {
+    if move.push > 0.0 {
+      after is :wire(ride) and ride.side == move.side and identical(ride.along, move.along)
+    } else if move.position.y < cabinet.floor_at(move.position.x) - marble.radius(id) {
+      after is :air(flight) and identical(flight.position, move.position)
+    } else {
+      after is :floor(_)
+    }
+  }
+}
+
+// By itself, no marble leaves the tray or a hand or gets into a hand, and the lift only lets one
+// out at its spout.
+pub spec fn waits_for_a_player(before: Place, after: Place) -> Bool {
+  match before {
+    :tray(_) => after is :tray(_)
+    :hand(_) => identical(after, before)
+    :lift(_) => after is :lift(_) or identical(after, Place.air(out_of_spout))
+    else => after is not :hand(_)
+  }
+}
+
 // A marble on the floor counts down its steps, and is in the tray after the last.
 pub spec fn heads_home(before: Place, after: Place) -> Bool {
   if before is :floor(roll) {
@@ -110,6 +135,10 @@ pub fn Marbles.step(edit self, moves: Moves) {
   claim every id in 0..marble.count { rolls_if_clear(old @places, moves, id, @places[id]) }
   claim every id in 0..marble.count { is_caught(old @places[id], @places[id]) }
   claim every id in 0..marble.count { heads_home(old @places[id], @places[id]) }
+  claim every id in 0..marble.count { waits_for_a_player(old @places[id], @places[id]) }
+  claim every id in 0..marble.count {
+    flies_until_it_lands(id, old @places[id], moves[id], @places[id])
+  }
 
   for id in 0..marble.count {
     invariant every done in 0..id {

@@ -58,6 +58,13 @@ pub fn Sculpture.step(edit self) {
 
   claim every id in 0..marble.count { rules.is_caught(before[id], @marbles.places[id]) }
   claim every id in 0..marble.count { rules.heads_home(before[id], @marbles.places[id]) }
+  claim every id in 0..marble.count {
+    after = @marbles.places[id]
+    rules.rolls_or_waits(before[id], moves[id], after)
+      and rules.rolls_if_clear(before, moves, id, after)
+      and rules.flies_until_it_lands(id, before[id], moves[id], after)
+      and rules.waits_for_a_player(before[id], after)
+  }
 
   @happenings.clear()
   @marbles.step(physics.step(edit @wire, @marbles.places, edit @happenings))
