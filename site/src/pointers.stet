@@ -43,6 +43,15 @@ pub fn target_at(sculpture: Sculpture, at: Vector, reach: F64) -> Target? {
   if away <= reach { target } else { none }
 }
 
+// No marble is left hanging in a hand that no pointer can open.
+spec fn Pointers.can_drop_all(self, sculpture: Sculpture) -> Bool {
+  every id in 0..marble.count {
+    if sculpture.marbles.places[id] is :hand(_) {
+      any _, hold in @holds { hold.held is :marble(held) and held == id }
+    }
+  }
+}
+
 pub fn Pointers.press(
   edit self,
   edit sculpture: Sculpture,
@@ -50,6 +59,8 @@ pub fn Pointers.press(
   at: Vector,
   target: Target,
 ) {
+  claim if old @can_drop_all(sculpture) { @can_drop_all(sculpture) }
+
   if @holds.has(pointer) or @holds.size >= most_pointers { return }
   (held, offset) = match target {
     :wire(node) => (Held.wire(Grip(sculpture.wire, node)), sculpture.wire.offset(node))
@@ -62,6 +73,8 @@ pub fn Pointers.press(
 }
 
 pub fn Pointers.move(edit self, edit sculpture: Sculpture, pointer: Int, to: Vector) {
+  claim if old @can_drop_all(sculpture) { @can_drop_all(sculpture) }
+
   if edit @holds.get(pointer) is some(hold) {
     if distance(to, hold.pressed_at) > tap_wobble { hold.is_tap = false }
     match edit hold.held {
@@ -74,6 +87,9 @@ pub fn Pointers.move(edit self, edit sculpture: Sculpture, pointer: Int, to: Vec
 
 // If it was a tap on the wire, this returns the flick that it gives.
 pub fn Pointers.release(edit self, edit sculpture: Sculpture, pointer: Int) -> Stroke? {
+  claim if old @can_drop_all(sculpture) { @can_drop_all(sculpture) }
+  claim not @holds.has(pointer)
+
   hold = try @holds.swap_remove(pointer)
   if hold.held is :marble(id) { sculpture.marbles.drop(id) }
   if hold.is_tap and hold.held is :wire(grip) { Stroke(:flick, sculpture, grip.node) } else { none }
