@@ -145,6 +145,10 @@ fn Change.fault(self, all: [Change], wire: Wire) -> Text? {
   if @is_at_a_stop(wire) { return none }
   coasted = Seen { ..@now, center: @was.center + @now.velocity * step_seconds }
   if @now.is_riding and coasted.clearance() > 0.3 { return "was put on the wire from a distance" }
+  if @now.is_riding and coasted.clearance() > 1e-7 and is_made_of(@kick(), []) {
+    return "stayed on, though it was falling away"
+  }
+
   eased = max(-coasted.clearance(), 0.0)
   if distance(coasted.center, @now.center) > eased + 4.0 { "jumped" } else { none }
 }
