@@ -18,23 +18,41 @@ It's a page of HTML and SVG, written in Stet. Stet's pages are experimental, and
 
 ## The rules
 
-The physics only proposes moves. [rules.stet](site/src/rules.stet) decides what comes of them, 960 times a second, so its proofs hold whatever the physics says.
+The physics only proposes moves. [rules.stet](site/src/rules.stet) decides what comes of them, 960 times a second, so its proofs hold whatever the physics says. They're proved again for the step that the page calls, with the physics' own answer. The compiler checks that no other code on the page hands the rules a move, or builds a set of marbles other than for the opening.
 
 | Rule | Proved | Only tested |
 |-|-|-|
-| A marble leaves the wire exactly when staying on would need a pull. | A marble on the wire takes to the air if the force that would keep it on is a pull, and otherwise stays on. Sending, carrying and dropping never take one off. | Working out that force. Tests read it back from a marble's own motion, and compare where a marble leaves a hoop with the textbook's answer. |
-| Marbles on the same stretch never swap order without leaving it. | Any two marbles on the same side of the wire are in the same order after a step, if both are still on it. | That they collide, and don't stay overlapped. |
-| Every fallen marble returns to the tray, so the count stays fixed. | Each of the twelve marbles has exactly one place, by its type. A flight ends only on the wire or the floor, and can't go on below the drain. A marble on the floor counts down at most three seconds of steps, and is then in the tray. | That flights do end, and that no marble falls through the wire. |
-| A marble counts as on when the wire carries it, directly or through the marbles that it lies on. | One that's riding the wire is on. One in the tray, the lift or a hand, or on the floor, is neither on nor tossed. No marble is on unless some marble is riding the wire. None is both on and tossed, by its type. | Which marbles lie on which, that all the settled ones count, and adding them up for the feat. |
+| A marble leaves the wire exactly when staying on would need a pull. | A marble on the wire takes to the air if the physics says that staying on needs a pull, and otherwise stays on, on the same side. Of the rules' operations, only a step moves a marble that's on the wire, in the air or on the floor. | Working out that force. The referee reads it back from each marble's motion, and another test compares where a marble leaves a hoop with the textbook's answer. |
+| Marbles on the same stretch never swap order without leaving it. | If one marble is behind another on the same side of the wire, and both are still on it after a step, it's still behind. As a last resort the rules see to that by stopping a marble dead, but never one whose way is clear. | The order across hops too low to notice, that marbles collide and don't stay overlapped, and that the last resort is hardly ever needed. |
+| Every fallen marble returns to the tray, so the count stays fixed. | Each of the twelve marbles has exactly one place, by its type. A flight ends just when the physics says that the wire pushes the marble, or that it has reached the floor. A marble on the floor counts down at most three seconds of steps, and is then in the tray, which it never leaves by itself. No press, drag or release leaves a marble in a hand with no pointer holding it. | That every loose marble ends up on or back in the tray, after a game or a drop anywhere. That none falls through the strand that it comes down on, and that the tray's marbles can all be sent out again. |
+| A marble counts as on when the wire carries it, directly or through the marbles that it lies on. | One that's riding the wire is on. One in the tray, the lift or a hand, or on the floor, is neither on nor tossed. No marble is on unless some marble is riding the wire. None is both on and tossed, by its type. Scoring a step keeps the most that were on, and tossed, at once, and never sets a feat back. With twelve on, that feat reads 12. | Which marbles lie on which, how high a toss is, and that all the settled ones count. |
 
-Marbles can come to rest in a heap, with some not touching the wire. A marble lies on another if it touches it from above, and isn't just glancing off. So the whole heap is on, and its top isn't tossed, however high it is. "Put all twelve on" shows the most that were on at one time, until the game starts over.
+The proofs stop at these values, and cover only calls that return. Indexes are checked at run time. That the page takes and scores each step, passes on each release and draws marbles where they are is only tested.
 
-The sag, the hollow, pumping, plucking, the rest of the score and all that's drawn are only tested. One test has two hands yank at random, and watches every step. No test listens to the sounds.
+Marbles can come to rest in a heap, with some not touching the wire, and to the physics those stay in the air for good. A marble lies on another if it touches it from above, and isn't just glancing off. So the whole heap is on, and its top isn't tossed, however high it is. "Put all twelve on" shows the most that were on at one time, until the game starts over.
+
+The sag, the hollow, pumping, plucking, the rest of the score and all that's drawn are only tested. No test listens to the sounds.
+
+### The referee
+
+[referee.tests](site/src/referee.tests) watches every step of some 150 games, on all three tracks. In most, a drawn player uses the buttons and three fingers at once. It checks that:
+
+- Every force on a marble, beyond falling, is a push from something that it touches. One that leaves the wire got no push from it, and doesn't overlap the spot that it left. One that stays on wasn't falling away.
+- Two marbles that stay within 8 units of the same stretch never pass each other, or overlap by 3 for more than a quarter of a second. A hop that low over the running side never changes strand. A glass marble is 25 across.
+- No marble is stopped dead. In a search of 1,800 games that happened once, for one step, and a test allows that game up to five.
+
+To search further, run `stet eval site/src/referee.tests --for 9m 'drawn_game(:twins, each(30..600))'`.
+
+It doesn't judge the force on a marble that's inside another, and it's lenient at **kinks**, where hands or a pluck bend the wire about as tightly as a marble. The physics has a marble touch one spot of the wire at a time, so at a kink the rules can look broken for a moment:
+
+- A kink can knock a marble off, or onto another strand.
+- A marble in a tight corner can sink into the far wall, and leave its own wall while it does. That happened in 152 of those 1,800 games, which are much rougher than most.
+- A corner can squeeze two marbles into each other. In 3 of the games one of them hopped across the corner, and they came out swapped.
 
 ## What the brief left open
 
 - The wire has a stop at each end, so a marble can't leave just by rolling off. It falls to the floor if it's tossed past an end, or dropped where there's no wire below it.
-- The picture is flat, but a loop's two strands pass one behind the other. So marbles on different strands don't collide, and a tossed marble goes past the wire's underside. One that lands there can overlap another for a moment.
+- The picture is flat, but a loop's two strands pass one behind the other. So marbles on different strands don't collide, and a tossed marble goes past the wire's underside. One that lands there can overlap another for a moment, and they part along the wire, in the order that they're in. Now and then a shaken loop presses a marble on its underside down past the other strand, and that one falls to the floor.
 - The wire is springy enough that marbles make many hops too small to see. Each is a real departure. The score counts a marble as tossed only when it's well clear of the wire and isn't on, however it got there. In a low hop it's neither.
 - The wire always springs back to its curls, and a hand or a post moves it only so far. Gravity is gentle, to leave time to act.
 - The dashed line's caption has two spots on each track, one for a high line and one for a low one. They're clear once play settles, if the posts haven't been moved. On an upright phone it takes two lines.
@@ -51,5 +69,6 @@ It's all in site/src.
 | Hands | `grip`, `pointers`, `stroke`, `procession` |
 | The game | `play`, `score`, `standing`, `wake`, `sound` |
 | The views | `app`, `stage`, `controls`, `scoreboard`, `svg` and the `_view` files |
+| Shared by the tests | `player`, `referee`, `reading` |
 
 Of Stet's own parts, it uses the look, the icons and widgets/shortcuts.
