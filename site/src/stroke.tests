@@ -1,6 +1,7 @@
 import ./body
 import ./marble
 import ./place { steps_a_second }
+import ./plane { distance }
 import ./sculpture { run, with_riders }
 import ./track
 
@@ -80,4 +81,27 @@ test "pumping gets stalled marbles going again" {
 test "there's nothing to pump or pluck on an empty wire" {
   sculpture = with_riders(track.classic, [])
   expect pump(sculpture) is none and pluck(sculpture) is none
+}
+
+// The most that any part of the wire jumps between two frames, until the stroke lets go.
+fn widest_jump(take sculpture: Sculpture, chosen: Stroke?) -> F64 {
+  var stroke = copy (chosen else panic("no stroke was chosen")), widest = 0.0
+  loop {
+    drawn = copy sculpture.wire.nodes
+    for _ in 0..steps_a_second / 60 {
+      if not stroke.step(edit sculpture) { return widest }
+      sculpture.step()
+    }
+
+    for i, node in sculpture.wire.nodes { widest = max(widest, distance(node, drawn[i])) }
+  }
+}
+
+// A pluck draws the wire 92 in all, and takes some forty frames over it.
+const thrashing_jump = 30.0
+
+test "a pluck doesn't thrash the wire when the marbles are on both sides of the loop" {
+  var sculpture = Sculpture(track.classic)
+  run(edit sculpture, 11.5)
+  expect widest_jump(sculpture, pluck(sculpture)) < thrashing_jump
 }
