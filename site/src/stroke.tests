@@ -3,7 +3,7 @@ import ./marble
 import ./place { steps_a_second }
 import ./plane { distance }
 import ./sculpture { run, with_riders }
-import ./track
+import ./track { Shape }
 
 const wide_valley = 105
 
@@ -104,4 +104,25 @@ test "a pluck doesn't thrash the wire when the marbles are on both sides of the 
   var sculpture = Sculpture(track.classic)
   run(edit sculpture, 11.5)
   expect widest_jump(sculpture, pluck(sculpture)) < thrashing_jump
+}
+
+test "no button thrashes the wire, whenever it's pressed, with four marbles out or all of them" {
+  set_time_limit(120s)
+  (shape, is_sending) = (each(Shape.all), each(false, true))
+  var sculpture = Sculpture(shape.track), thrashed = List<(Int, Kind)>()
+  for half_seconds in 1..=24 {
+    for _ in 0..steps_a_second / 2 {
+      if is_sending { _ = sculpture.marbles.send() }
+      sculpture.step()
+    }
+
+    for chosen in [pump(sculpture), pluck(sculpture)] {
+      stroke = chosen else panic("no stroke was chosen")
+      if widest_jump(sculpture, stroke) >= thrashing_jump {
+        thrashed.push((half_seconds, stroke.kind))
+      }
+    }
+  }
+
+  expect thrashed == []
 }
