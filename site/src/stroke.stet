@@ -4,6 +4,11 @@ import ./place { step_seconds }
 import ./plane { Vector, eased, xy }
 import ./procession { Procession }
 import ./sculpture { Sculpture }
+import ./track
+
+// A pluck slides this many nodes in a step, which keeps up with a marble from the lift. Much faster
+// and it would outrun the wire's own waves, and crack it like a whip.
+const slide = 900.0 / track.spacing * step_seconds
 
 // A stroke draws the wire to `pull`, holds it, and then eases it back. The times are in seconds. A
 // pluck takes no time over that, since it just lets go.
@@ -14,10 +19,16 @@ pub table Kind | pull: Vector   | draw: F64 | hold: F64 | ease: F64 {
   flick        | xy(0.0, 44.0)  | 0.1       | 0.08      | 0.0
 }
 
-pub data Stroke { kind: Kind, grip: Grip, from: Vector, seconds: F64 = 0.0 }
+// `along` is how far the grip has slid, to a part of a node.
+pub data Stroke { kind: Kind, grip: Grip, along: F64, from: Vector, seconds: F64 = 0.0 }
 
 pub fn Stroke.new(kind: Kind, sculpture: Sculpture, node: Int) -> Stroke {
-  Stroke { kind, grip: Grip(sculpture.wire, node), from: sculpture.wire.offset(node) }
+  Stroke {
+    kind,
+    grip: Grip(sculpture.wire, node),
+    along: F64(node),
+    from: sculpture.wire.offset(node),
+  }
 }
 
 // Lifting does nothing for marbles that have stalled, so those are rocked sideways instead.
@@ -44,7 +55,8 @@ pub fn Stroke.step(edit self, edit sculpture: Sculpture) -> Bool {
 
   // A pluck slides along the wire, to be under the marbles when it lets go.
   if @kind == :pluck and Procession.of(sculpture) is some(procession) {
-    @grip.node += (procession.middle() - @grip.node).clamp(-1, 1)
+    @along += (F64(procession.middle()) - @along).clamp(-slide, slide)
+    @grip.node = @along.round().to_int_clamped()
   }
 
   @grip.goal = if easing > 0.0 {
