@@ -22,10 +22,15 @@ pub fn with_riders(track: Track, riders: [(Id, F64, F64)]) -> Sculpture {
   Sculpture(track, places: places)
 }
 
-fn with_flyer(position: Vector, velocity: Vector) -> Sculpture {
+pub fn with_flyer(
+  position: Vector,
+  velocity: Vector,
+  id: Id = glass,
+  over: Track = track.classic,
+) -> Sculpture {
   var places: Places = [Place.tray(0.0); marble.count]
-  places[glass] = :air(Flight { position, velocity, near: 1.0 })
-  Sculpture(track.classic, places: places)
+  places[id] = :air(Flight { position, velocity, near: 1.0 })
+  Sculpture(over, places: places)
 }
 
 pub fn run(edit sculpture: Sculpture, seconds: F64) {
@@ -124,6 +129,11 @@ test "a marble that comes down on the loop's back slides off it, and lands on th
 test "a marble that's thrown in under the loop's crossing isn't squeezed through the wire" {
   var sculpture = with_flyer(xy(990.0, 430.0), xy(each(-200.0, -300.0, -500.0), 0.0))
   expect not sculpture.run_until(glass, place => place is :floor(_))
+}
+
+test "a steel marble that's tossed against the loop's side doesn't drop through the wire below" {
+  var sculpture = with_flyer(xy(779.0, 422.0), xy(300.0, 0.0), id: steel)
+  expect not sculpture.run_until(steel, place => place is :floor(_))
 }
 
 // It's as if the glass one had just come over from the other strand of a crossing.
