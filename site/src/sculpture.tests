@@ -1,6 +1,7 @@
 import ./curve
 import ./place { Flight, step_seconds, steps_a_second }
 import ./plane { distance, xy }
+import ./track { Shape }
 
 const steel = 0
 const glass = 1
@@ -134,6 +135,33 @@ test "a marble that's thrown in under the loop's crossing isn't squeezed through
 test "a steel marble that's tossed against the loop's side doesn't drop through the wire below" {
   var sculpture = with_flyer(xy(779.0, 422.0), xy(300.0, 0.0), id: steel)
   expect not sculpture.run_until(steel, place => place is :floor(_))
+}
+
+pub fn loop_tops(shape: Shape) -> List<Vector> {
+  wire = Wire(shape.track)
+  List
+    .filled_by(wire.nodes.size - 2, i => i + 1)
+    .filter(node => wire.is_loop_top(node))
+    .map(node => wire.nodes[node])
+}
+
+test "however a marble is thrown at a loop from over the wire, the wire catches it" {
+  set_time_limit(120s)
+  (shape, id, way) = (each(Shape.all), each(steel, glass), each(1.0, -1.0))
+  top = each(loop_tops(shape))
+  var lost = List<(Vector, Vector)>()
+  for drop in 0..=120 by 20 {
+    for across in [200.0, 300.0, 450.0, 600.0] {
+      for down in [-200.0, 0.0, 200.0] {
+        (from, velocity) = (top + xy(-way * 110.0, F64(drop)), xy(way * across, down))
+        var sculpture = with_flyer(from, velocity, id: id, over: shape.track)
+        run(edit sculpture, 1.25)
+        if sculpture.marbles.places[id] is not :wire(_) | :air(_) { lost.push((from, velocity)) }
+      }
+    }
+  }
+
+  expect lost == []
 }
 
 // It's as if the glass one had just come over from the other strand of a crossing.
