@@ -4,6 +4,7 @@ import ./curve
 import ./marble { Id }
 import ./place { Flight, Place, Ride, Side, step_seconds }
 import ./plane { Vector, distance, xy }
+import ./spot { Spot, approaches }
 import ./wire { Wire }
 
 // This is gentler than the Earth's, so that a hand has time to act.
@@ -14,6 +15,12 @@ const wall_bounce = 0.5
 
 // A marble that's this far clear of its own strand can come down on any other.
 const strand_depth = 14.0
+
+// A marble that overlaps the wire's back by this much hasn't just come down on it.
+const partway_past = 3.0
+
+// A marble that has been squeezed into a prop comes back out by this much in a step.
+const easing_out = 1.0
 
 pub data Body {
   id: Id,
@@ -55,40 +62,53 @@ fn riding(wire: Wire, id: Id, ride: Ride) -> Body {
 
 fn flying(wire: Wire, id: Id, flight: Flight) -> Body {
   radius = marble.radius(id)
-  along = landing_spot(wire, flight, radius)
-  normal = curve.normal(wire.nodes, along)
-  offset = flight.position - wire.point(along)
-  side = if offset.dot(normal) >= 0.0 { Side.running } else { Side.back }
-  is_clear_of_wire = offset.length() > radius + strand_depth
-  can_land = not is_clear_of_wire
-    and curve.start < along < wire.end()
-    and not is_beneath(wire, flight.position, along.to_int_clamped())
+  landing = landing_spot(wire, flight, radius)
+  spot = landing else Spot(wire, curve.nearest(wire.nodes, flight.position), flight.position)
+  is_clear_of_wire = spot.distance > radius + strand_depth
+  can_land = landing is not none and not is_clear_of_wire and wire.spans(spot.along)
   Body {
     id,
-    side,
+    side: spot.side,
     start: flight.position,
-    normal: normal * side.sign,
-    along,
+    normal: spot.normal,
+    along: spot.along,
     velocity: flight.velocity,
     // One that overlaps the wire already is stopped where it is, rather than shot out.
-    standoff: if can_land { min(offset.dot(normal).abs(), radius) } else { none },
+    standoff: if can_land { min(spot.height, radius) } else { none },
     is_clear_of_wire,
   }
 }
 
-// Where a loop crosses itself, one strand is really in front of the other. So a marble that hops
-// stays with its own strand, and one that's tossed goes past the underside of any. Otherwise it
-// would be wedged under the crossing, and squeezed through the strand below.
-fn landing_spot(wire: Wire, flight: Flight, radius: F64) -> F64 {
-  here = flight.position
-  is_hop = distance(here, wire.point(flight.near)) <= radius + strand_depth
-  if is_hop and not is_beneath(wire, here, flight.near.to_int_clamped()) { return flight.near }
-  curve.nearest_where(wire.nodes, here, node => not is_beneath(wire, here, node))
+fn is_hop(spot: Spot, radius: F64) -> Bool {
+  spot.side == :running and spot.distance <= radius + strand_depth
 }
 
-fn is_beneath(wire: Wire, position: Vector, node: Int) -> Bool {
-  link = wire.nodes[node + 1] - wire.nodes[node]
-  link.x > 0.0 and link.cross(position - wire.nodes[node]) > 0.0
+// A marble goes past the wire's underside. Once it's partway, it goes on, however the wire turns.
+fn goes_past(spot: Spot, radius: F64) -> Bool {
+  spot.side == :back and (spot.normal.y > 0.0 or spot.height < radius - partway_past)
+}
+
+// Where a loop crosses itself, one strand is really in front of the other. So a marble that hops
+// stays with its own strand, and one that's tossed takes a running side before a loop's back.
+// Otherwise it would be wedged under the crossing.
+fn landing_spot(wire: Wire, flight: Flight, radius: F64) -> Spot? {
+  last = Spot(wire, flight.near, flight.position)
+  if is_hop(last, radius) { return last }
+  approaches(wire, flight.position, curve.start, wire.end())
+    .filter(spot => not goes_past(spot, radius))
+    .min_by(spot => (not is_hop(spot, radius), spot.distance))
+}
+
+// A marble on a loop's back can be pressed down onto the other strand, which then props it up. This
+// is the marble as that strand meets it.
+pub fn Body.against_prop(self, wire: Wire) -> Body? {
+  if @side == :running or @standoff is none { return none }
+  radius = marble.radius(@id)
+  prop = try approaches(wire, @start, curve.start, wire.end())
+    .filter(spot => is_hop(spot, radius) and wire.spans(spot.along))
+    .min_by(spot => spot.distance)
+  standoff = min(prop.height + easing_out, radius)
+  Body { ..self, side: :running, normal: prop.normal, along: prop.along, standoff }
 }
 
 // Where the step would end at the present velocity.

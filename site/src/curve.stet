@@ -71,15 +71,20 @@ pub fn foot(nodes: [Vector], target: Vector, guess: F64) -> F64 {
 }
 
 // The spot that's nearest to `target`, on any strand.
-pub fn nearest(nodes: [Vector], target: Vector) -> F64 { nearest_where(nodes, target, _ => true) }
-
-// The same, starting from the nearest of the nodes that `counts` accepts.
-pub fn nearest_where(nodes: [Vector], target: Vector, counts: fn(Int) -> Bool) -> F64 {
+pub fn nearest(nodes: [Vector], target: Vector) -> F64 {
   var best = 1, least = F64.infinity()
   for i in 1..nodes.size - 1 {
     away = (nodes[i] - target).length_squared()
-    if away < least and counts(i) { (best, least) = (i, away) }
+    if away < least { (best, least) = (i, away) }
   }
 
   foot(nodes, target, F64(best))
+}
+
+// Whether the curve comes closer to `target` at this node than it does on either side. Each strand
+// that passes has one such node, and so does each wall of a corner.
+pub fn is_approach(nodes: [Vector], target: Vector, node: Int) -> Bool {
+  away = (nodes[node] - target).length_squared()
+  (node == 1 or away < (nodes[node - 1] - target).length_squared())
+    and (node == nodes.size - 2 or away <= (nodes[node + 1] - target).length_squared())
 }

@@ -25,3 +25,9 @@ test "foot keeps to its strand, though another is nearer" {
 test "foot finds the tip of a sharp bend from outside it" {
   expect foot(hairpin, xy(each(102.0, 108.0, 120.0), 10.0), each(8.8, 9.4, 10.3)).is_near(9.5, 0.01)
 }
+
+test "each strand that passes has its own approach" {
+  nodes = List.filled_by(hairpin.size - 2, i => i + 1)
+  expect nodes.filter(node => is_approach(hairpin, xy(31.0, 15.0), node)) == [3, 16]
+  expect nodes.filter(node => is_approach(hairpin, xy(-500.0, 15.0), node)) == [1, 18]
+}

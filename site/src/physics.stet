@@ -54,11 +54,15 @@ pub fn step(edit wire: Wire, places: Places, edit happenings: List<Happening>) -
   }
 
   wire.step()
-  var contacts = List<Contact>()
+
+  // A prop is a second spot that pushes a marble. It has no say in whether the marble stays on.
+  var contacts = List<Contact>(), props = List<Contact>()
   for i in 0..bodies.size {
     bodies[i].fall()
     bodies[i].bounce_off_cabinet()
     if find_contact(wire, bodies[i], i) is some(contact) { contacts.push(contact) }
+    propped = bodies[i].against_prop(wire) else continue
+    if find_contact(wire, propped, i) is some(prop) { props.push(prop) }
   }
 
   pairs = close_pairs(bodies)
@@ -72,6 +76,7 @@ pub fn step(edit wire: Wire, places: Places, edit happenings: List<Happening>) -
       }
     }
 
+    for edit prop in props { prop.press(edit wire, edit bodies[prop.body]) }
     for edit contact in contacts {
       meet_stops(wire, edit bodies[contact.body])
       contact.press(edit wire, edit bodies[contact.body])
@@ -216,7 +221,7 @@ fn fit_to_wire(wire: Wire, body: Body, edit move: Move) {
 
   // A kink can turn inside out, and take the side that the marble was on away from it. At either
   // end of the wire, it's the stop that holds the marble back.
-  if not (curve.start < move.along < wire.end()) { return }
+  if not wire.spans(move.along) { return }
   seat = foot + curve.normal(wire.nodes, move.along) * (body.side.sign * radius)
   rise = (seat - move.position).dot(outward)
   if rise < -seat_slack {

@@ -169,6 +169,11 @@ fn Change.pushes(self, neighbors: [Seen], wire: Wire) -> List<Vector> {
   var ways = @pushes_of(wire)
   for other in neighbors { ways.push(@was.away_from(other.center)) }
 
+  // A marble on a loop's back can be resting on the other strand as well.
+  if @was.side == :back {
+    ways.extend(@pushes_of_running_side(wire, curve.start, wire.end()))
+  }
+
   // A stop swings with the wire's end, so it's only roughly known which way it faces.
   if @is_at_a_stop(wire) {
     inward = curve.tangent(wire.nodes, @now.along) * (wire.end() / 2.0 - @now.along).sign()
@@ -196,6 +201,20 @@ fn Change.pushes_of(self, wire: Wire) -> List<Vector> {
     if distance(at, @now.center) < marble.radius(@now.id) + longest_move {
       ways.push(@now.away_from(at))
     }
+  }
+
+  ways
+}
+
+// The pushes from wherever it touches the running side, in this length of the wire.
+fn Change.pushes_of_running_side(self, wire: Wire, from: F64, to: F64) -> List<Vector> {
+  var ways = List<Vector>(), along = max(from, curve.start)
+  while along < min(to, wire.end()) {
+    at = wire.point(along)
+    beyond = distance(at, @now.center) - marble.radius(@now.id) - longest_move
+    way = @now.away_from(at)
+    if beyond < 0.0 and way.dot(curve.normal(wire.nodes, along)) > 0.0 { ways.push(way) }
+    along += max(beyond / 40.0, 0.05)
   }
 
   ways

@@ -1,5 +1,6 @@
 // How a marble counts toward the score. Its place doesn't tell, since to the physics a marble that
 // lies on a heap is in the air.
+import ./curve
 import ./marble { Id }
 import ./plane { distance }
 import ./sculpture { Sculpture }
@@ -26,8 +27,15 @@ pub fn Standing.of(sculpture: Sculpture, id: Id) -> Standing {
 
   if is_carried(sculpture, id) { return :on }
   :air(flight) = sculpture.marbles.places[id] else return :neither
-  clearance = distance(flight.position, sculpture.wire.point(flight.near)) - marble.radius(id)
-  if clearance > toss_height { :tossed } else { :neither }
+
+  // It's quickest to try the spot that it would land on, but it may be passing a nearer strand.
+  is_tossed = is_well_clear(sculpture, id, flight.near)
+    and is_well_clear(sculpture, id, curve.nearest(sculpture.wire.nodes, flight.position))
+  if is_tossed { :tossed } else { :neither }
+}
+
+fn is_well_clear(sculpture: Sculpture, id: Id, along: F64) -> Bool {
+  distance(sculpture.position(id), sculpture.wire.point(along)) - marble.radius(id) > toss_height
 }
 
 // Whether the wire carries the marble, directly or through others. Each call goes to a lower

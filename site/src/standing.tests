@@ -42,3 +42,7 @@ test "a marble in a hand isn't on, and nor is one that it seems to hold up" {
 test "marbles that are let go at the very same spot don't hold each other up" {
   expect standings([loose(0.0, -90.0), loose(0.0, -90.0)]) == "tossed tossed"
 }
+
+test "a marble that's passing the loop's underside isn't tossed, though it would land far below" {
+  expect standings([loose(-62.0, -90.0)]) == "neither"
+}

@@ -1,0 +1,34 @@
+// A spot on the wire, as it's seen from a marble's center.
+import ./curve
+import ./place { Side }
+import ./plane { Vector }
+import ./wire { Wire }
+
+// `normal` points out of the side that faces the marble, and `height` is how far off the center is
+// in that direction.
+pub data Spot { along: F64, side: Side, normal: Vector, height: F64, distance: F64 }
+
+pub fn Spot.new(wire: Wire, along: F64, center: Vector) -> Spot {
+  (offset, normal) = (center - wire.point(along), curve.normal(wire.nodes, along))
+  side = if offset.dot(normal) >= 0.0 { Side.running } else { Side.back }
+  Spot {
+    along,
+    side,
+    normal: normal * side.sign,
+    height: offset.dot(normal).abs(),
+    distance: offset.length(),
+  }
+}
+
+// Each spot in this length of the wire at which it stops coming closer to `center`.
+pub fn approaches(wire: Wire, center: Vector, from: F64, to: F64) -> List<Spot> {
+  var found = List<Spot>()
+  for node in max(from, curve.start).ceil().to_int_clamped()..=min(to, wire.end())
+      .to_int_clamped() {
+    if curve.is_approach(wire.nodes, center, node) {
+      found.push(Spot(wire, curve.foot(wire.nodes, center, F64(node)), center))
+    }
+  }
+
+  found
+}
