@@ -128,3 +128,28 @@ test "a wire that's crumpled into a corner doesn't fire a marble across the cabi
   (shape, seed) = each((Shape.camelback, 4), (Shape.camelback, 16), (Shape.twins, 22))
   expect rough_play(shape.track, seed) is none
 }
+
+// Two fingers take the wire at these nodes, and drag it while the opening four come through.
+// None of them should come to the floor from between the ends of the wire.
+fn pinched(shape: Shape, left: (Int, Vector), right: (Int, Vector)) -> Text? {
+  var sculpture = Sculpture(shape.track), hands = Pointers()
+  for finger, (node, drag) in [left, right] {
+    at = sculpture.wire.nodes[node]
+    hands.press(edit sculpture, finger, at, :wire(node))
+    hands.move(edit sculpture, finger, at + drag)
+  }
+
+  for _ in 0..5 * steps_a_second {
+    hands.step(edit sculpture)
+    sculpture.step()
+    for id, here in sculpture.marbles.places {
+      if here is :floor(roll) and 200.0 < roll.from_x < 1100.0 { return "marble {id} fell" }
+    }
+  }
+
+  none
+}
+
+test "marbles don't fall through a valley that two fingers have pinched" {
+  expect pinched(:classic, (58, xy(90.0, 0.0)), (68, xy(-90.0, 0.0))) is none
+}
