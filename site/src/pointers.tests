@@ -4,23 +4,9 @@ import random
 import ./cabinet
 import ./place { steps_a_second }
 import ./plane { xy }
+import ./referee { is_under_wire }
 import ./sculpture { run }
 import ./track { Shape, Track }
-
-// This counts the strands straight above the marble. The top of a loop runs backward, so it cancels
-// one.
-fn is_under_wire(sculpture: Sculpture, id: Id) -> Bool {
-  (at, nodes) = (sculpture.position(id), sculpture.wire.nodes[..])
-  var winding = 0
-  for i in 1..nodes.size {
-    (a, b) = (nodes[i - 1], nodes[i])
-    if (a.x <= at.x) != (b.x <= at.x) and a.mix(b, (at.x - a.x) / (b.x - a.x)).y < at.y {
-      winding += if a.x < b.x { 1 } else { -1 }
-    }
-  }
-
-  winding > 0
-}
 
 // Takes a step, and says what went wrong in it.
 fn watch_step(edit sculpture: Sculpture) -> Text? {
@@ -152,4 +138,15 @@ fn pinched(shape: Shape, left: (Int, Vector), right: (Int, Vector)) -> Text? {
 
 test "marbles don't fall through a valley that two fingers have pinched" {
   expect pinched(:classic, (58, xy(90.0, 0.0)), (68, xy(-90.0, 0.0))) is none
+}
+
+test "marbles don't fall through the wire, wherever and however it's pinched on their way down" {
+  set_time_limit(120s)
+  (node, apart) = (4 * each(8..=15), each(6, 10))
+  (left, right) = each(
+    (xy(90.0, 0.0), xy(-90.0, 0.0)),
+    (xy(60.0, 60.0), xy(-60.0, -60.0)),
+    (xy(60.0, 60.0), xy(-90.0, 0.0)),
+  )
+  expect pinched(each(Shape.all), (node, left), (node + apart, right)) is none
 }

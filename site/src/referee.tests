@@ -62,17 +62,56 @@ fn share_a_stretch(a: Seen, b: Seen) -> Bool {
     and max(a.clearance(), b.clearance()) <= low_hop
 }
 
+// This counts the strands straight above the marble. The top of a loop runs backward, so it cancels
+// one.
+pub fn is_under_wire(sculpture: Sculpture, id: Id) -> Bool {
+  (at, nodes) = (sculpture.position(id), sculpture.wire.nodes[..])
+  var winding = 0
+  for i in 1..nodes.size {
+    (a, b) = (nodes[i - 1], nodes[i])
+    if (a.x <= at.x) != (b.x <= at.x) and a.mix(b, (at.x - a.x) / (b.x - a.x)).y < at.y {
+      winding += if a.x < b.x { 1 } else { -1 }
+    }
+  }
+
+  winding > 0
+}
+
+// It's none off the wire's ends, or near them, since a marble can go round those.
+fn is_over_mid_wire(sculpture: Sculpture, id: Id) -> Bool? {
+  (nodes, x) = (sculpture.wire.nodes[..], sculpture.position(id).x)
+  is_loose = sculpture.marbles.places[id] is :wire(_) | :air(_)
+  if not is_loose or not (nodes[5].x < x < nodes[nodes.size - 6].x - 30.0) { return none }
+  not is_under_wire(sculpture, id)
+}
+
 pub data Referee {
   // How many more times a marble may be stopped dead.
   stops_left: Int = 0,
   // For how long each pair of marbles has been sunk into each other.
   sunk_steps: [[Int; marble.count]; marble.count] = [[0; marble.count]; marble.count],
+  steps: Int = 0,
+  was_over: [Bool; marble.count] = [false; marble.count],
+}
+
+// Looking along the whole wire is slow, so it's done at every eighth step.
+fn Referee.find_fall(edit self, sculpture: Sculpture) -> Id? {
+  @steps += 1
+  if @steps % 8 != 0 { return none }
+  for id in 0..marble.count {
+    is_over = is_over_mid_wire(sculpture, id)
+    if @was_over[id] and is_over == false { return id }
+    @was_over[id] = is_over == true
+  }
+
+  none
 }
 
 // Takes a step, and says which rule it broke.
 pub fn Referee.step(edit self, edit sculpture: Sculpture) -> Text? {
   before = List.filled_by(marble.count, id => see(sculpture, id))
   sculpture.step()
+  if @find_fall(sculpture) is some(id) { return "marble {id} fell through the wire" }
   var changes = List<Change>()
   for id in 0..marble.count {
     if before[id] is some(was) and see(sculpture, id) is some(now) {
