@@ -13,14 +13,14 @@ pub const gravity = 640.0
 pub const top_speed = 2400.0
 const wall_bounce = 0.5
 
+// Spots that are further apart along the wire than this are on different strands.
+pub const strand_nodes = 12.0
+
 // A marble that's this far clear of its own strand can come down on any other.
 const strand_depth = 14.0
 
 // A marble that overlaps the wire's back by this much hasn't just come down on it.
 const partway_past = 3.0
-
-// A marble that has been squeezed into a prop comes back out by this much in a step.
-const easing_out = 1.0
 
 pub data Body {
   id: Id,
@@ -99,16 +99,17 @@ fn landing_spot(wire: Wire, flight: Flight, radius: F64) -> Spot? {
     .min_by(spot => (not is_hop(spot, radius), spot.distance))
 }
 
-// A marble on a loop's back can be pressed down onto the other strand, which then props it up. This
-// is the marble as that strand meets it.
-pub fn Body.against_prop(self, wire: Wire) -> Body? {
-  if @side == :running or @standoff is none { return none }
-  radius = marble.radius(@id)
-  prop = try approaches(wire, @start, curve.start, wire.end())
-    .filter(spot => is_hop(spot, radius) and wire.spans(spot.along))
+// A second spot that the marble could be pressed against. That's the far wall of a corner or, if
+// it's on a loop's back, the strand below.
+pub fn Body.prop(self, wire: Wire) -> Spot? {
+  if @standoff is none { return none }
+  span = if @side == :back { wire.end() } else { strand_nodes }
+  behind = approaches(wire, @start, @along - span, @along - 1.0)
+  ahead = approaches(wire, @start, @along + 1.0, @along + span)
+  (behind + ahead)
+    .filter(spot => is_hop(spot, marble.radius(@id)) and wire.spans(spot.along))
+    .filter(spot => not spot.along.is_near(@along, 1.0))
     .min_by(spot => spot.distance)
-  standoff = min(prop.height + easing_out, radius)
-  Body { ..self, side: :running, normal: prop.normal, along: prop.along, standoff }
 }
 
 // Where the step would end at the present velocity.

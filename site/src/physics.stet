@@ -1,7 +1,7 @@
 // Works out one step of the marbles and the wire together. Everything first moves freely. Then each
 // marble and the wire are pushed apart by just enough that they end the step touching. Neighbors
 // disturb each other through the wire, so this is repeated until the pushes agree.
-import ./body { Body }
+import ./body { Body, strand_nodes }
 import ./curve { Blend }
 import ./marble
 import ./place { step_seconds }
@@ -17,6 +17,9 @@ const sharpest_turn = 0.9
 // The pushes never quite agree, so a marble that ends this near the wire is touching it.
 const seat_slack = 0.25
 
+// A marble that has been squeezed into a prop comes back out by this much in a step.
+const easing_out = 1.0
+
 // There's a stop this many nodes in from each end of the wire, so no marble just rolls off. The
 // far one is the bell.
 const stop_inset = 1.0
@@ -28,9 +31,6 @@ const softest_clack = 25.0
 const parting_rate = 60.0
 const parting_speed = 140.0
 const deep_overlap = 3.0
-
-// Marbles that are further apart along the wire than this are on different strands.
-const strand_nodes = 12.0
 
 pub type Happening = clacked(speed: F64) | looped(marble.Id) | rang
 
@@ -61,8 +61,7 @@ pub fn step(edit wire: Wire, places: Places, edit happenings: List<Happening>) -
     bodies[i].fall()
     bodies[i].bounce_off_cabinet()
     if find_contact(wire, bodies[i], i) is some(contact) { contacts.push(contact) }
-    propped = bodies[i].against_prop(wire) else continue
-    if find_contact(wire, propped, i) is some(prop) { props.push(prop) }
+    if find_prop(wire, bodies[i], i) is some(prop) { props.push(prop) }
   }
 
   pairs = close_pairs(bodies)
@@ -123,6 +122,14 @@ fn find_contact(wire: Wire, body: Body, index: Int) -> Contact? {
   away = (body.end() - spot.of(wire.nodes)).normalize() else normal
   apart = (body.start - spot.of(wire.nodes)).dot(away)
   Contact { body: index, spot, normal: away, direction: away, standoff: min(standoff, apart) }
+}
+
+fn find_prop(wire: Wire, body: Body, index: Int) -> Contact? {
+  prop = try body.prop(wire)
+  spot = curve.blend(wire.nodes, prop.along)
+  away = (body.start - spot.of(wire.nodes)).normalize() else prop.normal
+  standoff = min(prop.distance + easing_out, marble.radius(body.id))
+  Contact { body: index, spot, normal: away, direction: away, standoff }
 }
 
 fn Contact.press(edit self, edit wire: Wire, edit body: Body) {

@@ -85,6 +85,11 @@ fn is_over_mid_wire(sculpture: Sculpture, id: Id) -> Bool? {
   not is_under_wire(sculpture, id)
 }
 
+fn is_mostly_clear(sculpture: Sculpture, id: Id) -> Bool {
+  (center, wire) = (sculpture.position(id), sculpture.wire)
+  distance(center, wire.point(curve.nearest(wire.nodes, center))) > marble.radius(id) / 2.0
+}
+
 pub data Referee {
   // How many more times a marble may be stopped dead.
   stops_left: Int = 0,
@@ -101,7 +106,9 @@ fn Referee.find_fall(edit self, sculpture: Sculpture) -> Id? {
   for id in 0..marble.count {
     is_over = is_over_mid_wire(sculpture, id)
     if @was_over[id] and is_over == false { return id }
-    @was_over[id] = is_over == true
+
+    // One that's going past the underside hasn't been over the wire until it's mostly clear.
+    @was_over[id] = is_over == true and (@was_over[id] or is_mostly_clear(sculpture, id))
   }
 
   none
@@ -123,7 +130,7 @@ pub fn Referee.step(edit self, edit sculpture: Sculpture) -> Text? {
     if change.is_stopped_dead() {
       @stops_left -= 1
       if @stops_left < 0 { return "marble {change.now.id} was stopped dead" }
-    } else if change.fault(changes, sculpture.wire) is some(fault) {
+    } else if change.fault(before, sculpture.wire) is some(fault) {
       return "marble {change.now.id} {fault}"
     }
 
@@ -160,7 +167,7 @@ fn have_swapped(a: Change, b: Change, wire: Wire) -> Bool {
   (b.was.center - a.was.center).dot(forward) * (b.now.center - a.now.center).dot(forward) < 0.0
 }
 
-fn Change.fault(self, all: [Change], wire: Wire) -> Text? {
+fn Change.fault(self, before: [Seen?], wire: Wire) -> Text? {
   if @was.is_riding and not @now.is_riding and @now.clearance() < -1e-6 {
     return "left the wire while overlapping it by {-@now.clearance()}"
   }
@@ -173,8 +180,8 @@ fn Change.fault(self, all: [Change], wire: Wire) -> Text? {
   }
 
   // There's no telling which way a marble pushes one that's inside it.
-  neighbors = all
-    .map(other => other.was)
+  neighbors = before
+    .filter_map(other => other)
     .filter(other => other.id != @was.id and gap(@was, other) < 2.0 * longest_move)
   is_inside_one = neighbors.any(other => gap(@was, other) < -sunk_depth)
   if not is_inside_one and not is_made_of(@kick(), @pushes(neighbors, wire)) { return "was pulled" }
@@ -208,10 +215,11 @@ fn Change.pushes(self, neighbors: [Seen], wire: Wire) -> List<Vector> {
   var ways = @pushes_of(wire)
   for other in neighbors { ways.push(@was.away_from(other.center)) }
 
-  // A marble on a loop's back can be resting on the other strand as well.
-  if @was.side == :back {
-    ways.extend(@pushes_of_running_side(wire, curve.start, wire.end()))
-  }
+  // A marble can be resting on a corner's far wall as well or, from a loop's back, on the other
+  // strand.
+  span = if @was.side == :back { wire.end() } else { 14.0 }
+  ways.extend(@pushes_of_running_side(wire, @now.along - span, @now.along - 0.9))
+  ways.extend(@pushes_of_running_side(wire, @now.along + 0.9, @now.along + span))
 
   // A stop swings with the wire's end, so it's only roughly known which way it faces.
   if @is_at_a_stop(wire) {
