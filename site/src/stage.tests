@@ -165,3 +165,13 @@ test "however the last marble comes and goes, the hint shows just while it's in 
   expect not becomes_true(2s, () => tab.is_visible(tray_hint) == is_tray_empty(tab))
   expect tab.is_visible(tray_hint) == (exit is :put_back | :dropped_on_floor)
 }
+
+test "a knob that's dragged down as far as it goes stays above the floor" {
+  knob = "[aria-label='Post 2']"
+  tab = open_page()
+  tab.click("Twin Loops")
+  for _ in 0..8 { tab.press_in(css(knob), "down") }
+  wait(1s)
+  at = drawn_at(tab, knob)
+  expect 600.0 < at.y < cabinet.floor_at(at.x) - 14.0
+}

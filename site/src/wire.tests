@@ -1,5 +1,7 @@
+import ./marble
 import ./place { steps_a_second }
 import ./plane { distance }
+import ./track { Shape }
 
 fn run(edit wire: Wire, seconds: Int) {
   for _ in 0..seconds * steps_a_second { wire.step() }
@@ -42,4 +44,31 @@ test "a hand can't pull the wire through the floor" {
 
   expect wire.offset(105).y > 60.0
   expect wire.nodes.all(node => node.y < cabinet.floor_at(node.x))
+}
+
+// The radius of the tightest bend, from the circle through each three nodes in a row.
+fn tightest_radius(nodes: [Vector]) -> F64 {
+  var least = F64.infinity()
+  for i in 1..nodes.size - 1 {
+    (a, b, c) = (nodes[i - 1], nodes[i], nodes[i + 1])
+    sides = distance(a, b) * distance(b, c) * distance(c, a)
+    least = min(least, sides / (2.0 * (b - a).cross(c - a).abs()))
+  }
+
+  least
+}
+
+test "two posts that are pushed together leave no notch in the wire" {
+  var wire = Wire(Shape.camelback.track)
+  wire.move_post(1, xy(40.0, -60.0))
+  wire.move_post(2, xy(-40.0, 60.0))
+  run(edit wire, 6)
+  expect tightest_radius(wire.nodes) > marble.radius(0)
+}
+
+test "the last post can't push the bell out of the picture" {
+  var wire = Wire(track.classic)
+  wire.move_post(3, xy(40.0, 0.0))
+  run(edit wire, 6)
+  expect wire.bell().x + 33.0 < cabinet.width
 }
