@@ -1,3 +1,4 @@
+import random
 import ./marble
 import ./place { steps_a_second }
 import ./plane { distance }
@@ -71,4 +72,38 @@ test "the last post can't push the bell out of the picture" {
   wire.move_post(3, xy(40.0, 0.0))
   run(edit wire, 6)
   expect wire.bell().x + 33.0 < cabinet.width
+}
+
+// What a player would see wrong with a wire that has come to rest.
+fn Wire.flaws(self) -> List<Text> {
+  var found = List<Text>()
+  if tightest_radius(@nodes) <= marble.radius(0) { found.push("a notch") }
+  if @bell().x + 33.0 >= cabinet.width { found.push("the bell is cut off") }
+  for i in 0..@posts.size {
+    if @knob(i).y + 14.0 >= cabinet.floor_at(@knob(i).x) { found.push("knob {i} is buried") }
+  }
+
+  found
+}
+
+test "wherever the posts are dragged the sculpture is whole, and they can all be put back" {
+  set_time_limit(120s)
+  var wire = Wire(each(Shape.all).track), rng = random.new(u64(each(0..4)))
+  for _ in 0..24 {
+    post = rng.below(wire.posts.size)
+    wire.move_post(post, xy(rng.float() - 0.5, rng.float() - 0.5) * 400.0)
+    run(edit wire, 2)
+    expect wire.flaws() == []
+  }
+
+  for post in 0..wire.posts.size { wire.move_post(post, zero) }
+  expect wire.posts.all(post => post.goal == zero)
+}
+
+test "by itself, each post goes at least a third of its range every way" {
+  var wire = Wire(each(Shape.all).track)
+  (post, way) = (each(0..wire.posts.size), xy(each(-1.0, 1.0), each(-1.0, 1.0)))
+  wire.move_post(post, way * 100.0)
+  goal = wire.posts[post].goal
+  expect goal.x * way.x >= post_range.x / 3.0 and goal.y * way.y >= post_range.y / 3.0
 }
