@@ -88,3 +88,14 @@ pub fn is_approach(nodes: [Vector], target: Vector, node: Int) -> Bool {
   (node == 1 or away < (nodes[node - 1] - target).length_squared())
     and (node == nodes.size - 2 or away <= (nodes[node + 1] - target).length_squared())
 }
+
+// Whether the curve turns more sharply anywhere than a circle of this radius does.
+pub fn bends_tighter(nodes: [Vector], radius: F64) -> Bool {
+  for i in 1..nodes.size - 1 {
+    (into, out) = (nodes[i] - nodes[i - 1], nodes[i + 1] - nodes[i])
+    turn = plane.distance(into.normalize_or_zero(), out.normalize_or_zero())
+    if (into.length() + out.length()) / 2.0 < turn * radius { return true }
+  }
+
+  false
+}

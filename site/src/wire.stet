@@ -33,6 +33,12 @@ const post_speed = 360.0
 const floor_clearance = 5.0
 const knob_drop = 72.0
 
+// A post stops short of burying its knob, of pushing the bell out of the picture, and of bending
+// the wire to this radius, in which a steel marble barely fits.
+const knob_clearance = 20.0
+const bell_clearance = 36.0
+const tightest_bend = 25.0
+
 // How many nodes a hand moves, on each side of the one that it holds.
 const hand_span = 20
 
@@ -156,9 +162,37 @@ pub fn Wire.shove(edit self, spot: Blend, impulse: Vector) {
   }
 }
 
+// A post goes as far toward `shift` as there's room for, and then slides along whatever stops it.
 pub fn Wire.move_post(edit self, post: Int, shift: Vector) {
   (x, y) = (post_range.x, post_range.y)
-  @posts[post].goal = xy(shift.x.clamp(-x, x), shift.y.clamp(-y, y))
+  wanted = xy(shift.x.clamp(-x, x), shift.y.clamp(-y, y))
+  @head_for(post, wanted)
+  @head_for(post, xy(wanted.x, @posts[post].goal.y))
+  @head_for(post, xy(@posts[post].goal.x, wanted.y))
+}
+
+// If there isn't room at `wanted`, this closes in on the limit by halves.
+fn Wire.head_for(edit self, post: Int, wanted: Vector) {
+  var goal = wanted, stride = wanted - @posts[post].goal
+  for _ in 0..8 {
+    if @posts[post].goal == wanted { return }
+    if @has_room(post, goal) { @posts[post].goal = goal }
+    stride = stride / 2.0
+    goal = @posts[post].goal + stride
+  }
+}
+
+// Whether the sculpture would be whole with the post there, once all of the posts had arrived.
+fn Wire.has_room(self, post: Int, goal: Vector) -> Bool {
+  var trial = copy self
+  trial.posts[post].goal = goal
+  for edit moved in trial.posts { moved.shift = moved.goal }
+  trial.follow_posts()
+  trial.nodes = trial.relaxed
+  knob = trial.knob(post)
+  knob.y <= cabinet.floor_at(knob.x) - knob_clearance
+    and trial.bell().x <= cabinet.width - bell_clearance
+    and not curve.bends_tighter(trial.nodes, tightest_bend)
 }
 
 fn Wire.slide_posts(edit self) {
@@ -170,6 +204,10 @@ fn Wire.slide_posts(edit self) {
     post.shift = if left.length() < 0.01 { post.goal } else { post.shift + slide }
   }
 
+  @follow_posts()
+}
+
+fn Wire.follow_posts(edit self) {
   for i in 0..@nodes.size { @relaxed[i] = @curled[i] + @shift_at(i) }
 }
 
