@@ -1,7 +1,7 @@
 import random
 import ./place { steps_a_second }
 import ./plane { distance, xy }
-import ./sculpture { run, with_riders }
+import ./sculpture { run, with_flyer, with_riders }
 import ./track { Shape }
 
 // What's scored in the next few seconds alone.
@@ -24,6 +24,10 @@ test "a loop counts once in either direction, and not if the marble falls short"
   expect score_of(58.0, 750.0, 2).loops == 1
   expect score_of(108.0, -800.0, 2).loops == 1
   expect score_of(62.0, 450.0, 4).loops == 0
+}
+
+test "a marble that's tossed straight up against the top of a loop hasn't looped" {
+  expect watch(with_flyer(xy(880.0, 400.0), xy(0.0, -700.0)), 1).loops == 0
 }
 
 test "the bell rings once for a marble that reaches it, and not for one that turns back" {
