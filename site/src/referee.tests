@@ -21,7 +21,7 @@ const sunk_depth = 3.0
 const low_hop = 8.0
 
 // A marble that's on the wire or in the air. `foot` is the wire's point at `along`.
-data Seen {
+pub data Seen {
   id: Id,
   is_riding: Bool,
   side: Side,
@@ -34,7 +34,7 @@ data Seen {
 // What one step did to a marble.
 data Change { was: Seen, now: Seen }
 
-fn see(sculpture: Sculpture, id: Id) -> Seen? {
+pub fn see(sculpture: Sculpture, id: Id) -> Seen? {
   (is_riding, velocity, along) = match sculpture.marbles.places[id] {
     :wire(ride) => (true, ride.velocity, ride.along)
     :air(flight) => (false, flight.velocity, flight.near)
@@ -48,7 +48,7 @@ fn see(sculpture: Sculpture, id: Id) -> Seen? {
 }
 
 // It's negative if the marble overlaps the wire.
-fn Seen.clearance(self) -> F64 { distance(@center, @foot) - marble.radius(@id) }
+pub fn Seen.clearance(self) -> F64 { distance(@center, @foot) - marble.radius(@id) }
 
 fn Seen.away_from(self, point: Vector) -> Vector { (@center - point).normalize_or_zero() }
 

@@ -1,6 +1,8 @@
 import random
 import ./place { steps_a_second }
 import ./plane { distance, xy }
+import ./player { Player }
+import ./referee { Seen, see }
 import ./sculpture { run, with_flyer, with_riders }
 import ./track { Shape }
 
@@ -80,4 +82,59 @@ test "the top of a tall heap is on and not tossed, though it's as high as a toss
   )
   score = watch(sculpture, 2)
   expect (score.progress(:crowd), score.best_toss) == (12, 0)
+}
+
+// The length of wire that a marble has run along, without once being higher than some clearance.
+data Run { first: F64, last: F64 }
+
+fn extended(so_far: Run?, marble_now: Seen?, clearance: F64) -> Run? {
+  seen = try marble_now
+  if seen.side == :back or seen.clearance() > clearance { return none }
+  Run {
+    first: min(so_far?.first else seen.along, seen.along),
+    last: max(so_far?.last else seen.along, seen.along),
+  }
+}
+
+// If the run's latest step has taken it over the top of a loop, how many nodes it came to get
+// there.
+fn climb_to_top(sculpture: Sculpture, before: Run?, after: Run?) -> F64? {
+  (was, now) = (try before, try after)
+  (ahead, behind) = (now.last.floor(), was.first.floor())
+  if ahead > was.last and sculpture.wire.is_loop_top(ahead.to_int_clamped()) {
+    return ahead - was.first
+  }
+
+  if now.first < behind and sculpture.wire.is_loop_top(behind.to_int_clamped()) {
+    return was.last - behind
+  }
+
+  none
+}
+
+// A loop's upper half reaches from 4 to 8 nodes to each side of its top.
+test "in drawn games, a loop counts just when a marble has run up its side and over its top" {
+  set_time_limit(120s)
+  var sculpture = Sculpture(each(Shape.all).track), player = Player(each(0..4)), loops = 0
+  var low_runs: [Run?; marble.count] = [none; marble.count], rough_runs = copy low_runs
+  for _ in 0..20 * steps_a_second {
+    player.step(edit sculpture)
+    sculpture.step()
+    for id in 0..marble.count {
+      seen = see(sculpture, id)
+      (low, rough) = (extended(low_runs[id], seen, 8.0), extended(rough_runs[id], seen, 20.0))
+      climb = climb_to_top(sculpture, rough_runs[id], rough)
+      if sculpture.happenings.has(:looped(id)) {
+        expect (climb else 0.0) >= 4.0
+        loops += 1
+      } else {
+        expect (climb_to_top(sculpture, low_runs[id], low) else 0.0) < 9.0
+      }
+
+      // A run starts again at each top.
+      (low_runs[id], rough_runs[id]) = if climb is none { (low, rough) } else { (none, none) }
+    }
+  }
+
+  expect loops > 0
 }
