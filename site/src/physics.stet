@@ -3,6 +3,7 @@
 // disturb each other through the wire, so this is repeated until the pushes agree.
 import ./body { Body, strand_nodes }
 import ./curve { Blend }
+import ./lookout { Lookout }
 import ./marble
 import ./place { step_seconds }
 import ./plane { Vector }
@@ -47,7 +48,12 @@ type Contact {
 }
 
 // Moves the wire, and proposes a move for each marble.
-pub fn step(edit wire: Wire, places: Places, edit happenings: List<Happening>) -> Moves {
+pub fn step(
+  edit wire: Wire,
+  places: Places,
+  edit lookout: Lookout,
+  edit happenings: List<Happening>,
+) -> Moves {
   var bodies = List<Body>()
   for id in 0..marble.count {
     if Body.of(wire, id, places[id]) is some(loose) { bodies.push(loose) }
@@ -85,7 +91,7 @@ pub fn step(edit wire: Wire, places: Places, edit happenings: List<Happening>) -
   moves = moves_of(wire, bodies, contacts)
   for body in bodies {
     if body.has_struck_bell or flies_into_bell(wire, body) { happenings.push(:rang) }
-    if tops_a_loop(wire, body, moves[body.id].along) { happenings.push(:looped(body.id)) }
+    if lookout.sees_loop(wire, body, moves[body.id].along) { happenings.push(:looped(body.id)) }
   }
 
   moves
@@ -96,14 +102,6 @@ fn flies_into_bell(wire: Wire, body: Body) -> Bool {
   if body.standoff is not none { return false }
   touching = bell_radius + marble.radius(body.id)
   plane.distance(body.end(), wire.bell()) < touching <= plane.distance(body.start, wire.bell())
-}
-
-fn tops_a_loop(wire: Wire, body: Body, to: F64) -> Bool {
-  if body.side == :back or body.is_clear_of_wire or body.along.floor() == to.floor() {
-    return false
-  }
-
-  wire.is_loop_top(max(body.along, to).to_int_clamped())
 }
 
 fn find_contact(wire: Wire, body: Body, index: Int) -> Contact? {

@@ -85,7 +85,7 @@ test "the top of a tall heap is on and not tossed, though it's as high as a toss
 }
 
 // The length of wire that a marble has run along, without once being higher than some clearance.
-data Run { first: F64, last: F64 }
+data Run { first: F64, last: F64, at: F64 }
 
 fn extended(so_far: Run?, marble_now: Seen?, clearance: F64) -> Run? {
   seen = try marble_now
@@ -93,6 +93,7 @@ fn extended(so_far: Run?, marble_now: Seen?, clearance: F64) -> Run? {
   Run {
     first: min(so_far?.first else seen.along, seen.along),
     last: max(so_far?.last else seen.along, seen.along),
+    at: seen.along,
   }
 }
 
@@ -100,16 +101,12 @@ fn extended(so_far: Run?, marble_now: Seen?, clearance: F64) -> Run? {
 // there.
 fn climb_to_top(sculpture: Sculpture, before: Run?, after: Run?) -> F64? {
   (was, now) = (try before, try after)
-  (ahead, behind) = (now.last.floor(), was.first.floor())
-  if ahead > was.last and sculpture.wire.is_loop_top(ahead.to_int_clamped()) {
-    return ahead - was.first
+  node = max(was.at, now.at).floor()
+  if min(was.at, now.at) >= node or not sculpture.wire.is_loop_top(node.to_int_clamped()) {
+    return none
   }
 
-  if now.first < behind and sculpture.wire.is_loop_top(behind.to_int_clamped()) {
-    return was.last - behind
-  }
-
-  none
+  if was.at < now.at { node - was.first } else { was.last - node }
 }
 
 // A loop's upper half reaches from 4 to 8 nodes to each side of its top.

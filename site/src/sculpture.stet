@@ -2,6 +2,7 @@
 import ./body
 import ./cabinet
 import ./curve
+import ./lookout { Lookout }
 import ./marble { Id }
 import ./physics { Happening }
 import ./place { Place, Ride }
@@ -16,6 +17,7 @@ const first_procession = 4
 pub data Sculpture {
   wire: Wire,
   marbles: Marbles,
+  lookout: Lookout = Lookout(),
   // These are from the latest step only.
   happenings: List<Happening> = [],
 }
@@ -44,8 +46,8 @@ fn row_length(first: Id, last: Id) -> F64 {
 
 // What the physics will propose for the next step. Only claims and tests ask.
 pub fn Sculpture.next_moves(self) -> Moves {
-  var trial = copy @wire, happenings = List<Happening>()
-  physics.step(edit trial, @marbles.places, edit happenings)
+  var trial = copy @wire, watching = copy @lookout, happenings = List<Happening>()
+  physics.step(edit trial, @marbles.places, edit watching, edit happenings)
 }
 
 pub fn Sculpture.step(edit self) {
@@ -67,7 +69,7 @@ pub fn Sculpture.step(edit self) {
   }
 
   @happenings.clear()
-  @marbles.step(physics.step(edit @wire, @marbles.places, edit @happenings))
+  @marbles.step(physics.step(edit @wire, @marbles.places, edit @lookout, edit @happenings))
 }
 
 // A marble in the hand stays in the cabinet. Held against the wire, it sits on the running side.

@@ -73,6 +73,9 @@ pub fn Wire.end(self) -> F64 { curve.end(@nodes) }
 // It's false at the very ends, which is where a search stops for anything that's beyond them.
 pub fn Wire.spans(self, along: F64) -> Bool { curve.start < along < @end() }
 
+// From this node to the next, as it was curled. Only a loop's upper half does.
+pub fn Wire.runs_backward(self, node: Int) -> Bool { @curled[node + 1].x < @curled[node].x }
+
 // The top of a loop is a summit at which the wire runs backward.
 pub fn Wire.is_loop_top(self, node: Int) -> Bool {
   (before, here, after) = (@curled[node - 1], @curled[node], @curled[node + 1])
