@@ -37,6 +37,10 @@ test "the bell rings once for a marble that reaches it, and not for one that tur
   expect score_of(136.0, 150.0, 1).rings == 0
 }
 
+test "the bell rings once for a marble that flies through it and into the stop" {
+  expect watch(with_flyer(xy(1300.0, 180.0), xy(600.0, 0.0)), 1).rings == 1
+}
+
 expect Score { loops: 70 }.progress(:loops) == 50
 
 test "on every track the first four marbles loop by themselves, but none reaches the bell" {
