@@ -139,3 +139,53 @@ test "in drawn games, a loop counts just when a marble has run up its side and o
 
   expect loops > 0
 }
+
+// Nothing that has struck the bell can go away and come back in this many steps.
+const one_blow = steps_a_second / 10
+
+// What went wrong with the bell in the next two seconds, if anything did.
+fn bell_fault(take sculpture: Sculpture) -> Text? {
+  var last_near = [-one_blow; marble.count], rings = List<Int>(), has_gone_in = false
+  for step in 0..2 * steps_a_second {
+    sculpture.step()
+    for id in 0..marble.count {
+      away = distance(sculpture.position(id), sculpture.wire.bell())
+      if away < 60.0 { last_near[id] = step }
+      if away < 25.0 { has_gone_in = true }
+    }
+
+    for _ in 0..sculpture.happenings.count(happening => happening is :rang) {
+      rings.push(step)
+      blows = rings.count(rung => rung > step - one_blow)
+      strikers = last_near.count(near => near > step - one_blow)
+      if blows > strikers { return "it rang {blows} times for {strikers} marbles" }
+    }
+  }
+
+  if has_gone_in and rings.is_empty() {
+    "it was silent for a marble that went into it"
+  } else {
+    none
+  }
+}
+
+test "however a marble is thrown at the bell, it rings once for each blow" {
+  set_time_limit(120s)
+  (shape, id) = (each(Shape.all), each(0, 1))
+  bell = Sculpture(shape.track).wire.bell()
+  for height in -60..=60 by 15 {
+    for speed in [200.0, 400.0, 600.0, 900.0] {
+      from = bell + xy(-90.0, F64(height))
+      flying = with_flyer(from, xy(speed, -60.0), id: id, over: shape.track)
+      expect (height, speed, bell_fault(flying)) == (height, speed, none)
+    }
+  }
+}
+
+test "however a row of marbles rolls into the bell, it rings once for each blow" {
+  track = each(Shape.all).track
+  (front, speed) = (Sculpture(track).wire.end() - 8.0, each(500.0, 700.0, 900.0))
+  (first, second) = each((0, 1), (1, 0), (1, 2))
+  expect bell_fault(with_riders(track, [(first, front, speed), (second, front - 2.2, speed)]))
+    is none
+}
