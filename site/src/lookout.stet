@@ -1,14 +1,21 @@
 // Watches for what a marble does over many steps, so that each deed is reported once.
 import ./body { Body }
 import ./marble
+import ./plane { distance }
 import ./wire { Wire }
+
+const bell_radius = 18.0
+
+// A marble that has rung the bell has to go this far from it before it can ring it again.
+const run_up = 70.0
 
 pub type Lookout {
   // How far each marble has got, if it has kept to the wire since it was below a loop's upper half.
   climbs: [F64?; marble.count],
+  has_rung: [Bool; marble.count],
 }
 
-pub fn Lookout.new() -> Lookout { Lookout { climbs: [none; marble.count] } }
+pub fn Lookout.new() -> Lookout { Lookout { climbs: [none; marble.count], has_rung: [false; marble.count] } }
 
 // Whether the marble tops a loop in moving to `to`. One that's only thrown against the top doesn't.
 pub fn Lookout.sees_loop(edit self, wire: Wire, body: Body, to: F64) -> Bool {
@@ -21,4 +28,13 @@ pub fn Lookout.sees_loop(edit self, wire: Wire, body: Body, to: F64) -> Bool {
     and wire.is_loop_top(max(body.along, to).to_int_clamped())
   @climbs[body.id] = if is_climbing and not has_looped { to } else { none }
   has_looped
+}
+
+// Whether the marble rings the bell. That swings aside, so it's only the stop that turns one back.
+pub fn Lookout.hears_bell(edit self, wire: Wire, body: Body) -> Bool {
+  away = distance(body.end(), wire.bell())
+  is_striking = body.has_struck_bell or away < bell_radius + marble.radius(body.id)
+  had_rung = @has_rung[body.id]
+  @has_rung[body.id] = is_striking or (had_rung and away < run_up)
+  is_striking and not had_rung
 }

@@ -25,7 +25,6 @@ const easing_out = 1.0
 // far one is the bell.
 const stop_inset = 1.0
 const stop_bounce = 0.5
-const bell_radius = 18.0
 
 const marble_bounce = 0.35
 const softest_clack = 25.0
@@ -90,18 +89,11 @@ pub fn step(
 
   moves = moves_of(wire, bodies, contacts)
   for body in bodies {
-    if body.has_struck_bell or flies_into_bell(wire, body) { happenings.push(:rang) }
+    if lookout.hears_bell(wire, body) { happenings.push(:rang) }
     if lookout.sees_loop(wire, body, moves[body.id].along) { happenings.push(:looped(body.id)) }
   }
 
   moves
-}
-
-// The bell swings aside for a tossed marble, so it rings without stopping it.
-fn flies_into_bell(wire: Wire, body: Body) -> Bool {
-  if body.standoff is not none { return false }
-  touching = bell_radius + marble.radius(body.id)
-  plane.distance(body.end(), wire.bell()) < touching <= plane.distance(body.start, wire.bell())
 }
 
 fn find_contact(wire: Wire, body: Body, index: Int) -> Contact? {
