@@ -43,6 +43,22 @@ test "a tap flicks the wire" {
   expect distance_to_wire(tab, valley) > 20.0
 }
 
+// Whether the wire is flicked by a finger that slides this many of the screen's pixels as it taps.
+fn is_flicked(width: Int, height: Int, pixels: F64) -> Bool {
+  tab = open_page()
+  tab.resize(width, height)
+  slide = pixels * cabinet.width / tab.bounding_box(stage).width
+  tab.finger_down(stage, valley.x, valley.y)
+  tab.finger_move(stage, valley.x + slide, valley.y)
+  tab.finger_up()
+  wait(100ms)
+  tab.count(css(".pinch.closed")) == 1
+}
+
+test "on a phone, a tap flicks the wire though the finger slides a little" {
+  expect is_flicked(390, 750, 3.0)
+}
+
 test "two fingers squeeze the loop, and an interrupted touch lets it go" {
   (left, right) = (xy(828.0, 385.0), xy(951.0, 385.0))
   tab = open_page()
