@@ -59,6 +59,13 @@ test "on a phone, a tap flicks the wire though the finger slides a little" {
   expect is_flicked(390, 750, 3.0)
 }
 
+test "a tap is told from a drag by how far the finger slides, whatever the screen's size" {
+  set_time_limit(120s)
+  (width, height) = each((390, 750), (844, 390), (1920, 1080))
+  pixels = each(7.0, 10.0)
+  expect is_flicked(width, height, pixels) == (pixels < 8.0)
+}
+
 test "two fingers squeeze the loop, and an interrupted touch lets it go" {
   (left, right) = (xy(828.0, 385.0), xy(951.0, 385.0))
   tab = open_page()
