@@ -134,9 +134,9 @@ pub fn start_over() {
 }
 
 // Nothing moves during a pause, so touching the sculpture ends one.
-pub fn press(pointer: Int, at: Vector, target: Target) {
+pub fn press(pointer: Int, at: Vector, target: Target, pixel: F64) {
   @is_paused = false
-  @pointers.press(edit @sculpture, pointer, at, target)
+  @pointers.press(edit @sculpture, pointer, at, target, pixel: pixel)
 }
 
 pub fn move(pointer: Int, to: Vector) { @pointers.move(edit @sculpture, pointer, to) }

@@ -7,8 +7,10 @@ import ./plane { Vector, distance }
 import ./sculpture { Sculpture }
 
 const most_pointers = 3
-const tap_wobble = 8.0
 const knob_radius = 14.0
+
+// How far a tap can slide, in the screen's pixels.
+const tap_wobble = 8.0
 
 pub type Target = wire(node: Int) | post(Int) | marble(Id)
 
@@ -16,7 +18,7 @@ type Held = wire(Grip) | post(Int) | marble(Id)
 
 // What's held moves as the pointer does, so it doesn't jump when it's taken. With the pointer at
 // `origin`, it would have no pull or shift.
-type Hold { held: Held, origin: Vector, pressed_at: Vector, is_tap: Bool = true }
+type Hold { held: Held, origin: Vector, pressed_at: Vector, wobble: F64, is_tap: Bool = true }
 
 pub type Pointers { holds: Map<Int, Hold> }
 
@@ -52,12 +54,14 @@ spec fn Pointers.can_drop_all(self, sculpture: Sculpture) -> Bool {
   }
 }
 
+// `pixel` is how much of the picture one of the screen's pixels covers.
 pub fn Pointers.press(
   edit self,
   edit sculpture: Sculpture,
   pointer: Int,
   at: Vector,
   target: Target,
+  pixel: F64 = 1.0,
 ) {
   claim if old @can_drop_all(sculpture) { @can_drop_all(sculpture) }
 
@@ -68,7 +72,7 @@ pub fn Pointers.press(
     :marble(id) => (Held.marble(id), sculpture.position(id))
   }
 
-  @holds[pointer] = Hold { held, origin: at - offset, pressed_at: at }
+  @holds[pointer] = Hold { held, origin: at - offset, pressed_at: at, wobble: tap_wobble * pixel }
   @move(edit sculpture, pointer, at)
 }
 
@@ -76,7 +80,7 @@ pub fn Pointers.move(edit self, edit sculpture: Sculpture, pointer: Int, to: Vec
   claim if old @can_drop_all(sculpture) { @can_drop_all(sculpture) }
 
   if edit @holds.get(pointer) is some(hold) {
-    if distance(to, hold.pressed_at) > tap_wobble { hold.is_tap = false }
+    if distance(to, hold.pressed_at) > hold.wobble { hold.is_tap = false }
     match edit hold.held {
       :wire(grip) => grip.goal = to - hold.origin
       :post(post) => sculpture.wire.move_post(post, to - hold.origin)

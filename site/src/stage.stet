@@ -12,12 +12,13 @@ import ./wire_view
 const reach = 30.0
 const nudge = 10.0
 
-fn position_of(event: PointerEvent) -> Vector {
-  xy(event.x, event.y) * (cabinet.width / event.width)
-}
+// How much of the picture one of the screen's pixels covers.
+fn pixel_of(event: PointerEvent) -> F64 { cabinet.width / event.width }
+
+fn position_of(event: PointerEvent) -> Vector { xy(event.x, event.y) * pixel_of(event) }
 
 fn target_of(event: PointerEvent) -> Target? {
-  pointers.target_at(play.sculpture, position_of(event), reach * cabinet.width / event.width)
+  pointers.target_at(play.sculpture, position_of(event), reach * pixel_of(event))
 }
 
 table arrow(key: Str) -> Vector? {
@@ -40,7 +41,7 @@ pub view Stage() {
     class.holding={play.pointers.is_holding()}
     on.pointerdown={
       if event.button == 0 and target_of(event) is some(target) {
-        play.press(event.id, position_of(event), target)
+        play.press(event.id, position_of(event), target, pixel_of(event))
         @hovered = none
       }
     }
