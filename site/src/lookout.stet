@@ -15,7 +15,9 @@ pub type Lookout {
   has_rung: [Bool; marble.count],
 }
 
-pub fn Lookout.new() -> Lookout { Lookout { climbs: [none; marble.count], has_rung: [false; marble.count] } }
+pub fn Lookout.new() -> Lookout {
+  Lookout { climbs: [none; marble.count], has_rung: [false; marble.count] }
+}
 
 // Whether the marble tops a loop in moving to `to`. One that's only thrown against the top doesn't.
 pub fn Lookout.sees_loop(edit self, wire: Wire, body: Body, to: F64) -> Bool {

@@ -36,11 +36,19 @@ pub fn Marbles.new(places: Places) -> Marbles { Marbles { places } }
 pub spec fn keeps_order(before: Places, after: Places) -> Bool {
   every a in 0..marble.count {
     every b in 0..marble.count {
-      if before[a].is_behind(before[b]) and after[a] is :wire(_) and after[b] is :wire(_) {
-        after[a].is_behind(after[b])
+      if are_in_order(before[a], before[b]) and after[a] is :wire(_) and after[b] is :wire(_) {
+        are_in_order(after[a], after[b])
       }
     }
   }
+}
+
+// This is apart from Place.is_behind, which the code uses, so that one slip can't change both.
+spec fn are_in_order(first: Place, second: Place) -> Bool {
+  first is :wire(rear)
+    and second is :wire(front)
+    and rear.side == front.side
+    and front.along > rear.along
 }
 
 // A marble on the wire takes to the air if the wire would have to pull it, and otherwise stays on.
