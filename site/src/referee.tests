@@ -91,8 +91,6 @@ fn is_mostly_clear(sculpture: Sculpture, id: Id) -> Bool {
 }
 
 pub data Referee {
-  // How many more times a marble may be stopped dead.
-  stops_left: Int = 0,
   // For how long each pair of marbles has been sunk into each other.
   sunk_steps: [[Int; marble.count]; marble.count] = [[0; marble.count]; marble.count],
   steps: Int = 0,
@@ -127,10 +125,8 @@ pub fn Referee.step(edit self, edit sculpture: Sculpture) -> Text? {
   }
 
   for i, change in changes {
-    if change.is_stopped_dead() {
-      @stops_left -= 1
-      if @stops_left < 0 { return "marble {change.now.id} was stopped dead" }
-    } else if change.fault(before, sculpture.wire) is some(fault) {
+    if change.is_stopped_dead() { return "marble {change.now.id} was stopped dead" }
+    if change.fault(before, sculpture.wire) is some(fault) {
       return "marble {change.now.id} {fault}"
     }
 
@@ -305,9 +301,8 @@ test is_made_of {
   xy(-1.0, -2.0), [xy(0.0, 1.0), xy(1.0, 0.0)] => false
 }
 
-pub fn drawn_game(shape: Shape, seed: Int, dead_stops: Int = 0) -> Text? {
-  var sculpture = Sculpture(shape.track), player = Player(seed)
-  var referee = Referee { stops_left: dead_stops }
+pub fn drawn_game(shape: Shape, seed: Int) -> Text? {
+  var sculpture = Sculpture(shape.track), player = Player(seed), referee = Referee {}
   for step in 0..20 * steps_a_second {
     player.step(edit sculpture)
     if referee.step(edit sculpture) is some(fault) { return "in step {step}, {fault}" }
@@ -324,22 +319,21 @@ test "no rule is broken in a drawn game" {
 // A wider search found these. A change to the physics makes them into other games.
 const roughest_games: List<(Shape, Int)> = [
   // Marbles were stopped dead, or jumped.
-  (:classic, 129), (:twins, 73), (:twins, 50),
+  (:classic, 129), (:twins, 73), (:twins, 50), (:camelback, 273),
   // The wire's end whips about with a marble against its stop.
   (:classic, 208), (:twins, 155),
   // The wire turns under two marbles that overlap.
   (:classic, 442), (:twins, 57),
+  // A marble reaches the floor as it pushes another, and one grazes the wire's underside.
+  (:twins, 49), (:twins, 165),
+  // A corner squeezes two marbles into each other.
+  (:classic, 359),
 ]
 
 test "no rule is broken in the roughest games" {
   set_time_limit(120s)
   (shape, seed) = each(roughest_games)
   expect drawn_game(shape, seed) is none
-}
-
-// It's the only such game in 1,800.
-test "marbles that a kink squeezes together are stopped dead for no more than a moment" {
-  expect drawn_game(:camelback, 273, dead_stops: 5) is none
 }
 
 test "no rule is broken by a pluck while a hand holds the wire up" {
