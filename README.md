@@ -8,12 +8,18 @@ It's a page of HTML and SVG, written in Stet. Stet's pages are experimental, and
     stet test           # runs the tests
     stet prove          # proves the claims
 
+## Questions for the owner
+
+- **Should a marble that crosses a tight corner count as having left the wire?** It does now. In a pinched corner or a squeezed loop, one can go from wall to wall past another, and come out ahead of it. That happened in about 10 of 1,800 rough games. The alternative is to limit how tightly hands can bend the wire.
+- **Should a marble that's dropped by hand count as tossed?** It does now, so "Toss six at once" doesn't strictly need a toss. The alternative is to count only those that the wire threw.
+- **Should the keyboard be able to pull the wire at a chosen spot, or place a marble?** It has Pump, Pluck, Send and the posts, but it can't squeeze a loop.
+
 ## How to play
 
 - **Drag the wire** anywhere. Lift a valley as marbles sweep through it, and they speed up. Pull it down and let go, and they're tossed. A tap flicks it, and two fingers squeeze a loop.
-- **Drag a post's knob,** or give it the focus and use the arrow keys.
+- **Drag a post's knob,** or give it the focus and use the arrow keys. A post stops short of burying its knob, pushing the bell out of the picture or putting a notch in the wire.
 - **Drag a marble** out of the tray and drop it, or press **Send a marble** (D) for the lift. A hint points to the tray while there's a marble in it.
-- **Pump** (A) and **Pluck** (S) pull for you, under the heaviest group of marbles. An arrow lights when it's time to pump, and a dashed line shows roughly how high that group could climb. If they've stalled, Pump rocks them sideways.
+- **Pump** (A) and **Pluck** (S) pull for you, under the heaviest group of marbles. Pluck follows that group, no faster than a marble rolls. An arrow lights when it's time to pump, and a dashed line shows roughly how high that group could climb. If they've stalled, Pump rocks them sideways.
 - **Play itself** sends, pumps and plucks, and **Slow** gives you more time. There are three tracks. Choosing one starts over, and nothing is saved.
 
 ## The rules
@@ -22,40 +28,42 @@ The physics only proposes moves. [rules.stet](site/src/rules.stet) decides what 
 
 | Rule | Proved | Only tested |
 |-|-|-|
-| A marble leaves the wire exactly when staying on would need a pull. | A marble on the wire takes to the air if the physics says that staying on needs a pull, and otherwise stays on, on the same side. Of the rules' operations, only a step moves a marble that's on the wire, in the air or on the floor. | Working out that force. The referee reads it back from each marble's motion, and another test compares where a marble leaves a hoop with the textbook's answer. |
+| A marble leaves the wire exactly when staying on would need a pull. | A marble on the wire takes to the air if the physics says that staying on its spot needs a pull, and otherwise stays on, on the same side. Of the rules' operations, only a step moves a marble that's on the wire, in the air or on the floor. | Working out that force. The referee reads it back from each marble's motion, and another test compares where a marble leaves a hoop with the textbook's answer. |
 | Marbles on the same stretch never swap order without leaving it. | If one marble is behind another on the same side of the wire, and both are still on it after a step, it's still behind. As a last resort the rules see to that by stopping a marble dead, but never one whose way is clear. | The order across hops too low to notice, that marbles collide and don't stay overlapped, and that the last resort is hardly ever needed. |
-| Every fallen marble returns to the tray, so the count stays fixed. | Each of the twelve marbles has exactly one place, by its type. A flight ends just when the physics says that the wire pushes the marble, or that it has reached the floor. A marble on the floor counts down at most three seconds of steps, and is then in the tray, which it never leaves by itself. No press, drag or release leaves a marble in a hand with no pointer holding it. | That every loose marble ends up on or back in the tray, after a game or a drop anywhere. That none falls through the strand that it comes down on, and that the tray's marbles can all be sent out again. |
+| Every fallen marble returns to the tray, so the count stays fixed. | Each of the twelve marbles has exactly one place, by its type. A flight ends just when the physics says that the marble has landed on the wire, or reached the floor. A marble on the floor counts down at most three seconds of steps, and is then in the tray, which it never leaves by itself. No press, drag or release leaves a marble in a hand with no pointer holding it. | That every loose marble ends up on or back in the tray, after a game or a drop anywhere. That none falls through the wire, and that the tray's marbles can all be sent out again. |
 | A marble counts as on when the wire carries it, directly or through the marbles that it lies on. | One that's riding the wire is on. One in the tray, the lift or a hand, or on the floor, is neither on nor tossed. No marble is on unless some marble is riding the wire. None is both on and tossed, by its type. Scoring a step keeps the most that were on, and tossed, at once, and never sets a feat back. With twelve on, that feat reads 12. | Which marbles lie on which, how high a toss is, and that all the settled ones count. |
 
 The proofs stop at these values, and cover only calls that return. Indexes are checked at run time. That the page takes and scores each step, passes on each release and draws marbles where they are is only tested.
 
 Marbles can come to rest in a heap, with some not touching the wire, and to the physics those stay in the air for good. A marble lies on another if it touches it from above, and isn't just glancing off. So the whole heap is on, and its top isn't tossed, however high it is. "Put all twelve on" shows the most that were on at one time, until the game starts over.
 
-The sag, the hollow, pumping, plucking, the rest of the score and all that's drawn are only tested. No test listens to the sounds.
+The sag, the hollow, pumping, plucking, the posts' limits, the counts of loops and bells and all that's drawn are only tested. No test listens to the sounds.
 
 ### The referee
 
 [referee.tests](site/src/referee.tests) watches every step of some 150 games, on all three tracks. In most, a drawn player uses the buttons and three fingers at once. It checks that:
 
-- Every force on a marble, beyond falling, is a push from something that it touches. One that leaves the wire got no push from it, and doesn't overlap the spot that it left. One that stays on wasn't falling away.
+- Every force on a marble, beyond falling, is a push from something that it touches. One that leaves the wire got no push from the spot that it left, and doesn't overlap it. One that stays on wasn't falling away.
 - Two marbles that stay within 8 units of the same stretch never pass each other, or overlap by 3 for more than a quarter of a second. A hop that low over the running side never changes strand. A glass marble is 25 across.
-- No marble is stopped dead. In a search of 1,800 games that happened once, for one step, and a test allows that game up to five.
+- No marble is stopped dead, and none gets from over the wire to under it, except round an end.
 
-To search further, run `stet eval site/src/referee.tests --for 9m 'drawn_game(:twins, each(30..600))'`.
+A search of 1,800 such games found no fault. To search further, run `stet eval site/src/referee.tests --for 9m 'drawn_game(:twins, each(30..600))'`.
 
-It doesn't judge the force on a marble that's inside another, and it's lenient at **kinks**, where hands or a pluck bend the wire about as tightly as a marble. The physics has a marble touch one spot of the wire at a time, so at a kink the rules can look broken for a moment:
+It doesn't judge the force on a marble that's inside another, and it's lenient at **kinks**, where hands or a pluck bend the wire about as tightly as a marble. A marble rides one spot of the wire, and one more can prop it up, such as a corner's far wall. So at a kink the rules can look broken for a moment:
 
 - A kink can knock a marble off, or onto another strand.
-- A marble in a tight corner can sink into the far wall, and leave its own wall while it does. That happened in 152 of those 1,800 games, which are much rougher than most.
-- A corner can squeeze two marbles into each other. In 3 of the games one of them hopped across the corner, and they came out swapped.
+- If the far wall lifts a marble off its own, it counts as in the air, though it's touching the wire.
+- A corner can squeeze two marbles into each other, or one into the wire. In 6 of those 1,800 games, which are much rougher than most, a rider sank in by more than 4, for about a frame.
 
 ## What the brief left open
 
 - The wire has a stop at each end, so a marble can't leave just by rolling off. It falls to the floor if it's tossed past an end, or dropped where there's no wire below it.
-- The picture is flat, but a loop's two strands pass one behind the other. So marbles on different strands don't collide, and a tossed marble goes past the wire's underside. One that lands there can overlap another for a moment, and they part along the wire, in the order that they're in. Now and then a shaken loop presses a marble on its underside down past the other strand, and that one falls to the floor.
+- The picture is flat, but a loop's two strands pass one behind the other. So marbles on different strands don't collide, and a tossed marble goes past the wire's underside. One that lands there can overlap another for a moment, and they part along the wire, in the order that they're in.
 - The wire is springy enough that marbles make many hops too small to see. Each is a real departure. The score counts a marble as tossed only when it's well clear of the wire and isn't on, however it got there. In a low hop it's neither.
+- A loop counts when a marble runs up its side and over its top, in either direction. One that's only thrown against the top doesn't count. The bell rings once for each marble that comes to it.
 - The wire always springs back to its curls, and a hand or a post moves it only so far. Gravity is gentle, to leave time to act.
 - The dashed line's caption has two spots on each track, one for a high line and one for a low one. They're clear once play settles, if the posts haven't been moved. On an upright phone it takes two lines.
+- A press is a tap if it slides no more than 8 of the screen's pixels.
 - Touching the sculpture ends a pause. The page starts paused for anyone who prefers reduced motion.
 
 ## The code
@@ -65,7 +73,7 @@ It's all in site/src.
 | Part | Files |
 |-|-|
 | The rules | `rules`, `place`, `marble`, `cabinet` |
-| The physics | `sculpture`, `physics`, `body`, `wire`, `track`, `curve`, `plane` |
+| The physics | `sculpture`, `physics`, `body`, `spot`, `lookout`, `wire`, `track`, `curve`, `plane` |
 | Hands | `grip`, `pointers`, `stroke`, `procession` |
 | The game | `play`, `score`, `standing`, `wake`, `sound` |
 | The views | `app`, `stage`, `controls`, `scoreboard`, `svg` and the `_view` files |
