@@ -73,7 +73,7 @@ table caption_x(shape: Shape, is_low: Bool) -> F64 {
   :camelback | false => 395.0
   :camelback | true  => 1130.0
   :twins     | false => 950.0
-  :twins     | true  => 1115.0
+  :twins     | true  => 1127.0
 }
 
 pub view Reach(shape: Shape, y: F64) {
