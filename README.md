@@ -8,11 +8,12 @@ It's a page of HTML and SVG, written in Stet. Stet's pages are experimental, and
     stet test           # runs the tests
     stet prove          # proves the claims
 
-## Questions for the owner
+## What the owner has settled
 
-- **Should a marble that crosses a tight corner count as having left the wire?** It does now. In a pinched corner or a squeezed loop, one can go from wall to wall past another, and come out ahead of it. That happened in about 10 of 1,800 rough games. The alternative is to limit how tightly hands can bend the wire.
-- **Should a marble that's dropped by hand count as tossed?** It does now, so "Toss six at once" doesn't strictly need a toss. The alternative is to count only those that the wire threw.
-- **Should the keyboard be able to pull the wire at a chosen spot, or place a marble?** It has Pump, Pluck, Send and the posts, but it can't squeeze a loop.
+- **A marble that crosses a tight corner has left the wire.** In a pinched corner or a squeezed loop, one can go from wall to wall past another, and come out ahead of it.
+- **A marble that's dropped by hand counts as tossed,** so "Toss six at once" doesn't strictly need a toss.
+- **During play, the keyboard needn't squeeze a loop or place a marble.** It has Pump, Pluck, Send and the posts.
+- **Pluck stays gentle.** It follows the marbles no faster than one rolls.
 
 ## How to play
 
@@ -20,7 +21,21 @@ It's a page of HTML and SVG, written in Stet. Stet's pages are experimental, and
 - **Drag a post's knob,** or give it the focus and use the arrow keys. A post stops short of burying its knob, pushing the bell out of the picture or putting a notch in the wire.
 - **Drag a marble** out of the tray and drop it, or press **Send a marble** (D) for the lift. A hint points to the tray while there's a marble in it.
 - **Pump** (A) and **Pluck** (S) pull for you, under the heaviest group of marbles. Pluck follows that group, no faster than a marble rolls. An arrow lights when it's time to pump, and a dashed line shows roughly how high that group could climb. If they've stalled, Pump rocks them sideways.
-- **Play itself** sends, pumps and plucks, and **Slow** gives you more time. There are three tracks. Choosing one starts over, and nothing is saved.
+- **Play itself** sends, pumps and plucks, and **Slow** gives you more time. Three tracks are built in. Choosing a track starts over, and scores aren't saved.
+
+## Tracks of your own
+
+**Bend** freezes the game, and opens its track on the workbench, with the posts unmoved and no marbles. There you can drag the wire, slide the posts along it, and add, resize or remove up to three loops. Undo takes back each change, and one drag is one change. **Cancel** goes back to the game as it was. **Run** starts over on the new shape, which is listed as "Unsaved" until you save it, run another or reload.
+
+A drag stops short of an unsound shape, and a loop that won't fit is refused in words. A track is **sound** when:
+
+- The wire, bell and knobs are inside the picture and above the floor.
+- The wire starts downhill from the lift, runs left to right except in loops, and bends no tighter than a post may bend it.
+- It crosses itself once for each loop and nowhere else. Away from those crossings, a steel marble fits between any two stretches.
+
+**Save** keeps the current track in this browser, with its posts unmoved. A name has 1 to 24 characters once trimmed, and can't be "Unsaved" or a built-in track's, whatever its capitals. Eight can be kept. Replacing or deleting one asks first, and deleting the current track starts Big Dipper.
+
+**Copy link** gives an address that opens the same shape as "Unsaved" in any browser. A link or saved track that's unreadable or unsound is never run. The page says so, starts Big Dipper and keeps the other saved tracks.
 
 ## The rules
 
