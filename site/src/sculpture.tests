@@ -7,16 +7,19 @@ const steel = 0
 const glass = 1
 
 // This is level from node 5 on.
-const level = Track { bends: [(30.0, 42.0), (1200.0, 0.0)], posts: [80] }
+const level = Track { nodes: track.curl([(30.0, 42.0), (1200.0, 0.0)]), posts: [80] }
 
 // This levels out, and from node 53 on, it curls up into a circle whose radius is 100.
-const hoop = Track { bends: [(400.0, 0.0), (100.0, 42.0), (300.0, 0.0), (558.5, 320.0)], posts: [] }
+const hoop = Track {
+  nodes: track.curl([(400.0, 0.0), (100.0, 42.0), (300.0, 0.0), (558.5, 320.0)]),
+  posts: [],
+}
 
 // Each of these marbles is on the wire, with its spot and speed. The rest are in the tray.
 pub fn with_riders(track: Track, riders: [(Id, F64, F64)]) -> Sculpture {
   var places: Places = [Place.tray(0.0); marble.count]
   for (id, along, speed) in riders {
-    velocity = curve.tangent(track.nodes(), along) * speed
+    velocity = curve.tangent(track.nodes, along) * speed
     places[id] = :wire(Ride { side: :running, along, velocity })
   }
 

@@ -56,7 +56,7 @@ pub type Wire {
 }
 
 pub fn Wire.new(track: Track) -> Wire {
-  nodes = track.nodes()
+  nodes = track.nodes
   Wire {
     curled: nodes,
     relaxed: nodes,

@@ -23,7 +23,7 @@ fn valleys(nodes: [Vector]) -> List<Vector> {
 test "whichever valley marbles are heaped in, the caption is clear, on a phone too" {
   set_time_limit(5m)
   shape = each(Shape.all)
-  valley = each(valleys(shape.track.nodes()))
+  valley = each(valleys(shape.track.nodes))
   tab = open_page()
   tab.click(shape.title)
   wait(6s)
