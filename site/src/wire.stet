@@ -30,14 +30,14 @@ const clamp_damping = 120.0
 // A post goes no further than this from where it began, and no faster.
 pub const post_range = xy(40.0, 60.0)
 const post_speed = 360.0
-const floor_clearance = 5.0
+pub const floor_clearance = 5.0
 const knob_drop = 72.0
 
 // A post stops short of burying its knob, of pushing the bell out of the picture, and of bending
 // the wire to this radius, in which a steel marble barely fits.
-const knob_clearance = 20.0
-const bell_clearance = 36.0
-const tightest_bend = 25.0
+pub const knob_clearance = 20.0
+pub const bell_clearance = 36.0
+pub const tightest_bend = 25.0
 
 // How many nodes a hand moves, on each side of the one that it holds.
 const hand_span = 20

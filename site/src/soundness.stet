@@ -1,0 +1,134 @@
+// What makes a track fit to run. However a shape was bent or arrived, it's judged here.
+import ./body { strand_nodes }
+import ./cabinet
+import ./curve
+import ./loops { Loop }
+import ./marble
+import ./plane { Vector, distance }
+import ./track { Shape, Track }
+import ./wire { Wire, bell_clearance, floor_clearance, knob_clearance, tightest_bend }
+
+pub const post_count = 4
+pub const most_loops = 3
+
+// The wire slopes down for this many links, which is as far as the opening marbles reach.
+const downhill_links = 8
+const fewest_nodes = downhill_links + 4
+
+// The physics takes every link to be about as long as the others.
+const link_slack = 3.0
+
+const steel_width = 2.0 * marble.Kind.steel.radius
+
+// Between its nodes, the wire can come a little closer to itself than they do.
+const least_gap = steel_width + 6.0
+
+// For this many nodes on each side of a crossing, its two strands may be closer than that.
+const crossing_nodes = 6
+
+// In a shorter loop, the physics would take the other strand for a wall, and stop the marbles.
+const fewest_loop_nodes = strand_nodes + 5.0
+
+pub type Flaw =
+  | uneven
+  | misplaced_posts
+  | off_the_lift
+  | out_of_bounds
+  | too_tight
+  | uphill_start
+  | too_many_loops
+  | misshapen_loop
+  | backward
+  | crowded
+
+// The page runs and saves only these.
+pub type SoundTrack { pub readonly track: Track }
+  claim flaw(@track) is none
+
+pub fn SoundTrack.of(track: Track) -> SoundTrack? {
+  claim (result is not none) == (flaw(track) is none)
+  claim if result is some(sound) { identical(sound.track, track) }
+
+  if flaw(track) is none { SoundTrack { track } } else { none }
+}
+
+pub fn built_in(shape: Shape) -> SoundTrack {
+  SoundTrack.of(shape.track) else panic("a built-in track is unsound")
+}
+
+pub fn flaw(track: Track) -> Flaw? {
+  if not is_even(track.nodes) { return :uneven }
+  if not has_its_posts(track) { return :misplaced_posts }
+  if not is_at_the_lift(track.nodes) { return :off_the_lift }
+  shape_flaw(track)
+}
+
+fn shape_flaw(track: Track) -> Flaw? {
+  (nodes, wire) = (track.nodes[..], Wire(track))
+  if not is_in_bounds(wire) { return :out_of_bounds }
+  if curve.bends_tighter(nodes, tightest_bend) { return :too_tight }
+  if links(0, downhill_links).any(i => nodes[i + 1].y <= nodes[i].y) { return :uphill_start }
+  found = loops.of(nodes)
+  if found.size > most_loops { return :too_many_loops }
+  if not found.all(one => is_proper(wire, one, found)) { return :misshapen_loop }
+  goes_on =
+    links(0, nodes.size - 1).all(i => nodes[i].x < nodes[i + 1].x or found.any(one => one.has(i)))
+  if not goes_on { return :backward }
+  has_room = loops.close_nodes(nodes, least_gap)
+    .all(((a, b)) => found.any(one => are_at_crossing(one, a, b)))
+  if has_room { none } else { :crowded }
+}
+
+fn links(from: Int, to: Int) -> List<Int> { List.filled_by(to - from, i => from + i) }
+
+fn is_even(nodes: [Vector]) -> Bool {
+  nodes.size >= fewest_nodes
+    and links(0, nodes.size - 1)
+      .all(i => distance(nodes[i], nodes[i + 1]).is_near(track.spacing, link_slack))
+}
+
+// The lift holds node 1, and the wire's last node is past its end.
+fn has_its_posts(track: Track) -> Bool {
+  var last = 1
+  for post in track.posts {
+    if post <= last { return false }
+    last = post
+  }
+
+  track.posts.size == post_count and last <= track.nodes.size - 2
+}
+
+fn is_at_the_lift(nodes: [Vector]) -> Bool {
+  links(0, 3).all(i => distance(nodes[i], track.classic.nodes[i]) < 0.5)
+}
+
+// There's room for a steel marble over the wire, and between it and the lift's wall.
+fn is_in_bounds(wire: Wire) -> Bool {
+  wire.nodes[1..wire.nodes.size - 1].all(
+    node => is_inside(node, floor_clearance) and min(node.x, node.y) >= steel_width
+  )
+    and is_inside(wire.bell(), bell_clearance, over_floor: 0.0)
+    and links(0, wire.posts.size).all(post => is_inside(wire.knob(post), knob_clearance))
+}
+
+fn is_inside(at: Vector, margin: F64, over_floor: F64? = none) -> Bool {
+  margin <= at.x <= cabinet.width - margin
+    and margin <= at.y <= cabinet.floor_at(at.x) - (over_floor else margin)
+}
+
+// A loop curls upward, so that marbles run round its inside. It has one top and no other loop in
+// it, and the wire goes on until it's clear of the crossing.
+fn is_proper(wire: Wire, one: Loop, all: [Loop]) -> Bool {
+  nodes = wire.nodes[..]
+  into = nodes[one.enters + 1] - nodes[one.enters]
+  out = nodes[one.leaves + 1] - nodes[one.leaves]
+  into.cross(out) > 0.0
+    and one.leaves + crossing_nodes < nodes.size - 1
+    and F64(one.leaves - one.enters) >= fewest_loop_nodes
+    and links(one.enters + 1, one.leaves).count(node => wire.is_loop_top(node)) == 1
+    and all.count(other => other.enters <= one.leaves and one.enters <= other.leaves) == 1
+}
+
+fn are_at_crossing(one: Loop, a: Int, b: Int) -> Bool {
+  (a - one.enters).abs() <= crossing_nodes and (b - one.leaves).abs() <= crossing_nodes
+}
