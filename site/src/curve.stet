@@ -99,3 +99,8 @@ pub fn bends_tighter(nodes: [Vector], radius: F64) -> Bool {
 
   false
 }
+
+// The cubic that leaves `from` and reaches `to` with these velocities, as `t` goes from 0 to 1.
+pub fn between(from: Vector, leaving: Vector, to: Vector, reaching: Vector, t: F64) -> Vector {
+  from.mix(to, plane.eased(t)) + (leaving * (1.0 - t) - reaching * t) * (t * (1.0 - t))
+}

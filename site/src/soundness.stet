@@ -99,7 +99,7 @@ fn has_its_posts(track: Track) -> Bool {
 }
 
 fn is_at_the_lift(nodes: [Vector]) -> Bool {
-  links(0, 3).all(i => distance(nodes[i], track.classic.nodes[i]) < 0.5)
+  links(0, track.last_held_node + 1).all(i => distance(nodes[i], track.classic.nodes[i]) < 0.5)
 }
 
 // There's room for a steel marble over the wire, and between it and the lift's wall.

@@ -7,6 +7,9 @@ pub const spacing = 15.0
 const first_node = xy(58.0, 48.0)
 const first_heading = -42.0
 
+// Every track is the same as far as this node, so that the lift's marbles land on it.
+pub const last_held_node = 2
+
 // A length of wire, and the degrees that it turns through. Valleys and loops are positive.
 pub type Bend = (F64, F64)
 

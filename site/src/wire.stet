@@ -31,7 +31,7 @@ const clamp_damping = 120.0
 pub const post_range = xy(40.0, 60.0)
 const post_speed = 360.0
 pub const floor_clearance = 5.0
-const knob_drop = 72.0
+pub const knob_drop = 72.0
 
 // A post stops short of burying its knob, of pushing the bell out of the picture, and of bending
 // the wire to this radius, in which a steel marble barely fits.

@@ -1,0 +1,120 @@
+// Dragging the wire and its posts on the workbench. These only propose shapes, and stop short of
+// any that isn't sound.
+import ./loops
+import ./plane { Vector, distance, eased, xy, zero }
+import ./soundness { SoundTrack }
+import ./splice { post_gap }
+import ./track { Track }
+import ./wire { knob_drop }
+
+// This much wire follows on each side of the hand, and more as it goes further, so that a tall hill
+// is a wide one.
+const least_span = 150.0
+const span_growth = 0.6
+
+// A loop moves as one piece, and the wire stiffens over this many nodes as it nears one.
+const stiffening_nodes = 4.0
+
+// A hand on `node` of the track `from`, which has drawn it `by` so far, into the shape `shape`.
+pub type Pull {
+  from: Track,
+  pub readonly node: Int,
+  pub readonly by: Vector,
+  pub readonly shape: SoundTrack,
+}
+
+pub fn Pull.new(from: SoundTrack, node: Int) -> Pull {
+  Pull { from: from.track, node, by: zero, shape: from }
+}
+
+// Where the hand has got to.
+pub fn Pull.hand(self) -> Vector { @from.nodes[@node] + @by }
+
+// The wire goes as far toward `wanted` as there's room for, and then slides along whatever stops
+// it.
+pub fn Pull.move(edit self, wanted: Vector) {
+  // The lift doesn't let go.
+  if @node <= track.last_held_node { return }
+  @head_for(wanted)
+  @head_for(xy(wanted.x, @by.y))
+  @head_for(xy(@by.x, wanted.y))
+}
+
+// If there isn't room at `wanted`, this closes in on the limit by halves.
+fn Pull.head_for(edit self, wanted: Vector) {
+  var by = wanted, stride = wanted - @by
+  while @by != wanted and stride.length() > 0.5 {
+    if pulled(@from, @node, by) is some(shape) { (@by, @shape) = (by, shape) }
+    stride = stride / 2.0
+    by = @by + stride
+  }
+}
+
+fn pulled(from: Track, node: Int, by: Vector) -> SoundTrack? {
+  found = loops.of(from.nodes)
+  lengths = limber_lengths(from.nodes.size, found)
+  ahead = least_span + span_growth * by.length()
+  behind = min(ahead, lengths[node] - lengths[track.last_held_node])
+  var rough = copy from, first = node, last = node
+  for i in track.last_held_node + 1..from.nodes.size {
+    away = (lengths[i] - lengths[node]).abs() / (if i < node { behind } else { ahead })
+    if away >= 1.0 { continue }
+    rough.nodes[i] += by * eased(1.0 - away)
+    (first, last) = (min(first, i - 1), min(i + 1, from.nodes.size - 1))
+  }
+
+  shape = try SoundTrack.of(splice.made_good(rough, first, last))
+
+  // A long drag could fold a hill right over, into a loop.
+  if loops.of(shape.track.nodes).size == found.size { shape } else { none }
+}
+
+// How much wire that can bend there is before each node.
+fn limber_lengths(count: Int, found: [loops.Loop]) -> List<F64> {
+  var lengths: List<F64> = [0.0]
+  for i in 1..count {
+    outside = found.map(one => max(one.enters - i + 1, i - 1 - one.leaves)).min() else count
+    lengths.push(lengths[i - 1] + track.spacing * eased(F64(outside) / stiffening_nodes))
+  }
+
+  lengths
+}
+
+// The nodes that a post can slide to without passing another.
+fn range_of(track: Track, post: Int) -> List<Int> {
+  first = if post == 0 { 0 } else { track.posts[post - 1] + post_gap }
+  last = track.posts.get(post + 1).map(next => next - post_gap) else track.nodes.size - 1
+  List.filled_by(max(last - first + 1, 0), i => first + i)
+}
+
+// Puts the post on the first of these nodes where it has room, if there is one.
+fn with_post(from: SoundTrack, post: Int, nodes: [Int]) -> SoundTrack {
+  claim identical(result.track.nodes, from.track.nodes)
+
+  for node in nodes {
+    var moved = copy from.track
+    moved.posts[post] = node
+    if SoundTrack.of(moved) is some(sound) { return sound }
+  }
+
+  from
+}
+
+// Slides a post until its knob is as near to `knob` as it can get.
+pub fn with_post_near(from: SoundTrack, post: Int, knob: Vector) -> SoundTrack {
+  track = from.track
+  top = knob - xy(0.0, knob_drop)
+  with_post(from, post, range_of(track, post).sorted_by(node => distance(track.nodes[node], top)))
+}
+
+// Slides a post to the next node that has room for it, toward the bell or the lift.
+pub fn with_post_nudged(from: SoundTrack, post: Int, is_onward: Bool) -> SoundTrack {
+  (now, nodes) = (from.track.posts[post], range_of(from.track, post))
+  way = if is_onward {
+    nodes.filter(node => node > now)
+  } else {
+    nodes.filter(node => node < now).reversed()
+  }
+
+  with_post(from, post, way)
+}
