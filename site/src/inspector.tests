@@ -75,7 +75,7 @@ pub fn faults(track: Track) -> List<Text> {
 
     for j in i + 12..points.size {
       if distance(points[i], points[j]) < 36.0
-        and not crossed.any(((from, to)) => (i - from).abs() < 15 and (j - to).abs() < 15) {
+          and not crossed.any(((from, to)) => (i - from).abs() < 15 and (j - to).abs() < 15) {
         found.push("a steel marble doesn't fit")
       }
     }

@@ -4,9 +4,9 @@ import ./cabinet
 import ./curve
 import ./loops { Loop }
 import ./marble
-import ./plane { Vector, distance }
+import ./plane { Vector, distance, xy }
 import ./track { Shape, Track }
-import ./wire { Wire, bell_clearance, floor_clearance, knob_clearance, tightest_bend }
+import ./wire { Wire, bell_clearance, floor_clearance, knob_clearance, knob_drop, tightest_bend }
 
 pub const post_count = 4
 pub const most_loops = 3
@@ -27,7 +27,7 @@ const least_gap = steel_width + 6.0
 const crossing_nodes = 6
 
 // In a shorter loop, the physics would take the other strand for a wall, and stop the marbles.
-const fewest_loop_nodes = strand_nodes + 5.0
+pub const fewest_loop_nodes = strand_nodes + 5.0
 
 pub type Flaw =
   | uneven
@@ -108,7 +108,11 @@ fn is_in_bounds(wire: Wire) -> Bool {
     node => is_inside(node, floor_clearance) and min(node.x, node.y) >= steel_width
   )
     and is_inside(wire.bell(), bell_clearance, over_floor: 0.0)
-    and links(0, wire.posts.size).all(post => is_inside(wire.knob(post), knob_clearance))
+    and wire.posts.all(post => has_room_for_knob(wire.nodes[post.node]))
+}
+
+pub fn has_room_for_knob(under: Vector) -> Bool {
+  is_inside(under + xy(0.0, knob_drop), knob_clearance)
 }
 
 fn is_inside(at: Vector, margin: F64, over_floor: F64? = none) -> Bool {

@@ -21,17 +21,27 @@ pub fn made_good(rough: Track, from: Int, to: Int) -> Track {
   var even = respaced(rough, from, to)
   last = to + even.nodes.size - rough.nodes.size
   if ease(edit even.nodes, from, last) { even = respaced(even, from, last) }
-  for edit node in even.nodes { node = node.map(n => (n * parts_a_unit).round() / parts_a_unit) }
+  for edit node in even.nodes {
+    node = node.map(n => (n * parts_a_unit).round() / parts_a_unit)
+  }
+
   even
 }
 
 fn respaced(rough: Track, from: Int, to: Int) -> Track {
   path = List.filled_by(
     (to - from) * samples_a_link + 1,
-    i => through(rough.nodes, from + i / samples_a_link, F64(i % samples_a_link) / F64(samples_a_link))
+    i => through(
+      rough.nodes,
+      from + i / samples_a_link,
+      F64(i % samples_a_link) / F64(samples_a_link),
+    ),
   )
   var lengths: List<F64> = [0.0]
-  for i in 1..path.size { lengths.push(lengths[i - 1] + distance(path[i - 1], path[i])) }
+  for i in 1..path.size {
+    lengths.push(lengths[i - 1] + distance(path[i - 1], path[i]))
+  }
+
   links = max((lengths[path.size - 1] / track.spacing).round().to_int_clamped(), 1)
   link = lengths[path.size - 1] / F64(links)
 
@@ -51,6 +61,7 @@ fn respaced(rough: Track, from: Int, to: Int) -> Track {
   } else {
     post - to + from + links
   })
+
   Track { nodes, posts: spread(posts, nodes.size - 2) }
 }
 
