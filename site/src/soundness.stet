@@ -63,7 +63,8 @@ pub fn flaw(track: Track) -> Flaw? {
   shape_flaw(track)
 }
 
-fn shape_flaw(track: Track) -> Flaw? {
+// These are the flaws that moving a post could cause.
+pub fn shape_flaw(track: Track) -> Flaw? {
   (nodes, wire) = (track.nodes[..], Wire(track))
   if not is_in_bounds(wire) { return :out_of_bounds }
   if curve.bends_tighter(nodes, tightest_bend) { return :too_tight }

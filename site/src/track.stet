@@ -60,6 +60,9 @@ pub table Shape | title: Str   | track: Track {
   twins         | "Twin Loops" | twins
 }
 
+// It's none unless the track is exactly one of those.
+pub fn Shape.of(track: Track) -> Shape? { Shape.all.first_where(shape => shape.track == track) }
+
 // The nodes of a wire that starts at the lift, and has these bends.
 pub fn curl(bends: [Bend]) -> List<Vector> {
   length = bends.sum(bend => bend.0)

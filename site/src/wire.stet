@@ -4,7 +4,8 @@ import ./cabinet
 import ./curve { Blend }
 import ./place { step_seconds }
 import ./plane { Vector, limited, xy, zero }
-import ./track { Track }
+import ./soundness
+import ./track { Shape, Track }
 
 // A glass marble's mass is 1.
 const node_mass = 0.08
@@ -53,6 +54,8 @@ pub type Wire {
   pub readonly nodes: List<Vector>,
   pub readonly velocities: List<Vector>,
   pub readonly posts: List<Post>,
+  // It's none for a track of someone's own.
+  pub readonly shape: Shape?,
 }
 
 pub fn Wire.new(track: Track) -> Wire {
@@ -63,6 +66,7 @@ pub fn Wire.new(track: Track) -> Wire {
     nodes,
     velocities: List.filled(nodes.size, zero),
     posts: track.posts.map(node => Post { node }),
+    shape: Shape.of(track),
   }
 }
 
@@ -196,6 +200,10 @@ fn Wire.has_room(self, post: Int, goal: Vector) -> Bool {
   knob.y <= cabinet.floor_at(knob.x) - knob_clearance
     and trial.bell().x <= cabinet.width - bell_clearance
     and not curve.bends_tighter(trial.nodes, tightest_bend)
+    // The built-in tracks were laid out with room to spare, and another may have none.
+    and (@shape is not none
+      or soundness.shape_flaw(Track { nodes: trial.nodes, posts: @posts.map(moved => moved.node) })
+        is none)
 }
 
 fn Wire.slide_posts(edit self) {

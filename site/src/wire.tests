@@ -1,4 +1,6 @@
 import random
+import ./bender { drawn_track }
+import ./inspector { faults }
 import ./marble
 import ./place { steps_a_second }
 import ./plane { distance }
@@ -106,4 +108,21 @@ test "by itself, each post goes at least a third of its range every way" {
   wire.move_post(post, way * 100.0)
   goal = wire.posts[post].goal
   expect goal.x * way.x >= post_range.x / 3.0 and goal.y * way.y >= post_range.y / 3.0
+}
+
+test "on a track of one's own, posts move, but stop short of making it unsound" {
+  set_time_limit(120s)
+  seed = each(0..12)
+  own = drawn_track(seed).track
+  var wire = Wire(own), rng = random.new(u64(seed)), moves = 0
+  for _ in 0..8 {
+    post = rng.below(wire.posts.size)
+    from = wire.posts[post].goal
+    wire.move_post(post, xy(rng.float() - 0.5, rng.float() - 0.5) * 400.0)
+    run(edit wire, 1)
+    expect faults(Track { ..own, nodes: wire.relaxed }) == []
+    if distance(wire.posts[post].goal, from) > 10.0 { moves += 1 }
+  }
+
+  expect moves >= 3
 }
