@@ -13,9 +13,6 @@ pub const gravity = 640.0
 pub const top_speed = 2400.0
 const wall_bounce = 0.5
 
-// Spots that are further apart along the wire than this are on different strands.
-pub const strand_nodes = 12.0
-
 // A marble that's this far clear of its own strand can come down on any other.
 const strand_depth = 14.0
 
@@ -103,9 +100,10 @@ fn landing_spot(wire: Wire, flight: Flight, radius: F64) -> Spot? {
 // it's on a loop's back, the strand below.
 pub fn Body.prop(self, wire: Wire) -> Spot? {
   if @standoff is none { return none }
-  span = if @side == :back { wire.end() } else { strand_nodes }
-  behind = approaches(wire, @start, @along - span, @along - 1.0)
-  ahead = approaches(wire, @start, @along + 1.0, @along + span)
+  (from, to) = if @side == :back { (curve.start, wire.end()) } else { wire.strand(@along) }
+  reach = marble.radius(@id) + strand_depth
+  behind = approaches(wire, @start, from, @along - 1.0, within: reach)
+  ahead = approaches(wire, @start, @along + 1.0, to, within: reach)
   (behind + ahead)
     .filter(spot => is_hop(spot, marble.radius(@id)) and wire.spans(spot.along))
     .filter(spot => not spot.along.is_near(@along, 1.0))

@@ -1,7 +1,7 @@
 // Works out one step of the marbles and the wire together. Everything first moves freely. Then each
 // marble and the wire are pushed apart by just enough that they end the step touching. Neighbors
 // disturb each other through the wire, so this is repeated until the pushes agree.
-import ./body { Body, strand_nodes }
+import ./body { Body }
 import ./curve { Blend }
 import ./lookout { Lookout }
 import ./marble
@@ -69,7 +69,7 @@ pub fn step(
     if find_prop(wire, bodies[i], i) is some(prop) { props.push(prop) }
   }
 
-  pairs = close_pairs(bodies)
+  pairs = close_pairs(wire, bodies)
   for _ in 0..rounds {
     for (a, b) in pairs {
       toward = (bodies[b].start - bodies[a].start).normalize() else plane.xy(1.0, 0.0)
@@ -140,20 +140,21 @@ fn meet_stops(wire: Wire, edit body: Body) {
   }
 }
 
-fn close_pairs(bodies: [Body]) -> List<(Int, Int)> {
+fn close_pairs(wire: Wire, bodies: [Body]) -> List<(Int, Int)> {
   var pairs = List<(Int, Int)>()
   for b in 0..bodies.size {
     for a in 0..b {
-      if could_meet(bodies[a], bodies[b]) { pairs.push((a, b)) }
+      if could_meet(wire, bodies[a], bodies[b]) { pairs.push((a, b)) }
     }
   }
 
   pairs
 }
 
-fn could_meet(a: Body, b: Body) -> Bool {
-  are_level = a.is_clear_of_wire or b.is_clear_of_wire or (a.along - b.along).abs() < strand_nodes
-  are_level and gap_between(a, b) < 2.0 * body.top_speed * step_seconds
+fn could_meet(wire: Wire, a: Body, b: Body) -> Bool {
+  if gap_between(a, b) >= 2.0 * body.top_speed * step_seconds { return false }
+  (from, to) = wire.strand(a.along)
+  a.is_clear_of_wire or b.is_clear_of_wire or from < b.along < to
 }
 
 fn gap_between(a: Body, b: Body) -> F64 {

@@ -10,7 +10,7 @@ import ./plane { Vector, distance, xy }
 import ./player { Player }
 import ./sculpture { Sculpture }
 import ./stroke { Stroke }
-import ./track { Shape }
+import ./track { Shape, Track }
 import ./wire { Wire }
 
 const longest_move = body.top_speed * step_seconds
@@ -212,8 +212,8 @@ fn Change.pushes(self, neighbors: [Seen], wire: Wire) -> List<Vector> {
   for other in neighbors { ways.push(@was.away_from(other.center)) }
 
   // A marble can be resting on a corner's far wall as well or, from a loop's back, on the other
-  // strand.
-  span = if @was.side == :back { wire.end() } else { 14.0 }
+  // strand. On a track of someone's own, a valley's far wall can be any way along the wire.
+  span = if @was.side == :back or wire.shape is none { wire.end() } else { 14.0 }
   ways.extend(@pushes_of_running_side(wire, @now.along - span, @now.along - 0.9))
   ways.extend(@pushes_of_running_side(wire, @now.along + 0.9, @now.along + span))
 
@@ -301,8 +301,10 @@ test is_made_of {
   xy(-1.0, -2.0), [xy(0.0, 1.0), xy(1.0, 0.0)] => false
 }
 
-pub fn drawn_game(shape: Shape, seed: Int) -> Text? {
-  var sculpture = Sculpture(shape.track), player = Player(seed), referee = Referee {}
+pub fn drawn_game(shape: Shape, seed: Int) -> Text? { game_on(shape.track, seed) }
+
+pub fn game_on(track: Track, seed: Int) -> Text? {
+  var sculpture = Sculpture(track), player = Player(seed), referee = Referee {}
   for step in 0..20 * steps_a_second {
     player.step(edit sculpture)
     if referee.step(edit sculpture) is some(fault) { return "in step {step}, {fault}" }

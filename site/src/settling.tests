@@ -18,7 +18,7 @@ fn strays(sculpture: Sculpture) -> List<Int> {
 }
 
 // Marbles that are rolling make small hops, so this waits for a moment when none is astray.
-fn strays_after(edit sculpture: Sculpture, at_most_seconds: Int) -> List<Int> {
+pub fn strays_after(edit sculpture: Sculpture, at_most_seconds: Int) -> List<Int> {
   for _ in 0..at_most_seconds * steps_a_second {
     if strays(sculpture).is_empty() { break }
     sculpture.step()

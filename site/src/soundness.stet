@@ -1,12 +1,13 @@
 // What makes a track fit to run. However a shape was bent or arrived, it's judged here.
-import ./body { strand_nodes }
 import ./cabinet
 import ./curve
 import ./loops { Loop }
 import ./marble
 import ./plane { Vector, distance, xy }
 import ./track { Shape, Track }
-import ./wire { Wire, bell_clearance, floor_clearance, knob_clearance, knob_drop, tightest_bend }
+import ./wire {
+  Wire, bell_clearance, floor_clearance, knob_clearance, knob_drop, strand_nodes, tightest_bend,
+}
 
 pub const post_count = 4
 pub const most_loops = 3

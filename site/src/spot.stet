@@ -2,7 +2,11 @@
 import ./curve
 import ./place { Side }
 import ./plane { Vector }
+import ./track
 import ./wire { Wire }
+
+// Hands don't stretch a link to this length.
+const longest_link = 2.0 * track.spacing
 
 // `normal` points out of the side that faces the marble, and `height` is how far off the center is
 // in that direction.
@@ -20,14 +24,24 @@ pub fn Spot.new(wire: Wire, along: F64, center: Vector) -> Spot {
   }
 }
 
-// Each spot in this length of the wire at which it stops coming closer to `center`.
-pub fn approaches(wire: Wire, center: Vector, from: F64, to: F64) -> List<Spot> {
-  var found = List<Spot>()
-  for node in max(from, curve.start).ceil().to_int_clamped()..=min(to, wire.end())
-      .to_int_clamped() {
-    if curve.is_approach(wire.nodes, center, node) {
+// Each spot in this length of the wire at which it stops coming closer to `center`. Those that
+// aren't `within` reach may be left out, which saves looking at most of a long wire.
+pub fn approaches(
+  wire: Wire,
+  center: Vector,
+  from: F64,
+  to: F64,
+  within: F64 = F64.infinity(),
+) -> List<Spot> {
+  var found = List<Spot>(), node = max(from, curve.start).ceil().to_int_clamped()
+  last = min(to, wire.end()).to_int_clamped()
+  while node <= last {
+    links_away = (plane.distance(wire.nodes[node], center) - within) / longest_link
+    if links_away < 1.0 and curve.is_approach(wire.nodes, center, node) {
       found.push(Spot(wire, curve.foot(wire.nodes, center, F64(node)), center))
     }
+
+    node += links_away.to_int_clamped(1, wire.nodes.size)
   }
 
   found

@@ -40,6 +40,9 @@ pub const knob_clearance = 20.0
 pub const bell_clearance = 36.0
 pub const tightest_bend = 25.0
 
+// Spots that are no further apart along the wire than this are always on the same strand.
+pub const strand_nodes = 12.0
+
 // How many nodes a hand moves, on each side of the one that it holds.
 const hand_span = 20
 
@@ -56,11 +59,12 @@ pub type Wire {
   pub readonly posts: List<Post>,
   // It's none for a track of someone's own.
   pub readonly shape: Shape?,
+  loop_tops: List<Int> = [],
 }
 
 pub fn Wire.new(track: Track) -> Wire {
   nodes = track.nodes
-  Wire {
+  var wire = Wire {
     curled: nodes,
     relaxed: nodes,
     nodes,
@@ -68,6 +72,9 @@ pub fn Wire.new(track: Track) -> Wire {
     posts: track.posts.map(node => Post { node }),
     shape: Shape.of(track),
   }
+
+  wire.loop_tops = List.filled_by(nodes.size - 2, i => i + 1).filter(node => wire.is_loop_top(node))
+  wire
 }
 
 pub fn Wire.point(self, along: F64) -> Vector { curve.point(@nodes, along) }
@@ -84,6 +91,17 @@ pub fn Wire.runs_backward(self, node: Int) -> Bool { @curled[node + 1].x < @curl
 pub fn Wire.is_loop_top(self, node: Int) -> Bool {
   (before, here, after) = (@curled[node - 1], @curled[node], @curled[node + 1])
   after.x < before.x and here.y < before.y and here.y <= after.y
+}
+
+// The length of wire that's in the same plane as this spot. A track of someone's own can have a
+// deep, narrow valley, whose walls are far apart along the wire. So there it goes on to the next
+// loop.
+pub fn Wire.strand(self, along: F64) -> (F64, F64) {
+  (from, to) = (along - strand_nodes, along + strand_nodes)
+  if @shape is not none { return (from, to) }
+  behind = @loop_tops.last_where(top => F64(top) <= along) else 0
+  ahead = @loop_tops.first_where(top => F64(top) > along) else @nodes.size
+  (min(from, F64(behind)), max(to, F64(ahead)))
 }
 
 // The middle of the bell, which stands on the wire's end.
