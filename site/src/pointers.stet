@@ -7,10 +7,10 @@ import ./plane { Vector, distance }
 import ./sculpture { Sculpture }
 
 const most_pointers = 3
-const knob_radius = 14.0
+pub const knob_radius = 14.0
 
 // How far a tap can slide, in the screen's pixels.
-const tap_wobble = 8.0
+pub const tap_wobble = 8.0
 
 pub type Target = wire(node: Int) | post(Int) | marble(Id)
 
