@@ -30,6 +30,7 @@ header {
 h1 { color: var(--brass); font-size: 1.75rem; font-weight: 500; }
 
 .frame {
+  position: relative;
   overflow: hidden;
   border: 2px solid #5a4320;
   border-radius: 14px;
@@ -42,6 +43,7 @@ h1 { color: var(--brass); font-size: 1.75rem; font-weight: 500; }
 
 .controls { display: flex; flex-wrap: wrap; gap: 0.5rem 1rem; justify-content: space-between; }
 .controls .row { --gap: 0.375rem; }
+.tracks { display: flex; flex-basis: 100%; flex-wrap: wrap; gap: 0.5rem 1rem; align-items: start; justify-content: space-between; }
 
 .controls > .row > [aria-pressed="true"] { color: var(--brass); }
 .turn-hint { display: none; font-size: 0.8125rem; text-align: center; }
@@ -58,7 +60,7 @@ h1 { color: var(--brass); font-size: 1.75rem; font-weight: 500; }
   main { padding-inline: 0.5rem; }
   h1 { font-size: 1.5rem; }
   .frame { margin-inline: -0.5rem; border-inline: 0; border-radius: 0; }
-  .controls > *, .controls button { flex-grow: 1; }
+  .controls > *, .tracks > *, .controls button { flex-grow: 1; }
 }
 
 /* On a phone that's held sideways, the sculpture comes first. */

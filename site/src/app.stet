@@ -1,28 +1,45 @@
+import ./bench_view { BenchControls, BenchHelp, BenchRefusal, BenchStage }
 import ./controls { Controls }
 import ./play
 import ./rules { Marbles }
 import ./scoreboard { Feats, Figures }
 import ./sculpture { Sculpture }
 import ./stage { Stage }
+import ./workshop
 
 // Nothing on the page gets round the rules, by making up moves or places for the marbles.
 claim never uses Marbles.step except [Sculpture.step]
 claim never uses Marbles.new except [play.opening]
 
 view Page() {
-  <main class="dark" on.keydown={controls.hear_key(event)}>
+  <main class="dark" on.keydown={if not workshop.is_open { controls.hear_key(event) }}>
     <header>
       <hgroup>
         <h1>"The Sagging Marble Loop"</h1>
         <p>
-          "Grab the wire. Lift it as marbles sweep through a valley, or pull it down and let go."
+          if workshop.is_open {
+            "Drag the wire into hills and valleys, add a loop, and press Run to try it."
+          } else {
+            "Grab the wire. Lift it as marbles sweep through a valley, or pull it down and let go."
+          }
         </p>
       </hgroup>
       <Figures/>
     </header>
-    <div class="frame"><Stage/></div>
+    <div class="frame">
+      if workshop.bench is some(bench) {
+        <BenchStage bench={bench}/><BenchRefusal/>
+      } else {
+        <Stage/>
+      }
+    </div>
     <p class="turn-hint muted">"Turn your phone sideways for a bigger sculpture."</p>
-    <Controls/>
-    <Feats/>
+    if workshop.bench is some(bench) {
+      <BenchControls bench={bench}/>
+      <BenchHelp/>
+    } else {
+      <Controls/>
+      <Feats/>
+    }
   </main>
 }

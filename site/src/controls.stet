@@ -1,9 +1,9 @@
 // The buttons under the sculpture.
 import icons { Icon }
 import widgets/shortcuts { Command, KeyCaps, Keys }
+import ./library_view { TrackButtons, Tracks }
 import ./play
 import ./sound
-import ./track { Shape }
 
 type Action = pump | pluck | send
 
@@ -49,13 +49,6 @@ pub view Controls() {
         <Icon name={icons.sparkles}/>"Play itself"
       </button>
     </div>
-    <div class="segmented" role="group" aria-label="Track">
-      for shape in Shape.all {
-        <button aria-pressed={shape == play.shape} on.click={play.choose(shape)}>
-          {shape.title}
-        </button>
-      }
-    </div>
     <div class="row" role="group" aria-label="Settings">
       <button class="ghost" aria-pressed={sound.is_on} on.click={sound.toggle()}>
         <Icon name={if sound.is_on { icons.volume_2 } else { icons.volume_x }}/>"Sound"
@@ -74,5 +67,6 @@ pub view Controls() {
         <Icon name={icons.rotate_ccw}/>"Start over"
       </button>
     </div>
+    <div class="tracks"><Tracks/><TrackButtons/></div>
   </div>
 }

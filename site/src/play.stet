@@ -7,9 +7,10 @@ import ./procession { Procession }
 import ./score { Score }
 import ./sculpture { Sculpture }
 import ./sound
+import ./soundness { SoundTrack }
 import ./stroke { Stroke }
-import ./track { Shape }
 import ./wake { Wakes }
+import ./workshop
 
 // A hidden tab gets no frames, so a longer gap than this counts as this.
 const longest_frame = 0.05
@@ -17,8 +18,8 @@ const longest_frame = 0.05
 const slow_motion = 0.35
 const strokes_to_a_pluck = 6
 
-pub var shape = Shape.classic
-pub var sculpture = opening(@shape)
+pub var track = soundness.built_in(:classic)
+pub var sculpture = opening(@track)
 pub var pointers = Pointers()
 pub var playing: Stroke? = none
 pub var score = Score {}
@@ -35,7 +36,7 @@ pub live procession = Procession.of(@sculpture)
 pub live can_send = @orders < @sculpture.marbles.in_tray()
 
 task run {
-  run while not @is_paused
+  run while not @is_paused and not workshop.is_open
 
   var last_frame = await Window.next_frame()
   var owed = 0.0
@@ -54,8 +55,12 @@ task run {
 task let_go_on_blur {
   loop {
     await Window.wait_for(["blur"])
-    for pointer in @pointers.all() { cancel(pointer) }
+    let_go()
   }
+}
+
+pub fn let_go() {
+  for pointer in @pointers.all() { cancel(pointer) }
 }
 
 fn advance(steps: Int) {
@@ -115,17 +120,19 @@ pub fn toggle_automatic() {
 
 pub fn toggle_pause() { @is_paused = not @is_paused }
 
+pub fn resume() { @is_paused = false }
+
 pub fn toggle_slow() { @is_slow = not @is_slow }
 
-pub fn choose(chosen: Shape) {
-  @shape = chosen
+pub fn choose(chosen: SoundTrack) {
+  @track = chosen
   start_over()
 }
 
-pub fn opening(chosen: Shape) -> Sculpture { Sculpture(chosen.track) }
+pub fn opening(chosen: SoundTrack) -> Sculpture { Sculpture(chosen.track) }
 
 pub fn start_over() {
-  @sculpture = opening(@shape)
+  @sculpture = opening(@track)
   @pointers = Pointers()
   @playing = none
   @orders = 0

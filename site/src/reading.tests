@@ -23,7 +23,7 @@ pub fn drawn_at(tab: BrowserTab, selector: Str) -> Vector {
 
 pub fn marble_at(tab: BrowserTab, id: Int) -> Vector { drawn_at(tab, "#marble-{id}") }
 
-fn wire_points(tab: BrowserTab) -> List<Vector> {
+pub fn wire_points(tab: BrowserTab) -> List<Vector> {
   points = tab.attribute(css(".wire"), "points") else panic("the wire has no points")
   points.split(' ').list().map(point => parse_point(point))
 }
@@ -56,4 +56,17 @@ pub fn across_caption(tab: BrowserTab) -> List<Text> {
   }
 
   found
+}
+
+// The wire and its knobs as they're drawn on the workbench, or before a game's first frame.
+pub fn drawn_shape(tab: BrowserTab) -> List<Vector> {
+  wire_points(tab) + List.filled_by(4, i => drawn_at(tab, "[aria-label='Post {i + 1}']"))
+}
+
+pub fn figures(tab: BrowserTab) -> Text { tab.texts(css(".figures div")).join(", ") }
+
+pub fn listed(tab: BrowserTab) -> List<Text> { tab.texts(css("[aria-label=Track] [aria-pressed]")) }
+
+pub fn chosen(tab: BrowserTab) -> List<Text> {
+  tab.texts(css("[aria-label=Track] [aria-pressed=true]"))
 }

@@ -1,9 +1,7 @@
 import test_tabs { BrowserTab, becomes_true, css, wait }
-import ./reading { across_caption, distance_to_wire, drawn_at, marble_at, open_page }
+import ./reading { across_caption, distance_to_wire, drawn_at, figures, marble_at, open_page }
 
 with test_tabs
-
-fn figures(tab: BrowserTab) -> Text { tab.texts(css(".figures div")).join(", ") }
 
 fn crowd(tab: BrowserTab) -> Text { tab.texts(css(".feats small"))[3] }
 

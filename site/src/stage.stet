@@ -9,13 +9,13 @@ import ./wire { post_range }
 import ./wire_view
 
 // How near a press has to be to what it takes, in the screen's pixels.
-const reach = 30.0
+pub const reach = 30.0
 const nudge = 10.0
 
 // How much of the picture one of the screen's pixels covers.
-fn pixel_of(event: PointerEvent) -> F64 { cabinet.width / event.width }
+pub fn pixel_of(event: PointerEvent) -> F64 { cabinet.width / event.width }
 
-fn position_of(event: PointerEvent) -> Vector { xy(event.x, event.y) * pixel_of(event) }
+pub fn position_of(event: PointerEvent) -> Vector { xy(event.x, event.y) * pixel_of(event) }
 
 fn target_of(event: PointerEvent) -> Target? {
   pointers.target_at(play.sculpture, position_of(event), reach * pixel_of(event))
@@ -56,7 +56,9 @@ pub view Stage() {
     <marble_view.Glazes/>
     <cabinet_view.Backboard/>
     <wire_view.RelaxedShape nodes={play.sculpture.wire.relaxed}/>
-    if play.wakes.reach is some(y) { <wire_view.Reach shape={play.shape} y={y}/> }
+    if play.wakes.reach is some(y) {
+      <wire_view.Reach shape={play.sculpture.wire.shape} y={y}/>
+    }
     <Posts/>
     <cabinet_view.Plinth/>
     if play.sculpture.marbles.in_tray() > 0 { <cabinet_view.TrayHint/> }

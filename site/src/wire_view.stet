@@ -76,20 +76,30 @@ table caption_x(shape: Shape, is_low: Bool) -> F64 {
   :twins     | true  => 1127.0
 }
 
-pub view Reach(shape: Shape, y: F64) {
-  live x = caption_x(shape, y > mid_height)
-
+pub view Reach(shape: Shape?, y: F64) {
   <g class="reach" transform={svg.translate(xy(0.0, max(y, 24.0)))}>
     <path d="M 76 0 H {cabinet.width}"/>
-    <text class="one-line" x={@x} y="-7">"They could climb this high"</text>
-    <text class="two-lines" x={@x} y="-7">
-      "They could " <tspan x={@x} y="28">"climb this high"</tspan>
-    </text>
+    if shape is some(known) {
+      x = caption_x(known, y > mid_height)
+      <text class="one-line" x={x} y="-7">"They could climb this high"</text>
+      <text class="two-lines" x={x} y="-7">
+        "They could " <tspan x={x} y="28">"climb this high"</tspan>
+      </text>
+    }
   </g>
 }
 
 // The key makes the animation start again at each ring.
 pub view Bell(middle: Vector, rings: Int) {
+  // A bell that comes back from the workbench doesn't ring its last ring again.
+  var earlier_rings = rings
+
+  task count_afresh {
+    run while rings == 0
+
+    @earlier_rings = 0
+  }
+
   <linearGradient id="bell-metal">
     <stop offset="0" stop-color="#b9852c"/>
     <stop offset="0.36" stop-color="#fff1bf"/>
@@ -98,7 +108,7 @@ pub view Bell(middle: Vector, rings: Int) {
   </linearGradient>
   <g class="bell" transform={svg.translate(middle + xy(0.0, 20.0))}>
     <path class="bracket" d="M 14 8 C 46 -22 30 -66 0 -46"/>
-    <g key={rings} class.ringing={rings > 0}>
+    <g key={rings} class.ringing={rings > @earlier_rings}>
       <circle cy="-18" r="30"/>
       <path
         class="dome"

@@ -1,0 +1,63 @@
+// The workbench's state. The game is frozen for as long as it's open.
+import ./bench { Bench, Handle, LoopChange, Refusal }
+import ./library
+import ./plane { Vector }
+import ./play
+
+pub var bench: Bench? = none
+
+// Why the latest press of a button did nothing.
+pub var refusal: Refusal? = none
+
+pub live is_open = @bench is not none
+
+pub fn open() {
+  play.let_go()
+  @bench = Bench(play.track)
+  @refusal = none
+}
+
+pub fn close() {
+  @bench = none
+  Window.focus("bend")
+}
+
+pub fn run() {
+  library.choose_unsaved(@bench?.shape else return)
+  play.resume()
+  close()
+}
+
+pub fn press(pointer: Int, at: Vector, handle: Handle, pixel: F64) {
+  @refusal = none
+  if edit @bench is some(open) { open.press(pointer, at, handle, pixel: pixel) }
+}
+
+pub fn move(pointer: Int, to: Vector) {
+  if edit @bench is some(open) { open.move(pointer, to) }
+}
+
+pub fn release(pointer: Int) {
+  if edit @bench is some(open) { open.release(pointer) }
+}
+
+// A button that's let go in another window is never reported.
+task let_go_on_blur {
+  loop {
+    await Window.wait_for(["blur"])
+    if edit @bench is some(open) { open.let_go() }
+  }
+}
+
+pub fn add_loop() {
+  if edit @bench is some(open) { @refusal = open.add_loop() }
+}
+
+pub fn change_loop(number: Int, change: LoopChange) {
+  if edit @bench is some(open) { @refusal = open.change_loop(number, change) }
+}
+
+pub fn undo() {
+  @refusal = none
+  if edit @bench is some(open) { open.undo() }
+}

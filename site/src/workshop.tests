@@ -1,0 +1,151 @@
+import test_tabs { BrowserTab, becomes_true, css, wait }
+import ./cabinet
+import ./plane { distance, xy }
+import ./reading {
+  chosen, distance_to_wire, drawn_at, drawn_shape, figures, listed, marble_at, open_page,
+  wire_points,
+}
+
+with test_tabs
+
+const stage = css("#stage")
+const valley = xy(1012.0, 526.0)
+
+fn drag(tab: BrowserTab, from: Vector, to: Vector) {
+  tab.point_at(stage, from.x, from.y)
+  tab.pointer_down()
+  tab.point_at(stage, (from.x + to.x) / 2.0, (from.y + to.y) / 2.0)
+  tab.point_at(stage, to.x, to.y)
+  tab.pointer_up()
+}
+
+fn snapshot(tab: BrowserTab) -> (List<Vector>, List<Vector>, Text) {
+  (drawn_shape(tab), List.filled_by(12, id => marble_at(tab, id)), figures(tab))
+}
+
+test "Cancel returns to the game just as it was, and it goes on from there" {
+  set_time_limit(120s)
+  tab = open_page()
+  wait(10s)
+  before = snapshot(tab)
+  tab.click("Bend")
+  expect tab.count(css(".marble")) == 0
+  drag(tab, valley, valley - xy(0.0, 60.0))
+  for key in ["a", "s", "d"] { tab.press(key) }
+  wait(10s)
+  expect distance_to_wire(tab, valley - xy(0.0, 60.0)) < 5.0
+  tab.click("Cancel")
+  expect snapshot(tab) == before and listed(tab) == ["Big Dipper", "Camelback", "Twin Loops"]
+  wait(200ms)
+  expect 0.0 < distance(marble_at(tab, 0), before.1[0]) < 120.0
+  expect tab.count(css(".pinch.closed")) == 0 and figures(tab).starts_with("Out 4,")
+}
+
+test "the workbench opens with the posts unmoved, and Cancel keeps a pause and a moved post" {
+  tab = open_page()
+  unmoved = drawn_shape(tab)
+  for _ in 0..3 { tab.press_in(css("[aria-label='Post 2']"), "up") }
+  wait(1s)
+  tab.click("Pause")
+  moved = snapshot(tab)
+  tab.click("Bend")
+  expect drawn_shape(tab) == unmoved and moved.0 != unmoved
+  tab.click("Cancel")
+  wait(1s)
+  expect snapshot(tab) == moved and tab.is_visible("Play")
+}
+
+test "a track with no loop counts none, and one that's added in its valley is run by itself" {
+  set_time_limit(5m)
+  tab = open_page()
+  tab.click("Bend")
+  tab.click("Remove loop 1")
+  tab.click("Run")
+  expect chosen(tab) == ["Unsaved"] and figures(tab).starts_with("Out 4, In the tray 8,")
+  tab.click("Play itself")
+  expect not becomes_true(60s, () => {
+    counts = tab.texts(css(".figures dd")).map(count => count.to_int() else panic("not a number"))
+    counts[0] + counts[1] != 12 or counts[2] != 0
+  })
+
+  if each(false, true) { tab.click("Play itself") }
+  tab.click("Bend")
+  tab.click("Add a loop")
+  tab.click("Run")
+  expect becomes_true(10s, () => not figures(tab).contains("Loops 0,"))
+}
+
+test "a fourth loop is refused, and Undo goes back to exactly Twin Loops" {
+  tab = open_page()
+  tab.click("Twin Loops")
+  twins = drawn_shape(tab)
+  tab.click("Bend")
+  expect tab.is_disabled("Undo")
+  tab.click("Add a loop")
+  expect tab.is_visible(Refusal.no_room.words) and tab.is_disabled("Undo")
+  drag(tab, xy(1190.0, 296.0), xy(1190.0, 340.0))
+  tab.click("Add a loop")
+  expect tab.texts(css(".loop-number")) == ["1", "2", "3"] and tab.count(css(".refusal p")) == 0
+  tab.click("Make loop 3 larger")
+  tab.click("Make loop 1 smaller")
+  three = drawn_shape(tab)
+  drag(tab, xy(210.0, 269.0), xy(210.0, 269.0))
+  tab.click("Add a loop")
+  expect tab.is_visible("A track can have three loops at most. Remove one first.")
+  expect drawn_shape(tab) == three
+  for _ in 0..4 { tab.click("Undo") }
+  expect drawn_shape(tab) == twins and tab.is_disabled("Undo")
+}
+
+test "drags stop short of the floor, the edge, the loop and the next post" {
+  set_time_limit(120s)
+  tab = open_page()
+  tab.click("Bend")
+  drag(tab, valley, xy(valley.x, 725.0))
+  expect wire_points(tab).all(at => at.y < cabinet.floor_at(at.x))
+  expect wire_points(tab).any(at => at.y > 600.0)
+  drag(tab, drawn_at(tab, ".bell"), xy(1458.0, 180.0))
+  expect 1395.0 < drawn_at(tab, ".bell").x < cabinet.width - 33.0
+  drag(tab, xy(1240.0, 325.0), xy(700.0, 385.0))
+  expect 951.0 < drawn_at(tab, ".ring").x < 1230.0
+  drag(tab, drawn_at(tab, "[aria-label='Post 1']"), xy(760.0, 560.0))
+  first = drawn_at(tab, "[aria-label='Post 1']")
+  expect 550.0 < first.x < drawn_at(tab, "[aria-label='Post 2']").x
+  bent = drawn_shape(tab)
+  tab.click("Run")
+  expect drawn_shape(tab) == bent
+}
+
+test "the unsaved track is kept through Start over and other tracks, until another is run or a reload" {
+  tab = open_page()
+  tab.click("Pause")
+  tab.click("Bend")
+  tab.click("Make loop 1 larger")
+  tab.click("Run")
+  larger = drawn_shape(tab)
+  wait(1s)
+  expect marble_at(tab, 0).x > 200.0
+  tab.click("Start over")
+  expect drawn_shape(tab) == larger
+  tab.click("Camelback")
+  expect chosen(tab) == ["Camelback"]
+  tab.click("Unsaved")
+  expect drawn_shape(tab) == larger and chosen(tab) == ["Unsaved"]
+  tab.click("Bend")
+  tab.click("Remove loop 1")
+  tab.click("Run")
+  expect listed(tab) == ["Big Dipper", "Camelback", "Twin Loops", "Unsaved"]
+  expect drawn_shape(tab) != larger
+  tab.reload()
+  expect listed(tab).size == 3 and chosen(tab) == ["Big Dipper"]
+}
+
+test "a finger that's on the wire when Bend is pressed lets go of it" {
+  tab = open_page()
+  tab.finger_down(stage, valley.x, valley.y)
+  expect tab.count(css(".pinch.closed")) == 1
+  tab.press_in("Bend", "enter")
+  tab.finger_up()
+  tab.press_in("Cancel", "enter")
+  expect tab.count(css(".pinch.closed")) == 0
+}
