@@ -121,6 +121,29 @@ fn Bench.pull(edit self, wanted: fn(Vector) -> Vector) {
   }
 }
 
+// The keys move the ring along the wire, by this many nodes or to its end.
+pub fn Bench.move_ring(edit self, nodes: Int) {
+  @let_go()
+  @spot = (@spot + nodes).clamp(1, @shape.track.nodes.size - 2)
+}
+
+// The keys drag the wire from the ring.
+pub fn Bench.nudge_wire(edit self, by: Vector) {
+  if not (@drag is some(drag) and drag.pointer is none and drag.held is :wire(_)) {
+    @take_hold(:wire(@spot), none)
+  }
+
+  @pull(so_far => so_far + by)
+}
+
+pub fn Bench.nudge_post(edit self, post: Int, is_onward: Bool) {
+  if not (@drag is some(drag) and drag.pointer is none and drag.held is :post(held) and held == post) {
+    @take_hold(:post(post), none)
+  }
+
+  @shape = bending.with_post_nudged(@shape, post, is_onward)
+}
+
 pub fn Bench.release(edit self, id: Int) {
   if @is_held_by(id) { @let_go() }
 }

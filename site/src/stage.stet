@@ -21,7 +21,7 @@ fn target_of(event: PointerEvent) -> Target? {
   pointers.target_at(play.sculpture, position_of(event), reach * pixel_of(event))
 }
 
-table arrow(key: Str) -> Vector? {
+pub table arrow(key: Str) -> Vector? {
   "ArrowUp"    => xy(0.0, -nudge)
   "ArrowDown"  => xy(0.0, nudge)
   "ArrowLeft"  => xy(-nudge, 0.0)

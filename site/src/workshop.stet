@@ -15,6 +15,7 @@ pub fn open() {
   play.let_go()
   @bench = Bench(play.track)
   @refusal = none
+  Window.focus("ring")
 }
 
 pub fn close() {
@@ -49,15 +50,42 @@ task let_go_on_blur {
   }
 }
 
+pub fn move_ring(nodes: Int) {
+  @refusal = none
+  if edit @bench is some(open) { open.move_ring(nodes) }
+}
+
+pub fn nudge_wire(by: Vector) {
+  @refusal = none
+  if edit @bench is some(open) { open.nudge_wire(by) }
+}
+
+pub fn nudge_post(post: Int, is_onward: Bool) {
+  @refusal = none
+  if edit @bench is some(open) { open.nudge_post(post, is_onward) }
+}
+
+// A run of arrow keys ends when the focus moves on. A pointer's drag doesn't, since it moves the
+// focus.
+pub fn end_nudging() {
+  if edit @bench is some(open) and not open.is_holding() { open.let_go() }
+}
+
 pub fn add_loop() {
   if edit @bench is some(open) { @refusal = open.add_loop() }
 }
 
 pub fn change_loop(number: Int, change: LoopChange) {
   if edit @bench is some(open) { @refusal = open.change_loop(number, change) }
+
+  // The button that was pressed has gone.
+  if change == :remove and @refusal is none { Window.focus("ring") }
 }
 
 pub fn undo() {
   @refusal = none
   if edit @bench is some(open) { open.undo() }
+
+  // A disabled button can't keep the focus.
+  if @bench?.can_undo() == false { Window.focus("ring") }
 }

@@ -84,6 +84,7 @@ test "a fourth loop is refused, and Undo goes back to exactly Twin Loops" {
   tab.click("Add a loop")
   expect tab.is_visible(Refusal.no_room.words) and tab.is_disabled("Undo")
   drag(tab, xy(1190.0, 296.0), xy(1190.0, 340.0))
+  expect tab.is_focused(css(".ring"))
   tab.click("Add a loop")
   expect tab.texts(css(".loop-number")) == ["1", "2", "3"] and tab.count(css(".refusal p")) == 0
   tab.click("Make loop 3 larger")
@@ -148,4 +149,37 @@ test "a finger that's on the wire when Bend is pressed lets go of it" {
   tab.finger_up()
   tab.press_in("Cancel", "enter")
   expect tab.count(css(".pinch.closed")) == 0
+}
+
+test "the keys move the ring, bend the wire every way and slide a post, a run of them at a time" {
+  tab = open_page()
+  start = drawn_shape(tab)
+  tab.press_in("Bend", "enter")
+  expect tab.is_focused(css(".ring"))
+  for _ in 0..6 { tab.press("up") }
+  for _ in 0..2 { tab.press("shift+right") }
+  tab.press("down")
+  expect distance_to_wire(tab, valley + xy(20.0, -50.0)) < 5.0
+  raised = drawn_shape(tab)
+  tab.press("end")
+  for _ in 0..3 { tab.press("shift+left") }
+  expect distance(drawn_at(tab, ".bell"), xy(1357.0, 182.0)) < 3.0
+  tab.press("ctrl+z")
+  expect drawn_shape(tab) == raised
+  tab.press("shift+tab")
+  expect tab.is_focused(css("[aria-label='Post 4']"))
+  home = drawn_at(tab, "[aria-label='Post 4']")
+  for _ in 0..3 { tab.press("right") }
+  expect drawn_at(tab, "[aria-label='Post 4']").x > home.x + 30.0
+  tab.press_in("Undo", "enter")
+  expect drawn_shape(tab) == raised and tab.is_focused("Undo")
+  tab.press("enter")
+  expect drawn_shape(tab) == start and tab.is_focused(css(".ring"))
+  tab.press("home")
+  for key in ["pageup", "pageup", "pageup", "pageup", "right", "right", "left"] { tab.press(key) }
+  expect tab.attribute(css(".ring"), "aria-valuenow") == "42" and tab.is_disabled("Undo")
+  tab.press_in("Add a loop", "enter")
+  expect distance(drawn_at(tab, ".loop-number:first-of-type"), drawn_at(tab, ".ring")) < 140.0
+  tab.press_in("Cancel", "enter")
+  expect tab.is_focused("Bend")
 }
