@@ -12,7 +12,12 @@ claim never uses Marbles.step except [Sculpture.step]
 claim never uses Marbles.new except [play.opening]
 
 view Page() {
-  <main class="dark" on.keydown={if workshop.is_open { bench_view.hear_key(event) } else { controls.hear_key(event) }}>
+  <main
+    class="dark"
+    on.keydown={
+      if workshop.is_open { bench_view.hear_key(event) } else { controls.hear_key(event) }
+    }
+  >
     <header>
       <hgroup>
         <h1>"The Sagging Marble Loop"</h1>

@@ -137,7 +137,10 @@ pub fn Bench.nudge_wire(edit self, by: Vector) {
 }
 
 pub fn Bench.nudge_post(edit self, post: Int, is_onward: Bool) {
-  if not (@drag is some(drag) and drag.pointer is none and drag.held is :post(held) and held == post) {
+  if not (@drag is some(drag)
+      and drag.pointer is none
+      and drag.held is :post(held)
+      and held == post) {
     @take_hold(:post(post), none)
   }
 

@@ -17,7 +17,7 @@ const commands: List<Command<()>> = [Command { id: (), label: "Undo", keys: "mod
 var listener = shortcuts.Listener()
 
 pub fn hear_key(event: KeyEvent) {
-  if @listener.press(event, commands) is some(_) { workshop.undo() }
+  if @listener.press(event, commands) is not none { workshop.undo() }
 }
 
 // How many nodes a key moves the ring.
@@ -46,7 +46,9 @@ pub view BenchStage(bench: Bench) {
   live wire = Wire(bench.shape.track)
   live last_node = @wire.nodes.size - 2
 
-  fn handle_of(event: PointerEvent) -> Handle? { bench.handle_at(position_of(event), reach * pixel_of(event)) }
+  fn handle_of(event: PointerEvent) -> Handle? {
+    bench.handle_at(position_of(event), reach * pixel_of(event))
+  }
 
   <svg
     id="stage"
@@ -56,8 +58,7 @@ pub view BenchStage(bench: Bench) {
     class.can-take={@can_take}
     class.holding={bench.is_holding()}
     on.pointerdown={
-      if event.button == 0
-          and handle_of(event) is some(handle) {
+      if event.button == 0 and handle_of(event) is some(handle) {
         workshop.press(event.id, position_of(event), handle, pixel_of(event))
       }
     }
@@ -162,8 +163,19 @@ pub view BenchControls(bench: Bench) {
       <button class="primary" on.click={workshop.run()}><Icon name={icons.play}/>"Run"</button>
     </div>
     <p id="keys" class="keys">
-      "Keys: " <kbd>"←"</kbd> <kbd>"→"</kbd> " move the ring, " <kbd>"↑"</kbd> <kbd>"↓"</kbd> " bend the wire there, and "
-      <kbd>"Shift"</kbd> " with " <kbd>"←"</kbd> <kbd>"→"</kbd> " bends it sideways. " <kbd>"Shift"</kbd> <kbd>"Tab"</kbd> " goes to the posts, which " <kbd>"←"</kbd> <kbd>"→"</kbd> " slide."
+      "Keys: "
+      <kbd>"←"</kbd> <kbd>"→"</kbd>
+      " move the ring, "
+      <kbd>"↑"</kbd> <kbd>"↓"</kbd>
+      " bend the wire there, and "
+      <kbd>"Shift"</kbd>
+      " with "
+      <kbd>"←"</kbd> <kbd>"→"</kbd>
+      " bends it sideways. "
+      <kbd>"Shift"</kbd> <kbd>"Tab"</kbd>
+      " goes to the posts, which "
+      <kbd>"←"</kbd> <kbd>"→"</kbd>
+      " slide."
     </p>
   </div>
 }
@@ -183,7 +195,9 @@ pub view BenchHelp() {
     </li>
     <li>
       <h2>"Add a loop"</h2>
-      <p>"Click or tap the wire to put the ring there, and press Add a loop. A track can have three."</p>
+      <p>
+        "Click or tap the wire to put the ring there, and press Add a loop. A track can have three."
+      </p>
     </li>
     <li>
       <h2>"Slide a post"</h2>

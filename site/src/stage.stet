@@ -57,7 +57,7 @@ pub view Stage() {
     <cabinet_view.Backboard/>
     <wire_view.RelaxedShape nodes={play.sculpture.wire.relaxed}/>
     if play.wakes.reach is some(y) {
-      <wire_view.Reach shape={play.sculpture.wire.shape} y={y}/>
+      <wire_view.Reach y={y} caption={play.wakes.caption}/>
     }
     <Posts/>
     <cabinet_view.Plinth/>

@@ -1,4 +1,5 @@
 // What's kept only to draw motion, such as how far a marble has turned and where it has just been.
+import ./caption { Caption }
 import ./marble
 import ./plane { Vector, distance }
 import ./procession { Procession }
@@ -11,7 +12,11 @@ const sinking_rate = 0.9
 pub data Wake { trail: List<Vector>, angle: F64 = 0.0, direction: F64 = 1.0 }
 
 // `reach` is the procession's, steadied for drawing.
-pub type Wakes { pub readonly all: List<Wake>, pub readonly reach: F64? = none }
+pub type Wakes {
+  pub readonly all: List<Wake>,
+  pub readonly reach: F64? = none,
+  pub readonly caption: Caption = Caption {},
+}
 
 pub fn Wakes.new(sculpture: Sculpture) -> Wakes {
   Wakes { all: List.filled_by(marble.count, id => Wake { trail: [sculpture.position(id)] }) }
@@ -24,6 +29,7 @@ fn steadied(shown: F64, reach: F64, seconds: F64) -> F64 {
 
 pub fn Wakes.follow(edit self, sculpture: Sculpture, seconds: F64) {
   @reach = Procession.of(sculpture).map(now => steadied(@reach else now.reach, now.reach, seconds))
+  if @reach is some(y) { @caption.follow(sculpture, y) }
   for id in 0..marble.count {
     edit wake = @all[id]
     (last, here) = (wake.trail[0], sculpture.position(id))

@@ -1,9 +1,9 @@
 // The wire, and the posts that it stands on.
 import ./cabinet
+import ./caption { Caption, highest_line }
 import ./curve
 import ./plane { Vector, xy }
 import ./svg
-import ./track { Shape }
 
 // Marbles touch the line that's simulated, so the drawn wire lies just under that.
 const half_thickness = 2.5
@@ -63,25 +63,13 @@ pub view Cue(under: Vector, is_lit: Bool) {
   </g>
 }
 
-// No valley is near this height, so the caption doesn't hop about once the marbles have settled.
-const mid_height = 380.0
-
-// The middle of a gap that the dashed line's caption fits in. No one gap is open at every height.
-table caption_x(shape: Shape, is_low: Bool) -> F64 {
-  :classic   | false => 1080.0
-  :classic   | true  => 230.0
-  :camelback | false => 395.0
-  :camelback | true  => 1130.0
-  :twins     | false => 950.0
-  :twins     | true  => 1127.0
-}
-
-pub view Reach(shape: Shape?, y: F64) {
-  <g class="reach" transform={svg.translate(xy(0.0, max(y, 24.0)))}>
+pub view Reach(y: F64, caption: Caption) {
+  <g class="reach" transform={svg.translate(xy(0.0, max(y, highest_line)))}>
     <path d="M 76 0 H {cabinet.width}"/>
-    if shape is some(known) {
-      x = caption_x(known, y > mid_height)
+    if caption.one_line is some(x) {
       <text class="one-line" x={x} y="-7">"They could climb this high"</text>
+    }
+    if caption.two_lines is some(x) {
       <text class="two-lines" x={x} y="-7">
         "They could " <tspan x={x} y="28">"climb this high"</tspan>
       </text>

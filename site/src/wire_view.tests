@@ -1,5 +1,6 @@
 import test_tabs { becomes_true, css, wait }
 import ./reading { across_caption, drawn_at, open_page }
+import ./track { Shape }
 
 with test_tabs
 
@@ -36,6 +37,20 @@ test "whichever valley marbles are heaped in, the caption is clear, on a phone t
 
   expect becomes_true(70s, () => drawn_at(tab, ".reach").y.is_near(valley.y, 30.0))
   wait(3s)
+  for (width, height) in [(1280, 800), (844, 390), (390, 750)] {
+    tab.resize(width, height)
+    expect across_caption(tab) == []
+  }
+}
+
+test "on a track of one's own the caption is clear once play settles, on a phone too" {
+  set_time_limit(5m)
+  tab = open_page()
+  tab.click("Bend")
+  tab.click("Remove loop 1")
+  for _ in 0..20 { tab.press("up") }
+  tab.click("Run")
+  wait(50s)
   for (width, height) in [(1280, 800), (844, 390), (390, 750)] {
     tab.resize(width, height)
     expect across_caption(tab) == []
