@@ -1,15 +1,22 @@
+import widgets/dialog
+import widgets/toasts
 import ./bench_view { BenchControls, BenchHelp, BenchRefusal, BenchStage }
 import ./controls { Controls }
 import ./play
 import ./rules { Marbles }
 import ./scoreboard { Feats, Figures }
 import ./sculpture { Sculpture }
+import ./shelf
 import ./stage { Stage }
 import ./workshop
 
 // Nothing on the page gets round the rules, by making up moves or places for the marbles.
 claim never uses Marbles.step except [Sculpture.step]
 claim never uses Marbles.new except [play.opening]
+
+// A saved track is lost only to Delete or to a save under its name, and Delete asks first.
+claim never uses Storage.set except [shelf.write, shelf.erase]
+claim before shelf.erase(_) { dialog.confirm returned true }
 
 view Page() {
   <main
@@ -46,5 +53,7 @@ view Page() {
       <Controls/>
       <Feats/>
     }
+    <dialog.ConfirmDialog/>
+    <toasts.ToastList/>
   </main>
 }

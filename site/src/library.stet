@@ -1,12 +1,25 @@
 // The tracks that there are to choose from, and which one is chosen.
+import storage
+import widgets/dialog
+import widgets/toasts
+import ./name { Name }
 import ./play
+import ./shelf { Kept }
 import ./soundness { SoundTrack, built_in }
 import ./track { Shape }
 
-pub type Choice = built_in(Shape) | unsaved
+pub type Choice = built_in(Shape) | unsaved | saved(key: Text)
 
 pub var choice = Choice.built_in(:classic)
 pub var unsaved: SoundTrack? = none
+pub var kept = shelf.read_all()
+
+live other_tabs = storage.watch(shelf.prefix, on.outside_change: read_again())
+
+fn read_again() { @kept = shelf.read_all() }
+
+// The game goes on if another tab replaces its track, but it's no longer the one that's saved.
+pub fn is_playing(one: Kept) -> Bool { @choice == :saved(one.key) and one.track == play.track }
 
 pub fn choose_built_in(shape: Shape) {
   @choice = :built_in(shape)
@@ -17,4 +30,67 @@ pub fn choose_built_in(shape: Shape) {
 pub fn choose_unsaved(track: SoundTrack) {
   (@choice, @unsaved) = (:unsaved, track)
   play.choose(track)
+}
+
+pub fn choose_saved(listed: Kept) {
+  read_again()
+  if shelf.read(listed.key)?.track is some(track) {
+    @choice = :saved(listed.key)
+    play.choose(track)
+  } else {
+    turn_away("Couldn't open the track “{listed.name}”, so here is Big Dipper.")
+  }
+}
+
+fn turn_away(why: Str) {
+  toasts.show(why, kind: :error, duration: 0s)
+  choose_built_in(:classic)
+}
+
+pub table NotSaved | words: Str {
+  declined         | ""
+  full             | "Eight tracks are saved already. Delete one, or use its name to replace it."
+  browser_refused  | "This browser wouldn't save the track. Its storage may be full or turned off."
+}
+
+// Saves the current track. The game goes on.
+pub fn save(name: Name) {
+  (track, was_unsaved) = (play.track, @choice == :unsaved)
+  if shelf.room_for(shelf.read_all(), name) is :taken(other) {
+    agrees = await dialog.confirm(
+      "Replace “{other}”?",
+      detail: "Its saved shape will be lost.",
+      accept: "Yes, replace it",
+      decline: "No",
+      is_destructive: true,
+    )
+    if not agrees { fail NotSaved.declined }
+  }
+
+  // Another tab may have filled the shelf while the question was open.
+  if shelf.room_for(shelf.read_all(), name) is :full { fail NotSaved.full }
+  if not shelf.write(name, track) { fail NotSaved.browser_refused }
+  read_again()
+  if play.track == track { @choice = :saved(name.key) }
+  if was_unsaved and @unsaved == track { @unsaved = none }
+}
+
+pub action delete(listed: Kept) {
+  skip if running
+
+  agrees = await dialog.confirm(
+    "Delete “{listed.name}”?",
+    detail: "It can't be brought back.",
+    accept: "Yes, delete it",
+    decline: "No",
+    is_destructive: true,
+  )
+  if not agrees { return }
+  if not shelf.erase(listed.key) {
+    toasts.show("This browser wouldn't delete “{listed.name}”.", kind: :error)
+    return
+  }
+
+  read_again()
+  if @choice == :saved(listed.key) { choose_built_in(:classic) }
 }

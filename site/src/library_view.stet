@@ -1,29 +1,97 @@
 // The list of tracks, and the buttons that act on the current one.
 import icons { Icon }
-import ./library
+import widgets/dialog
+import ./library { NotSaved }
+import ./name { BadName, Name }
+import ./shelf { Kept }
 import ./track { Shape }
 import ./workshop
 
 pub view Tracks() {
-  <div class="segmented" role="group" aria-label="Track">
-    for shape in Shape.all {
-      <button
-        aria-pressed={library.choice == :built_in(shape)}
-        on.click={library.choose_built_in(shape)}
-      >
-        {shape.title}
-      </button>
-    }
-    if library.unsaved is some(unsaved) {
-      <button aria-pressed={library.choice == :unsaved} on.click={library.choose_unsaved(unsaved)}>
-        "Unsaved"
-      </button>
+  <div class="row track-list" role="group" aria-label="Track" tabindex="-1">
+    <div class="segmented">
+      for shape in Shape.all {
+        <button
+          aria-pressed={library.choice == :built_in(shape)}
+          on.click={library.choose_built_in(shape)}
+        >
+          {shape.title}
+        </button>
+      }
+      if library.unsaved is some(unsaved) {
+        <button
+          aria-pressed={library.choice == :unsaved}
+          on.click={library.choose_unsaved(unsaved)}
+        >
+          {name.unsaved}
+        </button>
+      }
+    </div>
+    for one in library.kept { <SavedTrack one={one}/> }
+    for one in library.kept if one.track is none {
+      <p class="damaged warning">"“{one.name}” is damaged, and can't be opened."</p>
     }
   </div>
 }
 
-pub view TrackButtons() {
-  <div class="row" role="group" aria-label="This track">
-    <button id="bend" on.click={workshop.open()}><Icon name={icons.spline}/>"Bend"</button>
+view SavedTrack(one: Kept) {
+  <div class="segmented saved">
+    <button aria-pressed={library.is_playing(one)} on.click={library.choose_saved(one)}>
+      {one.name}
+    </button>
+    <button
+      class="delete"
+      aria-label="Delete {one.name}"
+      title="Delete"
+      on.click={library.delete(one)}
+    >
+      <Icon name={icons.trash_2}/>
+    </button>
   </div>
+}
+
+pub view TrackButtons() {
+  var is_saving = false
+
+  <div class="row track-buttons" role="group" aria-label="This track">
+    <button id="bend" on.click={workshop.open()}><Icon name={icons.spline}/>"Bend"</button>
+    <button on.click={@is_saving = true}><Icon name={icons.save}/>"Save"</button>
+  </div>
+  if @is_saving { <SaveDialog on.close={@is_saving = false}/> }
+}
+
+view SaveDialog(on.close) {
+  var typed = ""
+  var problem = ""
+
+  action save() {
+    skip if running
+
+    @problem = ""
+    await library.save(Name(@typed)) catch e {
+      @problem = match e {
+        BadName(bad) => bad.words
+        NotSaved(why) => why.words
+      }
+
+      return
+    }
+
+    await on.close()
+  }
+
+  <dialog.Dialog aria-label="Save this track" on.close={on.close()}>
+    <form on.submit={save()}>
+      <h2>"Save this track"</h2>
+      <label>
+        "Name"
+        <input autofocus autocomplete="off" aria-invalid={@problem != ""} value={edit @typed}/>
+      </label>
+      <p class="danger" role="alert">{@problem}</p>
+      <footer>
+        <button type="button" on.click={on.close()}>"Cancel"</button>
+        <button class="primary">"Save track"</button>
+      </footer>
+    </form>
+  </dialog.Dialog>
 }

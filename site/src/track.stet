@@ -1,4 +1,5 @@
 // The shapes that the wire is curled into, written as a wire bender would make them.
+import json { Json }
 import ./plane { Vector, xy }
 
 // The length of wire from one node to the next.
@@ -15,6 +16,7 @@ pub type Bend = (F64, F64)
 
 // `posts` has the nodes that the movable posts hold.
 pub data Track { nodes: List<Vector>, posts: List<Int> }
+pub Track is Json
 
 pub const classic = Track {
   nodes: curl([
