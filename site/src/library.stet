@@ -1,12 +1,15 @@
 // The tracks that there are to choose from, and which one is chosen.
+import router
 import storage
 import widgets/dialog
 import widgets/toasts
+import ./link
 import ./name { Name }
 import ./play
 import ./shelf { Kept }
 import ./soundness { SoundTrack, built_in }
 import ./track { Shape }
+import ./workshop
 
 pub type Choice = built_in(Shape) | unsaved | saved(key: Text)
 
@@ -40,6 +43,22 @@ pub fn choose_saved(listed: Kept) {
   } else {
     turn_away("Couldn't open the track “{listed.name}”, so here is Big Dipper.")
   }
+}
+
+task open_link {
+  restart on router.fragment()
+
+  fragment = router.fragment()
+  if not fragment.starts_with(link.prefix) { return }
+  if workshop.is_open { workshop.close() }
+  if link.read(fragment) is some(track) {
+    choose_unsaved(track)
+  } else {
+    turn_away("Couldn't open the track in that link, so here is Big Dipper.")
+  }
+
+  // Otherwise a reload would bring the link's track back, whatever had been played since.
+  router.replace("/")
 }
 
 fn turn_away(why: Str) {

@@ -1,6 +1,7 @@
 import json
-import test_tabs { BrowserTab, css, open_blank_tab, role, wait }
+import test_tabs { BrowserTab, css, open_blank_tab, open_tab, role, wait }
 import ./bender { drawn_track }
+import ./link { straight_link }
 import ./plane
 import ./reading { chosen, drawn_at, drawn_shape, listed, marble_at, open_page }
 import ./track { Track }
@@ -243,4 +244,50 @@ test "by touch on a phone, a track can be bent, run and saved, and eight long na
   }
 
   expect not tab.overflows_horizontally(css("html"))
+}
+
+// The part of the copied address that's after its site.
+fn copied_link(tab: BrowserTab) -> Text {
+  tab.click("Copy link")
+  address = tab.copied() else panic("nothing was copied")
+  expect address.starts_with("http") and tab.is_visible("Link copied.")
+  "/#" + (address.cut_text("/#").1 else panic("it has no track"))
+}
+
+fn knobs(tab: BrowserTab) -> List<plane.Vector> { drawn_shape(tab).reversed()[..4] }
+
+test "a link opens the same shape as Unsaved in another browser, and leaves its saved track alone" {
+  set_time_limit(120s)
+  tab = open_page()
+  for button in ["Twin Loops", "Bend"] { tab.click(button) }
+  for key in ["end", "pagedown", "pagedown"] { tab.press(key) }
+  for button in ["Add a loop", "Run"] { tab.click(button) }
+  three_loops = drawn_shape(tab)
+  address = copied_link(tab)
+
+  friend = open_tab("/", browser: "friend")
+  run_raised(friend, 3)
+  save_as(friend, "Alps")
+  alps = drawn_shape(friend)
+  visitor = if each(false, true) { friend } else { open_blank_tab(browser: "friend") }
+  visitor.visit(address)
+  expect chosen(visitor) == ["Unsaved"] and listed(visitor) == built_ins + ["Unsaved", "Alps"]
+  visitor.click("Bend")
+  expect drawn_shape(visitor) == three_loops and visitor.count(css(".loop-number")) == 3
+  visitor.reload()
+  expect chosen(visitor) == ["Big Dipper"] and shape_of(visitor, "Alps") == alps
+}
+
+test "a link that's cut short, or goes below the floor, says so and starts Big Dipper" {
+  tab = open_page()
+  big_dipper = knobs(tab)
+  tab.click("Camelback")
+  save_as(tab, "Alps")
+  whole = copied_link(tab)
+  bad = each(whole[..whole.size / 2], "/#" + straight_link(70), "/#track=")
+  visitor = if each(false, true) { tab } else { open_blank_tab() }
+  visitor.visit(bad)
+  expect visitor.is_visible("Couldn't open the track in that link, so here is Big Dipper.")
+  expect chosen(visitor) == ["Big Dipper"] and knobs(visitor) == big_dipper
+  expect listed(visitor) == built_ins + ["Alps"]
 }

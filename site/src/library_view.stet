@@ -1,8 +1,13 @@
 // The list of tracks, and the buttons that act on the current one.
+import browser
 import icons { Icon }
+import router
 import widgets/dialog
+import widgets/toasts
 import ./library { NotSaved }
+import ./link
 import ./name { BadName, Name }
+import ./play
 import ./shelf { Kept }
 import ./track { Shape }
 import ./workshop
@@ -52,12 +57,35 @@ view SavedTrack(one: Kept) {
 
 pub view TrackButtons() {
   var is_saving = false
+  var uncopied: Text? = none
+
+  action copy_link() {
+    skip if running
+
+    address = "{window.origin}{router.url.cut('#').0}#{link.of(play.track)}"
+    if await Clipboard.write(address) {
+      toasts.show("Link copied.", kind: :success)
+    } else {
+      @uncopied = address
+    }
+  }
 
   <div class="row track-buttons" role="group" aria-label="This track">
     <button id="bend" on.click={workshop.open()}><Icon name={icons.spline}/>"Bend"</button>
     <button on.click={@is_saving = true}><Icon name={icons.save}/>"Save"</button>
+    <button on.click={copy_link()}><Icon name={icons.link}/>"Copy link"</button>
   </div>
   if @is_saving { <SaveDialog on.close={@is_saving = false}/> }
+  if @uncopied is some(address) {
+    <dialog.Dialog aria-label="Link to this track" on.close={@uncopied = none}>
+      <form on.submit={@uncopied = none}>
+        <label>
+          "This browser wouldn't copy the link, so here it is." <input readonly value={address}/>
+        </label>
+        <footer><button>"Close"</button></footer>
+      </form>
+    </dialog.Dialog>
+  }
 }
 
 view SaveDialog(on.close) {
