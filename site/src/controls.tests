@@ -1,4 +1,6 @@
 import test_tabs { becomes_true, css, wait }
+import ./extremes { Extreme }
+import ./link
 import ./plane { distance, xy }
 import ./reading { distance_to_wire, drawn_at, marble_at, open_page }
 
@@ -61,4 +63,16 @@ test "sound is off until it's asked for, and the sculpture runs with it on" {
   expect tab.attribute("Sound", "aria-pressed") == "true"
   wait(5s)
   expect marble_at(tab, 0).x > 1100.0
+}
+
+test "Play itself doesn't give up on marbles that are heaped against the bell" {
+  set_time_limit(5m)
+  tab = open_page()
+  tab.visit("/#" + link.of(Extreme.chute.sound()))
+  tab.click("Play itself")
+  wait(15s)
+  for _ in 0..2 {
+    expect becomes_true(10s, () => tab.count(css(".pinch")) == 1)
+    wait(2s)
+  }
 }

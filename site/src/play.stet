@@ -18,6 +18,10 @@ const longest_frame = 0.05
 const slow_motion = 0.35
 const strokes_to_a_pluck = 6
 
+// Marbles that are heaped against the bell, or in a narrow valley, never give Play itself its cue.
+// It plucks them after this many steps, which is longer than any wait on a built-in track.
+const patience = 8 * place.steps_a_second
+
 pub var track = soundness.built_in(:classic)
 pub var sculpture = opening(@track)
 pub var pointers = Pointers()
@@ -31,6 +35,7 @@ pub var is_automatic = false
 // How many marbles have been sent for, and are still waiting their turn in the lift.
 var orders = 0
 var automatic_strokes = 0
+var idle_steps = 0
 
 pub live procession = Procession.of(@sculpture)
 pub live can_send = @orders < @sculpture.marbles.in_tray()
@@ -64,6 +69,8 @@ pub fn let_go() {
 }
 
 fn advance(steps: Int) {
+  is_idle = @is_automatic and @playing is none and not @pointers.is_holding()
+  @idle_steps = if is_idle { @idle_steps + steps } else { 0 }
   if @is_automatic { lend_a_hand() }
   @orders = min(@orders, @sculpture.marbles.in_tray())
   if @orders > 0 and @sculpture.marbles.send() { @orders -= 1 }
@@ -87,6 +94,7 @@ fn advance(steps: Int) {
 fn lend_a_hand() {
   if @sculpture.marbles.in_tray() > marble.count / 2 { @orders = max(@orders, 1) }
   if @playing is not none or @pointers.is_holding() { return }
+  if @idle_steps > patience { return begin(stroke.pluck(@sculpture)) }
   timely = stroke.timely_pump(@sculpture) else return
   @automatic_strokes += 1
   @playing = if @automatic_strokes % strokes_to_a_pluck == 0 {
@@ -136,6 +144,7 @@ pub fn start_over() {
   @pointers = Pointers()
   @playing = none
   @orders = 0
+  @idle_steps = 0
   @score = Score {}
   @wakes = Wakes(@sculpture)
 }
