@@ -46,6 +46,10 @@ h1 { color: var(--brass); font-size: 1.75rem; font-weight: 500; }
 .tracks { display: flex; flex-basis: 100%; flex-wrap: wrap; gap: 0.5rem 1rem; align-items: start; justify-content: space-between; }
 
 .controls > .row > [aria-pressed="true"] { color: var(--brass); }
+
+/* In the usual corner, a toast would cover the buttons. */
+.toasts { --toasts-inset: 0.5rem 0 auto 0; margin-inline: auto; }
+
 .turn-hint { display: none; font-size: 0.8125rem; text-align: center; }
 #stage .two-lines { display: none; }
 
@@ -60,7 +64,7 @@ h1 { color: var(--brass); font-size: 1.75rem; font-weight: 500; }
   main { padding-inline: 0.5rem; }
   h1 { font-size: 1.5rem; }
   .frame { margin-inline: -0.5rem; border-inline: 0; border-radius: 0; }
-  .controls > *, .tracks > *, .controls button { flex-grow: 1; }
+  .controls > *, .tracks > *, .controls button:not(.toast *) { flex-grow: 1; }
 }
 
 /* On a phone that's held sideways, the sculpture comes first. */

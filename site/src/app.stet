@@ -14,9 +14,13 @@ import ./workshop
 claim never uses Marbles.step except [Sculpture.step]
 claim never uses Marbles.new except [play.opening]
 
-// A saved track is lost only to Delete or to a save under its name, and Delete asks first.
-claim never uses Storage.set except [shelf.write, shelf.erase]
+// A saved track is lost only to Delete or to a save under its name, and both ask first.
+claim never uses Storage.set except [shelf.keep, shelf.erase]
 claim before shelf.erase(_) { dialog.confirm returned true }
+
+claim before shelf.keep(_, _, may_replace) {
+  if may_replace { dialog.confirm returned true }
+}
 
 view Page() {
   <main

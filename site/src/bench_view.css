@@ -26,6 +26,10 @@
 .help h2 { margin-bottom: 0.25rem; font-size: 1.125rem; font-weight: 500; }
 .help p { color: var(--muted-foreground); }
 
+@media (width < 40rem) and (pointer: coarse) {
+  .keys { display: none; }
+}
+
 @media (width < 40rem) and (orientation: portrait) {
   .ring { r: 32px; stroke-width: 7; }
   .refusal { inset: 0.25rem 0.25rem auto 2rem; font-size: 0.8125rem; }

@@ -66,16 +66,11 @@ fn turn_away(why: Str) {
   choose_built_in(:classic)
 }
 
-pub table NotSaved | words: Str {
-  declined         | ""
-  full             | "Eight tracks are saved already. Delete one, or use its name to replace it."
-  browser_refused  | "This browser wouldn't save the track. Its storage may be full or turned off."
-}
-
-// Saves the current track. The game goes on.
-pub fn save(name: Name) {
+// Saves the current track, and the game goes on. Returns false if a track would have been replaced,
+// and the answer was no.
+pub fn save(name: Name) -> Bool {
   (track, was_unsaved) = (play.track, @choice == :unsaved)
-  if shelf.room_for(shelf.read_all(), name) is :taken(other) {
+  if shelf.keep(name, track, false) is :taken(other) {
     agrees = await dialog.confirm(
       "Replace “{other}”?",
       detail: "Its saved shape will be lost.",
@@ -83,15 +78,14 @@ pub fn save(name: Name) {
       decline: "No",
       is_destructive: true,
     )
-    if not agrees { fail NotSaved.declined }
+    if not agrees { return false }
+    _ = shelf.keep(name, track, true)
   }
 
-  // Another tab may have filled the shelf while the question was open.
-  if shelf.room_for(shelf.read_all(), name) is :full { fail NotSaved.full }
-  if not shelf.write(name, track) { fail NotSaved.browser_refused }
   read_again()
   if play.track == track { @choice = :saved(name.key) }
   if was_unsaved and @unsaved == track { @unsaved = none }
+  true
 }
 
 pub action delete(listed: Kept) {

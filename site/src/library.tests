@@ -4,6 +4,7 @@ import ./bender { drawn_track }
 import ./link { straight_link }
 import ./plane
 import ./reading { chosen, drawn_at, drawn_shape, listed, marble_at, open_page }
+import ./shelf { NotSaved }
 import ./track { Track }
 
 with test_tabs
@@ -57,8 +58,8 @@ test "a saved track is listed by its trimmed name, and comes back in its shape w
 test "a bad name is refused in words" {
   (typed, words) = each(
     ("   ", "Give the track a name."),
-    ("camelback", "That name belongs to the page. Choose another."),
-    ("UNSAVED", "That name belongs to the page. Choose another."),
+    ("camelback", "A track can't be named “Unsaved”, or after a built-in one."),
+    ("UNSAVED", "A track can't be named “Unsaved”, or after a built-in one."),
     ("a".repeat(25), "A name can have 24 characters at most."),
   )
   tab = open_page()

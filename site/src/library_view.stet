@@ -4,11 +4,11 @@ import icons { Icon }
 import router
 import widgets/dialog
 import widgets/toasts
-import ./library { NotSaved }
+import ./library
 import ./link
 import ./name { BadName, Name }
 import ./play
-import ./shelf { Kept }
+import ./shelf { Kept, NotSaved }
 import ./track { Shape }
 import ./workshop
 
@@ -96,7 +96,7 @@ view SaveDialog(on.close) {
     skip if running
 
     @problem = ""
-    await library.save(Name(@typed)) catch e {
+    is_saved = await library.save(Name(@typed)) catch e {
       @problem = match e {
         BadName(bad) => bad.words
         NotSaved(why) => why.words
@@ -105,7 +105,7 @@ view SaveDialog(on.close) {
       return
     }
 
-    await on.close()
+    if is_saved { await on.close() }
   }
 
   <dialog.Dialog aria-label="Save this track" on.close={on.close()}>

@@ -7,7 +7,7 @@ pub const unsaved = "Unsaved"
 pub table BadName | words: Str {
   blank           | "Give the track a name."
   too_long        | "A name can have 24 characters at most."
-  reserved        | "That name belongs to the page. Choose another."
+  reserved        | "A track can't be named “Unsaved”, or after a built-in one."
 }
 
 // Two names that differ only in their capitals have the same key.

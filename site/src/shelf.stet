@@ -6,7 +6,7 @@ import ./name { Name }
 import ./soundness { SoundTrack }
 import ./track { Track }
 
-pub const most_kept = 8
+const most_kept = 8
 
 pub const prefix = "marble-track/"
 
@@ -35,7 +35,7 @@ pub fn read(key: Str) -> Kept? {
 
 pub type Room = free | taken(by: Text) | full
 
-pub fn room_for(kept: [Kept], name: Name) -> Room {
+fn room_for(kept: [Kept], name: Name) -> Room {
   claim (result is :taken(_)) == kept.any(one => one.key == name.key)
   claim (result is :free) == (kept.size < 8 and kept.all(one => one.key != name.key))
 
@@ -43,8 +43,32 @@ pub fn room_for(kept: [Kept], name: Name) -> Room {
   if kept.size < most_kept { :free } else { :full }
 }
 
+pub table NotSaved | words: Str {
+  full             | "Eight tracks are saved already. Delete one, or use its name to replace it."
+  browser_refused  | "This browser wouldn't save the track. Its storage may be full or turned off."
+}
+
+// Returns the room that it found. It looks at the shelf afresh, since another tab may have changed
+// it.
+pub fn keep(name: Name, sound: SoundTrack, may_replace: Bool) -> Room {
+  claim before write(written, track) {
+    identical(written, name)
+      and identical(track, sound)
+      and (last room_for(_, name) returned :free
+        or (may_replace and last room_for(_, name) returned :taken(_)))
+  }
+
+  claim if succeeds and (result is :free or may_replace) { write returned true }
+
+  room = room_for(read_all(), name)
+  if room is :full { fail NotSaved.full }
+  if room is :taken(_) and not may_replace { return room }
+  if not write(name, sound) { fail NotSaved.browser_refused }
+  room
+}
+
 // Returns false, and leaves any track of that name as it was, if the browser refuses.
-pub fn write(name: Name, sound: SoundTrack) -> Bool {
+fn write(name: Name, sound: SoundTrack) -> Bool {
   Storage.set(area, prefix + name.key, json.encode(Saved { name: name.text, track: sound.track }))
 }
 

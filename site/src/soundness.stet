@@ -45,6 +45,15 @@ pub type Flaw =
 // The page runs and saves only these.
 pub type SoundTrack { pub readonly track: Track }
   claim flaw(@track) is none
+  // These are said again without the check's helpers, so that one slip can't change both.
+  claim every i in 1..@track.nodes.size - 1 { is_in_sight(@track.nodes[i]) }
+  claim @track.posts.size == 4
+  claim every i in 0..4 { 1 < @track.posts[i] < @track.nodes.size - 1 }
+  claim every i in 1..4 { @track.posts[i - 1] < @track.posts[i] }
+
+spec fn is_in_sight(at: Vector) -> Bool {
+  0.0 < at.x <= cabinet.width - 5.0 and 0.0 < at.y <= cabinet.floor_at(at.x) - 5.0
+}
 
 pub fn SoundTrack.of(track: Track) -> SoundTrack? {
   claim (result is not none) == (flaw(track) is none)
