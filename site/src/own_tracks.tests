@@ -1,11 +1,13 @@
 // The rules hold on tracks of one's own, as they do on the built-in ones.
 import ./bender { drawn_track, pulled }
 import ./extremes { Extreme }
+import ./grip { Grip }
+import ./loops
 import ./marble
 import ./place { steps_a_second }
 import ./plane { distance, xy }
 import ./referee { Referee, game_on }
-import ./sculpture { Sculpture }
+import ./sculpture { Sculpture, run }
 import ./settling { strays_after }
 import ./soundness { built_in }
 import ./track { Track }
@@ -61,4 +63,25 @@ test "no marble drops through Big Dipper once it has been dragged as far as it w
   shape = pulled(shape, shape.track.nodes.size - 22, xy(-600.0, 0.0))
   var sculpture = with_all_sent(shape.track, 60)
   expect strays_after(edit sculpture, 15) == []
+}
+
+test "a hill's sides spring apart, after one is pulled through the other and into a heap" {
+  set_time_limit(120s)
+  var sculpture = Sculpture(Extreme.comb.sound().track)
+  for id in 4..marble.count {
+    sculpture.carry(id, xy(343.0, 200.0))
+    sculpture.marbles.drop(id)
+    run(edit sculpture, 0.3)
+  }
+
+  // This is the side of the first hill that faces away from the heap.
+  var hand = Grip { ..Grip(sculpture.wire, each(42, 46)), goal: xy(grip.longest_pull, 0.0) }
+  for _ in 0..2 * steps_a_second {
+    hand.step(edit sculpture.wire)
+    sculpture.step()
+  }
+
+  expect loops.of(sculpture.wire.nodes).size > 0
+  run(edit sculpture, 5.0)
+  expect loops.of(sculpture.wire.nodes).size == 0
 }

@@ -59,22 +59,23 @@ pub type Wire {
   pub readonly posts: List<Post>,
   // It's none for a track of someone's own.
   pub readonly shape: Shape?,
-  loop_tops: List<Int> = [],
+  // The tops of its hills and loops.
+  summits: List<Int>,
 }
 
 pub fn Wire.new(track: Track) -> Wire {
   nodes = track.nodes
-  var wire = Wire {
+  Wire {
     curled: nodes,
     relaxed: nodes,
     nodes,
     velocities: List.filled(nodes.size, zero),
     posts: track.posts.map(node => Post { node }),
     shape: Shape.of(track),
+    summits: List
+      .filled_by(nodes.size - 2, i => i + 1)
+      .filter(i => nodes[i].y < nodes[i - 1].y and nodes[i].y <= nodes[i + 1].y),
   }
-
-  wire.loop_tops = List.filled_by(nodes.size - 2, i => i + 1).filter(node => wire.is_loop_top(node))
-  wire
 }
 
 pub fn Wire.point(self, along: F64) -> Vector { curve.point(@nodes, along) }
@@ -93,15 +94,20 @@ pub fn Wire.is_loop_top(self, node: Int) -> Bool {
   after.x < before.x and here.y < before.y and here.y <= after.y
 }
 
-// The length of wire that's in the same plane as this spot. A track of someone's own can have a
-// deep, narrow valley, whose walls are far apart along the wire. So there it goes on to the next
-// loop.
+// The length of wire that a marble at this spot can press against. A track of someone's own can
+// have a deep, narrow valley, whose walls are far apart along the wire. So there it's the whole
+// valley. It's no more, or marbles could hold a hill's two sides crossed.
 pub fn Wire.strand(self, along: F64) -> (F64, F64) {
   (from, to) = (along - strand_nodes, along + strand_nodes)
   if @shape is not none { return (from, to) }
-  behind = @loop_tops.last_where(top => F64(top) <= along) else 0
-  ahead = @loop_tops.first_where(top => F64(top) > along) else @nodes.size
+  behind = @summits.last_where(top => F64(top) <= along and @shuts_in(top, along)) else 0
+  ahead = @summits.first_where(top => F64(top) > along and @shuts_in(top, along)) else @nodes.size
   (min(from, F64(behind)), max(to, F64(ahead)))
+}
+
+// A valley goes on past a hill that's lower than the spot.
+fn Wire.shuts_in(self, summit: Int, along: F64) -> Bool {
+  @is_loop_top(summit) or @curled[summit].y <= @curled[along.round().to_int_clamped()].y
 }
 
 // The middle of the bell, which stands on the wire's end.
