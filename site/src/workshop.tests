@@ -1,5 +1,7 @@
 import test_tabs { BrowserTab, becomes_true, css, wait }
 import ./cabinet
+import ./extremes { Extreme }
+import ./link
 import ./plane { distance, xy }
 import ./reading {
   chosen, distance_to_wire, drawn_at, drawn_shape, figures, listed, marble_at, open_page,
@@ -182,4 +184,24 @@ test "the keys move the ring, bend the wire every way and slide a post, a run of
   expect distance(drawn_at(tab, ".loop-number:first-of-type"), drawn_at(tab, ".ring")) < 140.0
   tab.press_in("Cancel", "enter")
   expect tab.is_focused("Bend")
+}
+
+test "the bell doesn't ring again on Cancel, but does in the next game" {
+  set_time_limit(120s)
+  tab = open_page()
+  tab.visit("/#" + link.of(Extreme.stub.sound()))
+  expect becomes_true(2s, () => tab.count(css(".ringing")) == 1)
+  tab.click("Bend")
+  tab.click("Cancel")
+  expect tab.count(css(".ringing")) == 0
+  tab.click("Start over")
+  expect becomes_true(2s, () => tab.count(css(".ringing")) == 1)
+}
+
+test "no run of clicks, keys and reloads makes the page panic" {
+  set_time_limit(120s)
+  tab = open_page()
+  if each(false, true) { tab.click("Bend") }
+  tab.run_random_steps(40)
+  expect tab.count(css(".wire")) == 1
 }
