@@ -27,6 +27,9 @@ const least_gap = steel_width + 6.0
 // For this many nodes on each side of a crossing, its two strands may be closer than that.
 const crossing_nodes = 6
 
+// Strands that crossed at less than about 20 degrees would cross again under a marble's weight.
+const least_crossing_sine = 0.35
+
 // In a shorter loop, the physics would take the other strand for a wall, and stop the marbles.
 pub const fewest_loop_nodes = strand_nodes + 5.0
 
@@ -137,7 +140,7 @@ fn is_proper(wire: Wire, one: Loop, all: [Loop]) -> Bool {
   nodes = wire.nodes[..]
   into = nodes[one.enters + 1] - nodes[one.enters]
   out = nodes[one.leaves + 1] - nodes[one.leaves]
-  into.cross(out) > 0.0
+  into.cross(out) > least_crossing_sine * into.length() * out.length()
     and one.leaves + crossing_nodes < nodes.size - 1
     and F64(one.leaves - one.enters) >= fewest_loop_nodes
     and links(one.enters + 1, one.leaves).count(node => wire.is_loop_top(node)) == 1

@@ -1,4 +1,5 @@
 import random
+import ./bender { drawn_track }
 import ./inspector { faults }
 import ./plane { xy }
 import ./track { Bend }
@@ -118,4 +119,16 @@ test "of many wires that are curled at random, the model finds no fault in those
   }
 
   expect passed > 100 and looped > 50
+}
+
+// The sine of the angle at which a loop's strands cross.
+fn crossing_sine(nodes: [Vector], one: Loop) -> F64 {
+  curve.tangent(nodes, F64(one.enters) + 0.5).cross(curve.tangent(nodes, F64(one.leaves) + 0.5))
+}
+
+// The least sag would cross such strands three times. A wider search found this track.
+test "a loop's strands can't be dragged until they only graze each other" {
+  set_time_limit(120s)
+  nodes = drawn_track(54).track.nodes
+  expect loops.of(nodes).all(one => crossing_sine(nodes, one) > 0.25)
 }
