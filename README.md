@@ -8,6 +8,10 @@ It's a page of HTML and SVG, written in Stet. Stet's pages are experimental, and
     stet test           # runs the tests
     stet prove          # proves the claims
 
+## A question for the owner
+
+- **Should hands be stopped from pulling one stretch of the wire through another?** They aren't, as on the built-in tracks. But on a track of your own, two walls can be close enough for that to carry a marble under the wire, from where it may fall and return to the tray. That happened in 3 of 500 rough games on tracks with deep, narrow valleys, and never without hands. The alternative is a shorter pull near another stretch.
+
 ## What the owner has settled
 
 - **A marble that crosses a tight corner has left the wire.** In a pinched corner or a squeezed loop, one can go from wall to wall past another, and come out ahead of it.
@@ -18,14 +22,16 @@ It's a page of HTML and SVG, written in Stet. Stet's pages are experimental, and
 ## How to play
 
 - **Drag the wire** anywhere. Lift a valley as marbles sweep through it, and they speed up. Pull it down and let go, and they're tossed. A tap flicks it, and two fingers squeeze a loop.
-- **Drag a post's knob,** or give it the focus and use the arrow keys. A post stops short of burying its knob, pushing the bell out of the picture or putting a notch in the wire.
+- **Drag a post's knob,** or give it the focus and use the arrow keys. A post stops short of burying its knob, pushing the bell out of the picture or putting a notch in the wire. On a track of your own, it also stops short of making the track unsound.
 - **Drag a marble** out of the tray and drop it, or press **Send a marble** (D) for the lift. A hint points to the tray while there's a marble in it.
 - **Pump** (A) and **Pluck** (S) pull for you, under the heaviest group of marbles. Pluck follows that group, no faster than a marble rolls. An arrow lights when it's time to pump, and a dashed line shows roughly how high that group could climb. If they've stalled, Pump rocks them sideways.
-- **Play itself** sends, pumps and plucks, and **Slow** gives you more time. Three tracks are built in. Choosing a track starts over, and scores aren't saved.
+- **Play itself** sends, pumps and plucks. If the marbles give it no cue for eight seconds, as in a heap against the bell, it plucks them. **Slow** gives you more time. Three tracks are built in. Choosing a track starts over, and scores aren't saved.
 
 ## Tracks of your own
 
 **Bend** freezes the game, and opens its track on the workbench, with the posts unmoved and no marbles. There you can drag the wire, slide the posts along it, and add, resize or remove up to three loops. Undo takes back each change, and one drag is one change. **Cancel** goes back to the game as it was. **Run** starts over on the new shape, which is listed as "Unsaved" until you save it, run another or reload.
+
+A ring on the wire marks where a loop would go, and a click or a tap puts it there. With the keyboard, Left and Right move the ring, as do Page Up, Page Down, Home and End. Up and Down bend the wire at the ring, and Shift with Left or Right bends it sideways. The arrows slide a post that has the focus. A run of arrow keys counts as one drag, and Ctrl+Z or ⌘Z is Undo.
 
 A drag stops short of an unsound shape, and a loop that won't fit is refused in words. A track is **sound** when:
 
@@ -37,6 +43,17 @@ A drag stops short of an unsound shape, and a loop that won't fit is refused in 
 
 **Copy link** gives an address that opens the same shape as "Unsaved" in any browser. A link or saved track that's unreadable or unsound is never run. The page says so, starts Big Dipper and keeps the other saved tracks.
 
+Where the ticket left room:
+
+- The wire slopes down for its first 120 units, which is under the opening marbles. It keeps a steel marble's width from the picture's top and left.
+- A loop curls upward and has one top. It's at least 255 units round, its strands cross at 20 degrees or more, and the wire goes on past it. Otherwise marbles couldn't run it. It's dragged as one piece.
+- A post passes over wire that's too low for its knob. One that stood on a loop that's removed moves to the nearest spot with room.
+- Saving doesn't interrupt the game. Saved tracks are listed by name, each with its own Delete. A name's characters are counted as a reader sees them, so a flag is one.
+- A damaged track stays listed, and counts among the eight, until it's deleted or replaced.
+- If another tab replaces or deletes the track that's running, the game goes on, with no track marked as chosen.
+- A link's track is taken out of the address once it's opened, so a reload gives Big Dipper. A link is about 800 characters, and [link.stet](site/src/link.stet) describes it. If the browser won't copy it, the page shows it.
+- A track that's exactly a built-in one plays as that one does, under any name.
+
 ## The rules
 
 The physics only proposes moves. [rules.stet](site/src/rules.stet) decides what comes of them, 960 times a second, so its proofs hold whatever the physics says. They're proved again for the step that the page calls, with the physics' own answer. The compiler checks that no other code on the page hands the rules a move, or builds a set of marbles other than for the opening.
@@ -47,8 +64,10 @@ The physics only proposes moves. [rules.stet](site/src/rules.stet) decides what 
 | Marbles on the same stretch never swap order without leaving it. | If one marble is behind another on the same side of the wire, and both are still on it after a step, it's still behind. As a last resort the rules see to that by stopping a marble dead, but never one whose way is clear. | The order across hops too low to notice, that marbles collide and don't stay overlapped, and that the last resort is hardly ever needed. |
 | Every fallen marble returns to the tray, so the count stays fixed. | Each of the twelve marbles has exactly one place, by its type. A flight ends just when the physics says that the marble has landed on the wire, or reached the floor. A marble on the floor counts down at most three seconds of steps, and is then in the tray, which it never leaves by itself. No press, drag or release leaves a marble in a hand with no pointer holding it. | That every loose marble ends up on or back in the tray, after a game or a drop anywhere. That none falls through the wire, and that the tray's marbles can all be sent out again. |
 | A marble counts as on when the wire carries it, directly or through the marbles that it lies on. | One that's riding the wire is on. One in the tray, the lift or a hand, or on the floor, is neither on nor tossed. No marble is on unless some marble is riding the wire. None is both on and tossed, by its type. Scoring a step keeps the most that were on, and tossed, at once, and never sets a feat back. With twelve on, that feat reads 12. | Which marbles lie on which, how high a toss is, and that all the settled ones count. |
+| Every track that the page runs or saves is sound. | The game and Save take only a type whose values have all passed the check in [soundness.stet](site/src/soundness.stet), which runs on every shape that's bent, loaded or linked. Apart from that check, such a track's nodes are inside the picture and above the floor, and it has four posts in order. A loop that's refused leaves the shape as it was. | That the check means what "sound" does above, which is compared with a slow model. That drags follow the hand, that loops fit where there's room, and Undo. |
+| A saved track comes back as it was saved, until it's replaced or deleted. | Only Save and Delete write to the browser's storage. Delete, and a save that replaces a track, come only after a yes. A new name is written only if fewer than eight were just found. Save writes the track that it's given, and fails if the browser refuses. A name has 1 to 24 characters, and isn't "Unsaved" or a built-in track's. | Finding the saved tracks, that one reads back exactly, and that the question names the right one. That good names are accepted, and all about links. |
 
-The proofs stop at these values, and cover only calls that return. Indexes are checked at run time. That the page takes and scores each step, passes on each release and draws marbles where they are is only tested.
+The first four rules' proofs hold on any track. The proofs stop at these values, and cover only calls that return. Indexes are checked at run time. That the page takes and scores each step, passes on each release and draws marbles where they are is only tested.
 
 Marbles can come to rest in a heap, with some not touching the wire, and to the physics those stay in the air for good. A marble lies on another if it touches it from above, and isn't just glancing off. So the whole heap is on, and its top isn't tossed, however high it is. "Put all twelve on" shows the most that were on at one time, until the game starts over.
 
@@ -56,13 +75,13 @@ The sag, the hollow, pumping, plucking, the posts' limits, the counts of loops a
 
 ### The referee
 
-[referee.tests](site/src/referee.tests) watches every step of some 150 games, on all three tracks. In most, a drawn player uses the buttons and three fingers at once. It checks that:
+[referee.tests](site/src/referee.tests) watches every step of some 180 games, on the built-in tracks and on others that are bent at random or go to the limits. In most, a drawn player uses the buttons and three fingers at once. It checks that:
 
 - Every force on a marble, beyond falling, is a push from something that it touches. One that leaves the wire got no push from the spot that it left, and doesn't overlap it. One that stays on wasn't falling away.
 - Two marbles that stay within 8 units of the same stretch never pass each other, or overlap by 3 for more than a quarter of a second. A hop that low over the running side never changes strand. A glass marble is 25 across.
 - No marble is stopped dead, and none gets from over the wire to under it, except round an end.
 
-A search of 1,800 such games found no fault. To search further, run `stet eval site/src/referee.tests --for 9m 'drawn_game(:twins, each(30..600))'`.
+A search of 1,800 such games on the built-in tracks found no fault, and nor did one of 610 on the others. In 500 more, on tracks that were bent into deep, narrow valleys, it found the three in the question above, and one marble that a stretched loop nudged as it flew past. To search further, run `stet eval site/src/referee.tests --for 9m 'drawn_game(:twins, each(30..600))'`, or `stet eval site/src/own_tracks.tests --for 9m 'game_on(drawn_track(each(10..200)).track, 1)'`.
 
 It doesn't judge the force on a marble that's inside another, and it's lenient at **kinks**, where hands or a pluck bend the wire about as tightly as a marble. A marble rides one spot of the wire, and one more can prop it up, such as a corner's far wall. So at a kink the rules can look broken for a moment:
 
@@ -77,7 +96,7 @@ It doesn't judge the force on a marble that's inside another, and it's lenient a
 - The wire is springy enough that marbles make many hops too small to see. Each is a real departure. The score counts a marble as tossed only when it's well clear of the wire and isn't on, however it got there. In a low hop it's neither.
 - A loop counts when a marble runs up its side and over its top, in either direction. One that's only thrown against the top doesn't count. The bell rings once for each marble that comes to it.
 - The wire always springs back to its curls, and a hand or a post moves it only so far. Gravity is gentle, to leave time to act.
-- The dashed line's caption has two spots on each track, one for a high line and one for a low one. They're clear once play settles, if the posts haven't been moved. On an upright phone it takes two lines.
+- The dashed line's caption has two spots on each built-in track, one for a high line and one for a low one. They're clear once play settles, if the posts haven't been moved. On any other track it keeps its spot while that's clear, and otherwise moves to the widest gap, or is left out. On an upright phone it takes two lines.
 - A press is a tap if it slides no more than 8 of the screen's pixels.
 - Touching the sculpture ends a pause. The page starts paused for anyone who prefers reduced motion.
 
@@ -91,7 +110,12 @@ It's all in site/src.
 | The physics | `sculpture`, `physics`, `body`, `spot`, `lookout`, `wire`, `track`, `curve`, `plane` |
 | Hands | `grip`, `pointers`, `stroke`, `procession` |
 | The game | `play`, `score`, `standing`, `wake`, `sound` |
-| The views | `app`, `stage`, `controls`, `scoreboard`, `svg` and the `_view` files |
-| Shared by the tests | `player`, `referee`, `reading` |
+| The workbench | `workshop`, `bench`, `bending`, `looping`, `splice`, `soundness`, `loops` |
+| Keeping tracks | `library`, `shelf`, `name`, `link` |
+| The views | `app`, `stage`, `controls`, `scoreboard`, `caption`, `svg` and the `_view` files |
+| Shared by the tests | `player`, `referee`, `reading`, `bender`, `extremes`, `inspector` |
 
-Of Stet's own parts, it uses the look, the icons and widgets/shortcuts.
+Of Stet's own parts, it uses the look, the icons, extra/undo, and the widgets dialog, toasts and shortcuts. It leaves these:
+
+- `storage.slot`, since one damaged track would make them all unreadable, and `storage.records`, which lists a track before it knows that the browser has saved it.
+- widgets/range_slider, since the posts slide along a curve, and widgets/list_keys, which gave the ring no Page Up or Page Down along a row.
