@@ -10,7 +10,7 @@ It's a page of HTML and SVG, written in Stet. Stet's pages are experimental, and
 
 ## A question for the owner
 
-- **Should hands be stopped from pulling one stretch of the wire through another?** They aren't, as on the built-in tracks. But on a track of your own, two walls can be close enough for that to carry a marble under the wire, from where it may fall and return to the tray. That happened in 3 of 500 rough games on tracks with deep, narrow valleys, and never without hands. The alternative is a shorter pull near another stretch.
+- **Should hands be stopped from pulling one stretch of the wire through another?** They aren't, as on the built-in tracks. But on a track of your own, two walls can be close enough for that to carry a marble under the wire, from where it may fall and return to the tray. That happened in 3 of 500 rough games on tracks with deep, narrow valleys, and in none of 300 with only the buttons. The alternative is a shorter pull near another stretch.
 
 ## What the owner has settled
 
