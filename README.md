@@ -8,16 +8,13 @@ It's a page of HTML and SVG, written in Stet. Stet's pages are experimental, and
     stet test           # runs the tests
     stet prove          # proves the claims
 
-## A question for the owner
-
-- **Should hands be stopped from pulling one stretch of the wire through another?** They aren't, as on the built-in tracks. But on a track of your own, two walls can be close enough for that to carry a marble under the wire, from where it may fall and return to the tray. That happened in 3 of 500 rough games on tracks with deep, narrow valleys, and in none of 300 with only the buttons. The alternative is a shorter pull near another stretch.
-
 ## What the owner has settled
 
 - **A marble that crosses a tight corner has left the wire.** In a pinched corner or a squeezed loop, one can go from wall to wall past another, and come out ahead of it.
 - **A marble that's dropped by hand counts as tossed,** so "Toss six at once" doesn't strictly need a toss.
 - **During play, the keyboard needn't squeeze a loop or place a marble.** It has Pump, Pluck, Send and the posts.
 - **Pluck stays gentle.** It follows the marbles no faster than one rolls.
+- **Hands may pull one stretch of the wire through another,** and the pull stays as long as it is. On a track of your own, two walls can be close enough for that to carry a marble under the wire, from where it may fall and return to the tray. That happened in 3 of 500 rough games on tracks with deep, narrow valleys, and in none of 300 with only the buttons.
 
 ## How to play
 
@@ -29,7 +26,7 @@ It's a page of HTML and SVG, written in Stet. Stet's pages are experimental, and
 
 ## Tracks of your own
 
-**Bend** freezes the game, and opens its track on the workbench, with the posts unmoved and no marbles. There you can drag the wire, slide the posts along it, and add, resize or remove up to three loops. Undo takes back each change, and one drag is one change. **Cancel** goes back to the game as it was. **Run** starts over on the new shape, which is listed as "Unsaved" until you save it, run another or reload.
+**Bend** freezes the game, and opens its track on the workbench, with no marbles. There you can drag the wire, slide the posts along it, and add, resize or remove up to three loops. Undo takes back each change, and one drag is one change. **Cancel** goes back to the game as it was. **Run** starts over on the new shape, which is listed as "Unsaved" until you save it, run another or reload.
 
 A ring on the wire marks where a loop would go, and a click or a tap puts it there. With the keyboard, Left and Right move the ring, as do Page Up, Page Down, Home and End. Up and Down bend the wire at the ring, and Shift with Left or Right bends it sideways. The arrows slide a post that has the focus. A run of arrow keys counts as one drag, and Ctrl+Z or ⌘Z is Undo.
 
@@ -39,11 +36,16 @@ A drag stops short of an unsound shape, and a loop that won't fit is refused in 
 - The wire starts downhill from the lift, runs left to right except in loops, and bends no tighter than a post may bend it.
 - It crosses itself once for each loop and nowhere else. Away from those crossings, a steel marble fits between any two stretches.
 
-**Save** keeps the current track in this browser, with its posts unmoved. A name has 1 to 24 characters once trimmed, and can't be "Unsaved" or a built-in track's, whatever its capitals. Eight can be kept. Replacing or deleting one asks first, and deleting the current track starts Big Dipper.
+**Save** keeps the current track in this browser. A name has 1 to 24 characters once trimmed, and can't be "Unsaved" or a built-in track's, whatever its capitals. Eight can be kept. Replacing or deleting one asks first, and deleting the current track starts Big Dipper.
 
 **Copy link** gives an address that opens the same shape as "Unsaved" in any browser. A link or saved track that's unreadable or unsound is never run. The page says so, starts Big Dipper and keeps the other saved tracks.
 
-Where the ticket left room:
+**Bend, Save and Copy link take the track as it stands,** built in or not, with the posts where you've moved them and the wire as they've shaped it. The wire comes back within 2 units of that, and each knob within 8. A post that's still sliding counts as where it's heading. Sag, a hand on the wire and a pluck don't count.
+
+- After Save, Start over gives the shape that was saved. Otherwise it puts the posts back. Moving a post never changes a built-in track for the next game, nor a saved one until it's replaced.
+- If the posts have left a shape that can't be kept as a sound track, the page says why, and nothing changes.
+
+Where the tickets left room:
 
 - The wire slopes down for its first 120 units, which is under the opening marbles. It keeps a steel marble's width from the picture's top and left.
 - A loop curls upward and has one top. It's at least 255 units round, its strands cross at 20 degrees or more, and the wire goes on past it. Otherwise marbles couldn't run it. It's dragged as one piece.
@@ -81,7 +83,7 @@ The sag, the hollow, pumping, plucking, the posts' limits, the counts of loops a
 - Two marbles that stay within 8 units of the same stretch never pass each other, or overlap by 3 for more than a quarter of a second. A hop that low over the running side never changes strand. A glass marble is 25 across.
 - No marble is stopped dead, and none gets from over the wire to under it, except round an end.
 
-A search of 1,800 such games on the built-in tracks found no fault, and nor did one of 610 on the others. In 500 more, on tracks that were bent into deep, narrow valleys, it found the three in the question above, and one marble that a stretched loop nudged as it flew past. To search further, run `stet eval site/src/referee.tests --for 9m 'drawn_game(:twins, each(30..600))'`, or `stet eval site/src/own_tracks.tests --for 9m 'game_on(drawn_track(each(10..200)).track, 1)'`.
+A search of 1,800 such games on the built-in tracks found no fault, and nor did one of 610 on the others. In 500 more, on tracks that were bent into deep, narrow valleys, it found the three marbles that hands carried under the wire, and one marble that a stretched loop nudged as it flew past. To search further, run `stet eval site/src/referee.tests --for 9m 'drawn_game(:twins, each(30..600))'`, or `stet eval site/src/own_tracks.tests --for 9m 'game_on(drawn_track(each(10..200)).track, 1)'`.
 
 It doesn't judge the force on a marble that's inside another, and it's lenient at **kinks**, where hands or a pluck bend the wire about as tightly as a marble. A marble rides one spot of the wire, and one more can prop it up, such as a corner's far wall. So at a kink the rules can look broken for a moment:
 
