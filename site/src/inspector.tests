@@ -83,3 +83,20 @@ pub fn faults(track: Track) -> List<Text> {
 
   Set.of(found).map(fault => fault)
 }
+
+fn distance_to_line(at: Vector, line: [Vector]) -> F64 {
+  var least = F64.infinity()
+  for i in 1..line.size {
+    (from, way) = (line[i - 1], line[i] - line[i - 1])
+    share = ((at - from).dot(way) / way.length_squared()).clamp(0.0, 1.0)
+    least = min(least, distance(at, from + way * share))
+  }
+
+  least
+}
+
+// The furthest that a point of either line is from the other line.
+pub fn widest_gap(one: [Vector], other: [Vector]) -> F64 {
+  (one.map(at => distance_to_line(at, other)) + other.map(at => distance_to_line(at, one))).max()
+    else panic("the lines are empty")
+}

@@ -13,11 +13,11 @@ pub const post_count = 4
 pub const most_loops = 3
 
 // The wire slopes down for this many links, which is as far as the opening marbles reach.
-const downhill_links = 8
+pub const downhill_links = 8
 const fewest_nodes = downhill_links + 4
 
 // The physics takes every link to be about as long as the others.
-const link_slack = 3.0
+pub const link_slack = 3.0
 
 const steel_width = 2.0 * marble.Kind.steel.radius
 
@@ -70,7 +70,7 @@ pub fn built_in(shape: Shape) -> SoundTrack {
 }
 
 pub fn flaw(track: Track) -> Flaw? {
-  if not is_even(track.nodes) { return :uneven }
+  if track.nodes.size < fewest_nodes or not is_even(track.nodes) { return :uneven }
   if not has_its_posts(track) { return :misplaced_posts }
   if not is_at_the_lift(track.nodes) { return :off_the_lift }
   shape_flaw(track)
@@ -95,10 +95,9 @@ pub fn shape_flaw(track: Track) -> Flaw? {
 
 fn links(from: Int, to: Int) -> List<Int> { List.filled_by(to - from, i => from + i) }
 
-fn is_even(nodes: [Vector]) -> Bool {
-  nodes.size >= fewest_nodes
-    and links(0, nodes.size - 1)
-      .all(i => distance(nodes[i], nodes[i + 1]).is_near(track.spacing, link_slack))
+pub fn is_even(nodes: [Vector]) -> Bool {
+  links(0, nodes.size - 1)
+    .all(i => distance(nodes[i], nodes[i + 1]).is_near(track.spacing, link_slack))
 }
 
 // The lift holds node 1, and the wire's last node is past its end.

@@ -21,14 +21,24 @@ pub fn made_good(rough: Track, from: Int, to: Int) -> Track {
   var even = respaced(rough, from, to)
   last = to + even.nodes.size - rough.nodes.size
   if ease(edit even.nodes, from, last) { even = respaced(even, from, last) }
-  for edit node in even.nodes {
+  rounded(even)
+}
+
+pub fn rounded(take shape: Track) -> Track {
+  for edit node in shape.nodes {
     node = node.map(n => (n * parts_a_unit).round() / parts_a_unit)
   }
 
-  even
+  shape
 }
 
 fn respaced(rough: Track, from: Int, to: Int) -> Track {
+  Track { nodes, posts } = take evened(rough, from, to)
+  Track { posts: spread(posts, nodes.size - 2), nodes }
+}
+
+// Spaces the nodes evenly between two that stay where they are.
+pub fn evened(rough: Track, from: Int, to: Int) -> Track {
   path = List.filled_by(
     (to - from) * samples_a_link + 1,
     i => through(
@@ -62,7 +72,7 @@ fn respaced(rough: Track, from: Int, to: Int) -> Track {
     post - to + from + links
   })
 
-  Track { nodes, posts: spread(posts, nodes.size - 2) }
+  Track { nodes, posts }
 }
 
 // A point on the way from this node to the next. Unlike the curve that marbles ride, this one goes

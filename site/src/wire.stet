@@ -217,9 +217,7 @@ fn Wire.head_for(edit self, post: Int, wanted: Vector) {
 fn Wire.has_room(self, post: Int, goal: Vector) -> Bool {
   var trial = copy self
   trial.posts[post].goal = goal
-  for edit moved in trial.posts { moved.shift = moved.goal }
-  trial.follow_posts()
-  trial.nodes = trial.relaxed
+  trial.settle()
   knob = trial.knob(post)
   knob.y <= cabinet.floor_at(knob.x) - knob_clearance
     and trial.bell().x <= cabinet.width - bell_clearance
@@ -228,6 +226,19 @@ fn Wire.has_room(self, post: Int, goal: Vector) -> Bool {
     and (@shape is not none
       or soundness.shape_flaw(Track { nodes: trial.nodes, posts: @posts.map(moved => moved.node) })
         is none)
+}
+
+// The shape that the posts give the wire once they've all arrived, with nothing else bending it.
+pub fn Wire.settled(self) -> Track {
+  var trial = copy self
+  trial.settle()
+  Track { nodes: trial.nodes, posts: @posts.map(post => post.node) }
+}
+
+fn Wire.settle(edit self) {
+  for edit post in @posts { post.shift = post.goal }
+  @follow_posts()
+  @nodes = @relaxed
 }
 
 fn Wire.slide_posts(edit self) {

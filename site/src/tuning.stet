@@ -1,0 +1,100 @@
+// Makes a track of the shape that a game's posts have given its wire. Moving a post stretches the
+// wire's links and tugs at its start, so that shape is seldom a sound track just as it is.
+import ./coaxing
+import ./curve
+import ./plane { Vector, distance, zero }
+import ./soundness { Flaw, SoundTrack, is_even }
+import ./splice
+import ./track { Track, last_held_node }
+import ./wire { Wire }
+
+// A track counts as the same shape if its wire and its knobs are no further off than these.
+const wire_slack = 2.0
+const knob_slack = 8.0
+
+// A post that has stopped short is at the very edge of what's sound, and remaking the wire can take
+// it over. So these shares of the posts' moves are tried in turn.
+const shares = [1.0, 0.999, 0.995, 0.98]
+
+pub table BadTuning | cause: Str {
+  off_the_lift      | "The first post has pulled the wire's start away from the lift."
+  out_of_bounds     | "The posts have pushed the wire too near the floor or the picture's edge."
+  too_tight         | "The posts have bent or squeezed the wire too tightly."
+  uphill_start      | "The posts have made the wire start uphill."
+  misshapen_loop    | "The posts have pulled a loop out of shape."
+  backward          | "The posts have tipped the wire over backward."
+  crowded           | "The posts have left no room for a steel marble between two stretches."
+}
+
+pub fn BadTuning.words(self) -> Text { "{@cause} Move a post back a little, and try again." }
+
+// The track as it stands. Only the posts count, and each is where it's heading.
+pub fn of(wire: Wire) -> SoundTrack {
+  settled = wire.settled()
+  if wire.posts.all(post => post.goal == zero) {
+    return SoundTrack.of(Track { ..settled, nodes: wire.curled })
+      else panic("the game's track is unsound")
+  }
+
+  for share in shares {
+    sound = SoundTrack.of(remade(wire.curled, settled, share)) else continue
+    if is_same_shape(sound.track, settled) { return sound }
+  }
+
+  if distance(settled.nodes[last_held_node], wire.curled[last_held_node]) > wire_slack {
+    fail BadTuning.off_the_lift
+  }
+
+  fail blame(soundness.flaw(remade(wire.curled, settled, 1.0)))
+}
+
+// A sound track that isn't the same shape has cut a corner.
+table blame(flaw: Flaw?) -> BadTuning {
+  some(:out_of_bounds)  => :out_of_bounds
+  some(:uphill_start)   => :uphill_start
+  some(:too_many_loops) => :misshapen_loop
+  some(:misshapen_loop) => :misshapen_loop
+  some(:backward)       => :backward
+  some(:crowded)        => :crowded
+  else                  => :too_tight
+}
+
+// The wire is respaced from one post to the next, so that the knobs stay where they are, however
+// often a track is tuned and saved.
+fn remade(curled: [Vector], settled: Track, share: F64) -> Track {
+  var shape = copy settled
+  for i, edit node in shape.nodes {
+    node = if i <= last_held_node { curled[i] } else { curled[i].mix(node, share) }
+  }
+
+  ends = [last_held_node] + settled.posts
+  for i in reverse 1..ends.size {
+    (from, to) = (ends[i - 1], ends[i])
+    if not is_even(shape.nodes[from..to + 1]) { shape = splice.evened(shape, from, to) }
+  }
+
+  coaxing.coax(edit shape.nodes, settled.nodes)
+
+  // It's judged as a link will have it.
+  splice.rounded(shape)
+}
+
+fn is_same_shape(one: Track, other: Track) -> Bool {
+  for i, post in one.posts {
+    if not (distance(one.nodes[post], other.nodes[other.posts[i]]) <= knob_slack) { return false }
+  }
+
+  runs_along(one.nodes, other.nodes) and runs_along(other.nodes, one.nodes)
+}
+
+// Whether all of one curve is near the other.
+fn runs_along(nodes: [Vector], other: [Vector]) -> Bool {
+  var along = curve.start
+  for quarter in 0..=4 * (nodes.size - 3) {
+    at = curve.point(nodes, curve.start + F64(quarter) / 4.0)
+    along = curve.foot(other, at, along)
+    if distance(at, curve.point(other, along)) > wire_slack { return false }
+  }
+
+  true
+}

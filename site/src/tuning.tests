@@ -1,0 +1,161 @@
+import random
+import ./bender { drawn_track }
+import ./bending
+import ./inspector { faults, widest_gap }
+import ./link
+import ./place { steps_a_second }
+import ./plane { xy }
+import ./soundness { built_in }
+import ./track { Shape }
+
+fn moved(track: Track, moves: [(Int, Vector)]) -> Wire {
+  var wire = Wire(track)
+  for (post, shift) in moves { wire.move_post(post, shift) }
+  wire
+}
+
+// A few drags, most of which go to the end of a post's range or until it stops short.
+fn dragged(track: Track, seed: Int) -> Wire {
+  var wire = Wire(track), rng = random.new(u64(seed))
+  for _ in 0..1 + rng.below(5) {
+    wire.move_post(rng.below(4), xy(rng.float() - 0.5, rng.float() - 0.5) * 160.0)
+  }
+
+  wire
+}
+
+// The posts slide there step by step, as they do in a game.
+fn arrived(take wire: Wire) -> Wire {
+  for _ in 0..steps_a_second { wire.step() }
+  wire
+}
+
+// Its points are so close together that the line through them is as good as the curve.
+fn outline(nodes: [Vector]) -> List<Vector> {
+  var points: List<Vector> = [curve.point(nodes, 1.0)]
+  for node in 1..nodes.size - 2 {
+    pieces = (distance(nodes[node], nodes[node + 1]) / 5.0).to_int_clamped() + 1
+    for i in 1..=pieces {
+      points.push(curve.point(nodes, F64(node) + F64(i) / F64(pieces)))
+    }
+  }
+
+  points
+}
+
+fn expect_as_left(sound: SoundTrack, wire: Wire) {
+  (left, back) = (arrived(wire), Wire(sound.track))
+  expect faults(sound.track) == []
+  expect widest_gap(outline(back.nodes), outline(left.relaxed)) <= 2.0
+  for post in 0..4 { expect distance(back.knob(post), left.knob(post)) <= 8.0 }
+  expect link.read(link.of(sound)) == sound
+}
+
+test "with no post moved, or with each put back, the track is exactly what it was" {
+  sound = built_in(each(Shape.all))
+  var wire = arrived(moved(sound.track, [(1, xy(0.0, each(0.0, 30.0)))]))
+  wire.move_post(1, zero)
+  expect of(wire) == sound
+}
+
+test "a hand on the wire is no part of the shape, and a sliding post is where it's heading" {
+  var wire = moved(track.classic, [(2, xy(0.0, -60.0))])
+  at_once = of(wire)
+  for _ in 0..100 {
+    wire.hold(105, xy(0.0, 80.0))
+    wire.step()
+  }
+
+  expect wire.offset(105).y > 30.0 and -50.0 < wire.posts[2].shift.y < -10.0
+  expect of(wire) == at_once and of(arrived(wire)) == at_once
+}
+
+test "on a built-in track, each post can be kept at the end of its range, every way" {
+  set_time_limit(120s)
+  way = each(xy(0.0, -1.0), xy(0.0, 1.0), xy(-1.0, 0.0), xy(1.0, 0.0))
+  wire = moved(each(Shape.all).track, [(each(0..4), way * 100.0)])
+  expect_as_left(of(wire), wire)
+}
+
+test "a post that has been pressed hard against the bell's limit can be kept there" {
+  var wire = Wire(each(Shape.all).track)
+  height = each(-20.0, -10.0, 0.0, 10.0, 20.0)
+  for halvings in 0..20 {
+    wire.move_post(3, xy(wire.posts[3].goal.x + 40.0 / F64(2.pow(halvings)), height))
+  }
+
+  expect_as_left(of(wire), wire)
+}
+
+test "the knobs don't creep, however often a track is tuned and kept" {
+  var sound = built_in(:classic)
+  for round in 0..20 {
+    shift = xy(0.0, if round % 2 == 0 { -60.0 } else { 60.0 })
+    sound = of(moved(sound.track, [(2, shift)]))
+  }
+
+  for post in 0..4 {
+    expect distance(Wire(sound.track).knob(post), Wire(track.classic).knob(post)) < 0.5
+  }
+}
+
+test "a built-in track's posts can tip its wire backward, which is refused" {
+  wire = moved(track.classic, [(2, xy(40.0, 60.0)), (3, xy(-40.0, -60.0))])
+  expect faults(wire.settled()) == ["it runs backward"]
+  expect of(wire) fails BadTuning.backward
+}
+
+test "a first post that's near the lift can pull the wire's start away, which is refused" {
+  near = bending.with_post_near(built_in(:classic), 0, track.classic.nodes[6] + xy(0.0, 72.0))
+  expect near.track.posts[0] == 6
+  expect of(moved(near.track, [(0, xy(0.0, 30.0))])) fails BadTuning.off_the_lift
+  wire = moved(near.track, [(0, xy(0.0, 5.0)), (1, xy(0.0, 30.0))])
+  expect_as_left(of(wire), wire)
+}
+
+test "wherever a built-in track's posts are dragged, it's kept as it stands unless it's unsound" {
+  set_time_limit(120s)
+
+  // On Big Dipper, the last three are unsound.
+  wire = dragged(each(Shape.all).track, each(List.filled_by(100, seed => seed) + [114, 202, 312]))
+  sound = of(wire) catch _ {
+    expect faults(wire.settled()) != []
+    return
+  }
+
+  expect_as_left(sound, wire)
+}
+
+test "two posts that stand side by side can be kept, however they're pushed together or apart" {
+  set_time_limit(120s)
+  close = bending.with_post_near(built_in(:classic), 0, xy(800.0, 590.0))
+  expect close.track.posts[..2] == [44, 46]
+  along = (track.classic.nodes[46] - track.classic.nodes[44]).normalize_or_zero()
+  way = each(along, -along, along.perpendicular(), -along.perpendicular())
+  wire = moved(close.track, [(1, way * each(8.0, 10.0, 20.0, 25.0, 40.0))])
+  expect_as_left(of(wire), wire)
+}
+
+// How far the posts have moved the part of the wire that the lift holds.
+fn tug_at_the_lift(wire: Wire) -> F64 { distance(wire.settled().nodes[2], wire.curled[2]) }
+
+test "a track of one's own is kept as it stands, and hardly ever refused unless it's off the lift" {
+  set_time_limit(120s)
+  var kept = 0, refused = 0
+  for seed in 0..30 {
+    own = drawn_track(seed).track
+    for game in 0..10 {
+      wire = dragged(own, 10 * seed + game)
+      sound = of(wire) catch why {
+        expect (why == :off_the_lift) == (tug_at_the_lift(wire) > 2.0)
+        if why != :off_the_lift { refused += 1 }
+        continue
+      }
+
+      expect_as_left(sound, wire)
+      kept += 1
+    }
+  }
+
+  expect kept >= 270 and refused <= 3
+}
