@@ -9,6 +9,7 @@ import ./play
 import ./shelf { Kept }
 import ./soundness { SoundTrack, built_in }
 import ./track { Shape }
+import ./tuning
 import ./workshop
 
 pub type Choice = built_in(Shape) | unsaved | saved(key: Text)
@@ -66,10 +67,11 @@ fn turn_away(why: Str) {
   choose_built_in(:classic)
 }
 
-// Saves the current track, and the game goes on. Returns false if a track would have been replaced,
-// and the answer was no.
+// Saves the track as it stands, and the game goes on. Returns false if a track would have been
+// replaced, and the answer was no.
 pub fn save(name: Name) -> Bool {
-  (track, was_unsaved) = (play.track, @choice == :unsaved)
+  track = tuning.of(play.sculpture.wire)
+  (untuned, was_unsaved) = (play.track, @choice == :unsaved)
   if shelf.keep(name, track, false) is :taken(other) {
     agrees = await dialog.confirm(
       "Replace “{other}”?",
@@ -83,8 +85,12 @@ pub fn save(name: Name) -> Bool {
   }
 
   read_again()
-  if play.track == track { @choice = :saved(name.key) }
-  if was_unsaved and @unsaved == track { @unsaved = none }
+  if play.track == untuned {
+    @choice = :saved(name.key)
+    play.start_next_on(track)
+  }
+
+  if was_unsaved and @unsaved == untuned { @unsaved = none }
   true
 }
 

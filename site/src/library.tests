@@ -9,7 +9,7 @@ import ./track { Track }
 
 with test_tabs
 
-const built_ins: List<Text> = ["Big Dipper", "Camelback", "Twin Loops"]
+pub const built_ins: List<Text> = ["Big Dipper", "Camelback", "Twin Loops"]
 
 pub fn save_as(tab: BrowserTab, name: Str) {
   tab.click("Save")
@@ -25,7 +25,7 @@ pub fn run_raised(tab: BrowserTab, presses: Int) {
   tab.click("Run")
 }
 
-fn shape_of(tab: BrowserTab, name: Str) -> List<plane.Vector> {
+pub fn shape_of(tab: BrowserTab, name: Str) -> List<plane.Vector> {
   tab.click(name)
   drawn_shape(tab)
 }
@@ -34,12 +34,11 @@ fn save_eight(tab: BrowserTab) {
   for name in ["Alps", "B", "C", "D", "E", "F", "G", "H"] { save_as(tab, name) }
 }
 
-test "a saved track is listed by its trimmed name, and comes back in its shape with its posts unmoved" {
+test "a saved track is listed by its trimmed name, and comes back in its shape" {
   tab = open_page()
   big_dipper = drawn_shape(tab)
   run_raised(tab, 4)
   alps = drawn_shape(tab)
-  tab.press_in(css("[aria-label='Post 1']"), "down")
   wait(1s)
   rolling = marble_at(tab, 0)
   save_as(tab, "  Alps ")

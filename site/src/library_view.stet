@@ -10,6 +10,7 @@ import ./name { BadName, Name }
 import ./play
 import ./shelf { Kept, NotSaved }
 import ./track { Shape }
+import ./tuning { BadTuning }
 import ./workshop
 
 pub view Tracks() {
@@ -99,6 +100,7 @@ view SaveDialog(on.close) {
     is_saved = await library.save(Name(@typed)) catch e {
       @problem = match e {
         BadName(bad) => bad.words
+        BadTuning(bad) => bad.words()
         NotSaved(why) => why.words
       }
 

@@ -22,6 +22,7 @@ const strokes_to_a_pluck = 6
 // It plucks them after this many steps, which is longer than any wait on a built-in track.
 const patience = 8 * place.steps_a_second
 
+// It's what Start over gives. After a save, the game goes on with the wire that it had.
 pub var track = soundness.built_in(:classic)
 pub var sculpture = opening(@track)
 pub var pointers = Pointers()
@@ -136,6 +137,8 @@ pub fn choose(chosen: SoundTrack) {
   @track = chosen
   start_over()
 }
+
+pub fn start_next_on(saved: SoundTrack) { @track = saved }
 
 pub fn opening(chosen: SoundTrack) -> Sculpture { Sculpture(chosen.track) }
 

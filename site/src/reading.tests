@@ -23,8 +23,8 @@ pub fn drawn_at(tab: BrowserTab, selector: Str) -> Vector {
 
 pub fn marble_at(tab: BrowserTab, id: Int) -> Vector { drawn_at(tab, "#marble-{id}") }
 
-pub fn wire_points(tab: BrowserTab) -> List<Vector> {
-  points = tab.attribute(css(".wire"), "points") else panic("the wire has no points")
+pub fn wire_points(tab: BrowserTab, line: Str = ".wire") -> List<Vector> {
+  points = tab.attribute(css(line), "points") else panic("the wire has no points")
   points.split(' ').list().map(point => parse_point(point))
 }
 
@@ -64,6 +64,10 @@ pub fn drawn_shape(tab: BrowserTab) -> List<Vector> {
 }
 
 pub fn figures(tab: BrowserTab) -> Text { tab.texts(css(".figures div")).join(", ") }
+
+pub fn snapshot(tab: BrowserTab) -> (List<Vector>, List<Vector>, Text) {
+  (drawn_shape(tab), List.filled_by(12, id => marble_at(tab, id)), figures(tab))
+}
 
 pub fn listed(tab: BrowserTab) -> List<Text> { tab.texts(css("[aria-label=Track] [aria-pressed]")) }
 

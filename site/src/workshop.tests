@@ -5,7 +5,7 @@ import ./link
 import ./plane { distance, xy }
 import ./reading {
   chosen, distance_to_wire, drawn_at, drawn_shape, figures, listed, marble_at, open_page,
-  wire_points,
+  snapshot, wire_points,
 }
 
 with test_tabs
@@ -19,10 +19,6 @@ fn drag(tab: BrowserTab, from: Vector, to: Vector) {
   tab.point_at(stage, (from.x + to.x) / 2.0, (from.y + to.y) / 2.0)
   tab.point_at(stage, to.x, to.y)
   tab.pointer_up()
-}
-
-fn snapshot(tab: BrowserTab) -> (List<Vector>, List<Vector>, Text) {
-  (drawn_shape(tab), List.filled_by(12, id => marble_at(tab, id)), figures(tab))
 }
 
 test "Cancel returns to the game just as it was, and it goes on from there" {

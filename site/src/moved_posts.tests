@@ -1,0 +1,193 @@
+// The page keeps the posts where they were moved to.
+import test_tabs { BrowserTab, css, role, wait }
+import ./inspector { widest_gap }
+import ./library { built_ins, run_raised, save_as, shape_of }
+import ./link
+import ./plane { Vector, distance, xy }
+import ./reading { chosen, drawn_at, drawn_shape, listed, open_page, snapshot, wire_points }
+import ./shelf { NotSaved }
+import ./soundness { built_in }
+
+with test_tabs
+
+const tipped_over =
+  "The posts have tipped the wire over backward. Move a post back a little, and try again."
+
+fn nudge(tab: BrowserTab, post: Int, key: Str, presses: Int) {
+  for _ in 0..presses { tab.press_in(css("[aria-label='Post {post}']"), key) }
+}
+
+fn knobs(tab: BrowserTab) -> List<Vector> {
+  List.filled_by(4, i => drawn_at(tab, "[aria-label='Post {i + 1}']"))
+}
+
+// How much lower each knob is than usual, to the nearest unit. None may have gone sideways.
+fn drops(tab: BrowserTab, usual: [Vector]) -> List<Int> {
+  now = knobs(tab)
+  for i in 0..4 { expect now[i].x.is_near(usual[i].x, 0.5) }
+  List.filled_by(4, i => (now[i].y - usual[i].y).round().to_int_clamped())
+}
+
+// Big Dipper's last two posts can tip the climb between them past upright.
+fn tip_over(tab: BrowserTab) {
+  for (post, key) in [(3, "right"), (3, "down"), (4, "left"), (4, "up")] {
+    nudge(tab, post, key, 6)
+  }
+
+  wait(1s)
+}
+
+fn save_tuned(tab: BrowserTab) {
+  nudge(tab, 2, "down", 3)
+  nudge(tab, 3, "up", 3)
+  wait(2s)
+  save_as(tab, "Tuned")
+}
+
+test "Save keeps the moved posts for Start over and a reload, and leaves Big Dipper alone" {
+  tab = open_page()
+  (big_dipper, usual) = (drawn_shape(tab), knobs(tab))
+  save_tuned(tab)
+  expect chosen(tab) == ["Tuned"] and tab.count(role(:dialog)) == 0
+  tab.click("Start over")
+  tuned = drawn_shape(tab)
+  expect drops(tab, usual) == [0, 30, -30, 0] and chosen(tab) == ["Tuned"]
+  expect shape_of(tab, "Big Dipper") == big_dipper
+  tab.reload()
+  expect chosen(tab) == ["Big Dipper"] and drawn_shape(tab) == big_dipper
+  expect shape_of(tab, "Tuned") == tuned
+}
+
+test "after Save, the game goes on exactly as one does that wasn't saved" {
+  set_time_limit(120s)
+  (tab, other) = (open_page(), open_page())
+  for one in [tab, other] {
+    nudge(one, 2, "down", 3)
+    nudge(one, 3, "up", 3)
+  }
+
+  wait(each(0s, 2s))
+  save_as(tab, "Tuned")
+  wait(3s)
+  expect snapshot(tab) == snapshot(other) and chosen(tab) == ["Tuned"]
+}
+
+test "a saved track's posts are put back by Start over, until it's replaced" {
+  tab = open_page()
+  usual = knobs(tab)
+  save_tuned(tab)
+
+  // The game that was saved may still be going on.
+  if each(false, true) { tab.click("Tuned") }
+  nudge(tab, 3, "down", 3)
+  wait(1s)
+  expect drops(tab, usual) == [0, 30, 0, 0]
+  tab.click("Start over")
+  expect drops(tab, usual) == [0, 30, -30, 0]
+  nudge(tab, 3, "down", 3)
+  save_as(tab, "tuned")
+  tab.click("Yes, replace it")
+  tab.reload()
+  tab.click("tuned")
+  expect drops(tab, usual) == [0, 30, 0, 0]
+}
+
+test "a second save in the same game counts each move once, and leaves the first alone" {
+  tab = open_page()
+  (big_dipper, usual) = (drawn_shape(tab), knobs(tab))
+  save_tuned(tab)
+  save_as(tab, "Again")
+  nudge(tab, 2, "up", 3)
+  save_as(tab, "Half")
+  nudge(tab, 3, "down", 3)
+  save_as(tab, "Back")
+  expect chosen(tab) == ["Back"] and shape_of(tab, "Back") == big_dipper
+  expect shape_of(tab, "Again") == shape_of(tab, "Tuned") and drops(tab, usual) == [0, 30, -30, 0]
+  tab.click("Half")
+  expect drops(tab, usual) == [0, 0, -30, 0]
+}
+
+test "a saved track's wire is as the posts had shaped it" {
+  tab = open_page()
+  (unmoved, usual) = (wire_points(tab), knobs(tab))
+  nudge(tab, 1, "down", 3)
+  nudge(tab, 3, "up", 6)
+  save_as(tab, "Steep")
+  wait(2s)
+  shaped = wire_points(tab, line: ".relaxed")
+  tab.reload()
+  tab.click("Steep")
+  expect drops(tab, usual) == [30, 0, -60, 0]
+  expect widest_gap(wire_points(tab), shaped) < 2.0 and widest_gap(unmoved, shaped) > 20.0
+}
+
+test "sag and a pluck are no part of what's saved" {
+  set_time_limit(120s)
+  tab = open_page()
+  big_dipper = drawn_shape(tab)
+  for _ in 0..8 { tab.click("Send a marble") }
+  wait(30s)
+  tab.click("Pluck")
+  wait(each(0s, 200ms))
+  expect drawn_shape(tab) != big_dipper
+  save_as(tab, "Plain")
+  tab.reload()
+  expect shape_of(tab, "Plain") == big_dipper
+}
+
+test "an unsaved track that's saved with a post moved is no longer listed as Unsaved" {
+  tab = open_page()
+  run_raised(tab, 4)
+  usual = knobs(tab)
+  nudge(tab, 1, "down", 2)
+  save_as(tab, "Alps")
+  expect listed(tab) == built_ins + ["Alps"] and chosen(tab) == ["Alps"]
+  tab.click("Start over")
+  expect drops(tab, usual) == [20, 0, 0, 0]
+}
+
+test "after a save that's declined or that the browser refuses, Start over puts the posts back" {
+  tab = open_page()
+  big_dipper = drawn_shape(tab)
+  save_as(tab, "Alps")
+  nudge(tab, 2, "down", 3)
+  tab.set_storage_full(true)
+  save_as(tab, "Alps")
+  answer = each("No", "Yes, replace it")
+  tab.click(answer)
+  expect tab.is_visible(NotSaved.browser_refused.words) == (answer != "No")
+  tab.click("Cancel")
+  tab.click("Start over")
+  expect drawn_shape(tab) == big_dipper and chosen(tab) == ["Alps"]
+}
+
+test "a link that opens while Save is asking counts as a no, and keeps its own track" {
+  tab = open_page()
+  usual = knobs(tab)
+  twins = shape_of(tab, "Twin Loops")
+  tab.click("Big Dipper")
+  save_as(tab, "Tuned")
+  save_tuned(tab)
+  tab.visit("/#" + link.of(built_in(:twins)))
+  tab.click("Cancel")
+  tab.click("Start over")
+  expect drawn_shape(tab) == twins and chosen(tab) == ["Unsaved"]
+  tab.click("Tuned")
+  expect drops(tab, usual) == [0, 0, 0, 0]
+}
+
+test "Save says why it can't keep an unsound shape, and nothing changes" {
+  tab = open_page()
+  big_dipper = drawn_shape(tab)
+  save_as(tab, "Alps")
+  alps = tab.stored(:unsent, "marble-track/alps")
+  tip_over(tab)
+  before = snapshot(tab)
+  save_as(tab, each("Alps", "Andes"))
+  expect tab.is_visible(tipped_over)
+  tab.click("Cancel")
+  expect snapshot(tab) == before and listed(tab) == built_ins + ["Alps"] and chosen(tab) == ["Alps"]
+  expect tab.stored(:unsent, "marble-track/alps") == alps
+  tab.click("Start over")
+  expect drawn_shape(tab) == big_dipper
+}
