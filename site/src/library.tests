@@ -247,7 +247,7 @@ test "by touch on a phone, a track can be bent, run and saved, and eight long na
 }
 
 // The part of the copied address that's after its site.
-fn copied_link(tab: BrowserTab) -> Text {
+pub fn copied_link(tab: BrowserTab) -> Text {
   tab.click("Copy link")
   address = tab.copied() else panic("nothing was copied")
   expect address.starts_with("http") and tab.is_visible("Link copied.")

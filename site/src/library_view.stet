@@ -63,7 +63,12 @@ pub view TrackButtons() {
   action copy_link() {
     skip if running
 
-    address = "{window.origin}{router.url.cut('#').0}#{link.of(play.track)}"
+    track = tuning.of(play.sculpture.wire) catch bad {
+      toasts.show("Couldn't copy a link. {bad.words()}", kind: :error, duration: 10s)
+      return
+    }
+
+    address = "{window.origin}{router.url.cut('#').0}#{link.of(track)}"
     if await Clipboard.write(address) {
       toasts.show("Link copied.", kind: :success)
     } else {

@@ -1,7 +1,7 @@
 // The page keeps the posts where they were moved to.
-import test_tabs { BrowserTab, css, role, wait }
+import test_tabs { BrowserTab, css, open_blank_tab, role, wait }
 import ./inspector { widest_gap }
-import ./library { built_ins, run_raised, save_as, shape_of }
+import ./library { built_ins, copied_link, run_raised, save_as, shape_of }
 import ./link
 import ./plane { Vector, distance, xy }
 import ./reading { chosen, drawn_at, drawn_shape, listed, open_page, snapshot, wire_points }
@@ -190,4 +190,33 @@ test "Save says why it can't keep an unsound shape, and nothing changes" {
   expect tab.stored(:unsent, "marble-track/alps") == alps
   tab.click("Start over")
   expect drawn_shape(tab) == big_dipper
+}
+
+test "a link has a sliding post where it's heading, and the game it came from is left alone" {
+  tab = open_page()
+  (twins, usual) = (shape_of(tab, "Twin Loops"), knobs(tab))
+  nudge(tab, 3, "up", 3)
+  wait(100ms)
+  sliding = snapshot(tab)
+  expect -25 < drops(tab, usual)[2] < -5
+  address = copied_link(tab)
+  expect snapshot(tab) == sliding
+
+  friend = open_blank_tab(browser: "friend")
+  friend.visit(address)
+  expect chosen(friend) == ["Unsaved"] and drops(friend, usual) == [0, 0, -30, 0]
+  expect chosen(tab) == ["Twin Loops"] and listed(tab) == built_ins
+  tab.click("Start over")
+  expect drawn_shape(tab) == twins
+}
+
+test "Copy link says why it can't share an unsound shape, and nothing changes" {
+  tab = open_page()
+  tip_over(tab)
+  before = snapshot(tab)
+  tab.click("Copy link")
+  expect tab.is_visible("Couldn't copy a link. {tipped_over}") and tab.copied() is none
+  expect snapshot(tab) == before and chosen(tab) == ["Big Dipper"]
+  nudge(tab, 3, "left", 4)
+  expect link.read(copied_link(tab)[2..]) is not none
 }
