@@ -220,3 +220,44 @@ test "Copy link says why it can't share an unsound shape, and nothing changes" {
   nudge(tab, 3, "left", 4)
   expect link.read(copied_link(tab)[2..]) is not none
 }
+
+test "Bend opens the track as it stands, which Cancel leaves alone and Run starts as Unsaved" {
+  tab = open_page()
+  (camelback, usual) = (shape_of(tab, "Camelback"), knobs(tab))
+  nudge(tab, 3, "down", 2)
+  wait(each(0s, 2s))
+  before = snapshot(tab)
+  tab.click("Bend")
+  expect drops(tab, usual) == [0, 0, 20, 0] and tab.is_disabled("Undo")
+  tab.click("Cancel")
+  expect snapshot(tab) == before and chosen(tab) == ["Camelback"]
+  wait(1s)
+  expect drops(tab, usual) == [0, 0, 20, 0]
+  for button in ["Bend", "Run"] { tab.click(button) }
+  expect chosen(tab) == ["Unsaved"] and drops(tab, usual) == [0, 0, 20, 0]
+  expect shape_of(tab, "Camelback") == camelback
+}
+
+test "Start over puts the posts back after Bend and Cancel, and Undo goes back to the moved ones" {
+  tab = open_page()
+  big_dipper = drawn_shape(tab)
+  nudge(tab, 3, "up", 6)
+  tab.click("Bend")
+  steep = drawn_shape(tab)
+  for _ in 0..3 { tab.press("up") }
+  expect drawn_shape(tab) != steep
+  tab.click("Undo")
+  expect drawn_shape(tab) == steep and steep != big_dipper and tab.is_disabled("Undo")
+  for button in ["Cancel", "Start over"] { tab.click(button) }
+  expect drawn_shape(tab) == big_dipper
+}
+
+test "Bend says why it can't open an unsound shape, and the game goes on" {
+  tab = open_page()
+  tip_over(tab)
+  before = snapshot(tab)
+  tab.click("Bend")
+  expect tab.is_visible("Couldn't open the workbench. {tipped_over}") and snapshot(tab) == before
+  wait(200ms)
+  expect snapshot(tab).1 != before.1 and chosen(tab) == ["Big Dipper"]
+}

@@ -1,8 +1,10 @@
 // The workbench's state. The game is frozen for as long as it's open.
+import widgets/toasts
 import ./bench { Bench, Handle, LoopChange, Refusal }
 import ./library
 import ./plane { Vector }
 import ./play
+import ./tuning
 
 pub var bench: Bench? = none
 
@@ -12,8 +14,13 @@ pub var refusal: Refusal? = none
 pub live is_open = @bench is not none
 
 pub fn open() {
+  track = tuning.of(play.sculpture.wire) catch bad {
+    toasts.show("Couldn't open the workbench. {bad.words()}", kind: :error, duration: 10s)
+    return
+  }
+
   play.let_go()
-  @bench = Bench(play.track)
+  @bench = Bench(track)
   @refusal = none
   Window.focus("ring")
 }

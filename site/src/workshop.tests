@@ -4,8 +4,8 @@ import ./extremes { Extreme }
 import ./link
 import ./plane { distance, xy }
 import ./reading {
-  chosen, distance_to_wire, drawn_at, drawn_shape, figures, listed, marble_at, open_page,
-  snapshot, wire_points,
+  chosen, distance_to_wire, drawn_at, drawn_shape, figures, listed, marble_at, open_page, snapshot,
+  wire_points,
 }
 
 with test_tabs
@@ -39,15 +39,15 @@ test "Cancel returns to the game just as it was, and it goes on from there" {
   expect tab.count(css(".pinch.closed")) == 0 and figures(tab).starts_with("Out 4,")
 }
 
-test "the workbench opens with the posts unmoved, and Cancel keeps a pause and a moved post" {
+test "the workbench opens with a post where it was moved, and Cancel keeps a pause and that post" {
   tab = open_page()
-  unmoved = drawn_shape(tab)
+  unmoved = drawn_at(tab, "[aria-label='Post 2']")
   for _ in 0..3 { tab.press_in(css("[aria-label='Post 2']"), "up") }
   wait(1s)
   tab.click("Pause")
   moved = snapshot(tab)
   tab.click("Bend")
-  expect drawn_shape(tab) == unmoved and moved.0 != unmoved
+  expect distance(drawn_at(tab, "[aria-label='Post 2']"), unmoved - xy(0.0, 30.0)) < 0.2
   tab.click("Cancel")
   wait(1s)
   expect snapshot(tab) == moved and tab.is_visible("Play")
