@@ -1,13 +1,16 @@
 import widgets/dialog
 import widgets/toasts
+import ./bench { Bench }
 import ./bench_view { BenchControls, BenchHelp, BenchRefusal, BenchStage }
 import ./controls { Controls }
+import ./link
 import ./play
 import ./rules { Marbles }
 import ./scoreboard { Feats, Figures }
 import ./sculpture { Sculpture }
 import ./shelf
 import ./stage { Stage }
+import ./tuning
 import ./workshop
 
 // Nothing on the page gets round the rules, by making up moves or places for the marbles.
@@ -20,6 +23,26 @@ claim before shelf.erase(_) { dialog.confirm returned true }
 
 claim before shelf.keep(_, _, may_replace) {
   if may_replace { dialog.confirm returned true }
+}
+
+// Save, Copy link and Bend each take the track as it stands.
+claim before shelf.keep(_, track, _) {
+  any tuning.of(_) returned made { identical(made, track) }
+}
+
+claim before link.of(track) {
+  any tuning.of(_) returned made { identical(made, track) }
+}
+
+claim before Bench.new(track) {
+  any tuning.of(_) returned made { identical(made, track) }
+}
+
+// A game's moved posts carry over to Start over only once they've been saved.
+claim before play.start_next_on(track) {
+  any shelf.keep(_, saved, may_replace) returned room {
+    identical(saved, track) and (may_replace or room is :free)
+  }
 }
 
 view Page() {

@@ -30,15 +30,30 @@ pub fn BadTuning.words(self) -> Text { "{@cause} Move a post back a little, and 
 
 // The track as it stands. Only the posts count, and each is where it's heading.
 pub fn of(wire: Wire) -> SoundTrack {
-  settled = wire.settled()
+  spec is_unmoved = every post in wire.posts { post.goal == zero }
+  claim if is_unmoved {
+    succeeds
+      and identical(result.track.nodes, wire.curled)
+      and result.track.posts == wire.posts.map(post => post.node)
+  }
+
+  claim if succeeds and not is_unmoved {
+    every i, post in wire.posts {
+      distance(result.track.nodes[result.track.posts[i]], wire.curled[post.node] + post.goal) <= 8.0
+    }
+  }
+
   if wire.posts.all(post => post.goal == zero) {
-    return SoundTrack.of(Track { ..settled, nodes: wire.curled })
+    return SoundTrack.of(Track { nodes: wire.curled, posts: wire.posts.map(post => post.node) })
       else panic("the game's track is unsound")
   }
 
+  settled = wire.settled()
   for share in shares {
     sound = SoundTrack.of(remade(wire.curled, settled, share)) else continue
-    if is_same_shape(sound.track, settled) { return sound }
+    nodes = sound.track.nodes[..]
+    is_same_wire = runs_along(nodes, settled.nodes) and runs_along(settled.nodes, nodes)
+    if is_same_wire and keeps_the_posts(sound.track, wire) { return sound }
   }
 
   if distance(settled.nodes[last_held_node], wire.curled[last_held_node]) > wire_slack {
@@ -79,12 +94,13 @@ fn remade(curled: [Vector], settled: Track, share: F64) -> Track {
   splice.rounded(shape)
 }
 
-fn is_same_shape(one: Track, other: Track) -> Bool {
-  for i, post in one.posts {
-    if not (distance(one.nodes[post], other.nodes[other.posts[i]]) <= knob_slack) { return false }
+fn keeps_the_posts(shape: Track, wire: Wire) -> Bool {
+  for i, post in wire.posts {
+    away = distance(shape.nodes[shape.posts[i]], wire.curled[post.node] + post.goal)
+    if not (away <= knob_slack) { return false }
   }
 
-  runs_along(one.nodes, other.nodes) and runs_along(other.nodes, one.nodes)
+  true
 }
 
 // Whether all of one curve is near the other.

@@ -195,6 +195,8 @@ pub fn Wire.shove(edit self, spot: Blend, impulse: Vector) {
 
 // A post goes as far toward `shift` as there's room for, and then slides along whatever stops it.
 pub fn Wire.move_post(edit self, post: Int, shift: Vector) {
+  claim identical(@curled, old @curled)
+
   (x, y) = (post_range.x, post_range.y)
   wanted = xy(shift.x.clamp(-x, x), shift.y.clamp(-y, y))
   @head_for(post, wanted)
