@@ -1,10 +1,11 @@
 import random
-import ./bender { drawn_track }
+import ./bender { changed, drawn_track }
 import ./bending
 import ./inspector { faults, widest_gap }
 import ./link
 import ./place { steps_a_second }
 import ./plane { xy }
+import ./referee { game_on }
 import ./soundness { built_in }
 import ./track { Shape }
 
@@ -158,4 +159,35 @@ test "a track of one's own is kept as it stands, and hardly ever refused unless 
   }
 
   expect kept >= 270 and refused <= 3
+}
+
+// It has been tuned and kept a few times over, so its links are as uneven as they can get.
+pub fn tuned_track(seed: Int) -> SoundTrack {
+  var sound = if seed % 2 == 0 { built_in(Shape.all[seed % 3]) } else { drawn_track(seed) }
+  for round in 0..4 {
+    sound = of(dragged(sound.track, 4 * seed + round)) catch _ { continue }
+  }
+
+  sound
+}
+
+test "no rule is broken in a drawn game on a tuned track" {
+  set_time_limit(120s)
+  seed = each(0..6)
+  expect Shape.of(tuned_track(seed).track) is none
+  expect game_on(tuned_track(seed).track, seed) is none
+}
+
+test "a tuned track can be bent further on the workbench" {
+  set_time_limit(120s)
+  seed = each(0..6)
+  var shape = tuned_track(seed), rng = random.new(u64(seed)), changes = 0
+  for _ in 0..20 {
+    next = changed(shape, edit rng)
+    expect faults(next.track) == []
+    if next != shape { changes += 1 }
+    shape = next
+  }
+
+  expect changes >= 5
 }
