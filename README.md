@@ -8,6 +8,10 @@ It's a page of HTML and SVG, written in Stet. Stet's pages are experimental, and
     stet test           # runs the tests
     stet prove          # proves the claims
 
+## A question for the owner
+
+- **Should a track be kept when its first post has pulled the wire's start away from the lift?** It's refused in words, since a track's start stays at the lift. That takes a first post that stands within about 280 units of the lift, along the wire, which no built-in track has. The alternatives are to let a kept track start a little off the lift, or to stop that post sooner during play.
+
 ## What the owner has settled
 
 - **A marble that crosses a tight corner has left the wire.** In a pinched corner or a squeezed loop, one can go from wall to wall past another, and come out ahead of it.
@@ -43,14 +47,15 @@ A drag stops short of an unsound shape, and a loop that won't fit is refused in 
 **Bend, Save and Copy link take the track as it stands,** built in or not, with the posts where you've moved them and the wire as they've shaped it. The wire comes back within 2 units of that, and each knob within 8. A post that's still sliding counts as where it's heading. Sag, a hand on the wire and a pluck don't count.
 
 - After Save, Start over gives the shape that was saved. Otherwise it puts the posts back. Moving a post never changes a built-in track for the next game, nor a saved one until it's replaced.
-- If the posts have left a shape that can't be kept as a sound track, the page says why, and nothing changes.
+- If the posts have left a shape that can't be kept as a sound track, the page says why, and nothing changes. After random drags on the built-in tracks, that was 10 shapes in 2,000, all tipped past upright. On tracks that were bent at random, it was 86 in 2,000 for the question above, and 13 more that were at the very edge of sound.
 
 Where the tickets left room:
 
 - The wire slopes down for its first 120 units, which is under the opening marbles. It keeps a steel marble's width from the picture's top and left.
 - A loop curls upward and has one top. It's at least 255 units round, its strands cross at 20 degrees or more, and the wire goes on past it. Otherwise marbles couldn't run it. It's dragged as one piece.
 - A post passes over wire that's too low for its knob. One that stood on a loop that's removed moves to the nearest spot with room.
-- Saving doesn't interrupt the game. Saved tracks are listed by name, each with its own Delete. A name's characters are counted as a reader sees them, so a flag is one.
+- In a kept track, each post's range is measured from where it was kept. A built-in track that's kept with a post moved becomes a track of your own, from the next game on.
+- Saving and copying a link don't interrupt the game. Saved tracks are listed by name, each with its own Delete. A name's characters are counted as a reader sees them, so a flag is one.
 - A damaged track stays listed, and counts among the eight, until it's deleted or replaced.
 - If another tab replaces or deletes the track that's running, the game goes on, with no track marked as chosen.
 - A link's track is taken out of the address once it's opened, so a reload gives Big Dipper. A link is about 800 characters, and [link.stet](site/src/link.stet) describes it. If the browser won't copy it, the page shows it.
@@ -68,6 +73,8 @@ The physics only proposes moves. [rules.stet](site/src/rules.stet) decides what 
 | A marble counts as on when the wire carries it, directly or through the marbles that it lies on. | One that's riding the wire is on. One in the tray, the lift or a hand, or on the floor, is neither on nor tossed. No marble is on unless some marble is riding the wire. None is both on and tossed, by its type. Scoring a step keeps the most that were on, and tossed, at once, and never sets a feat back. With twelve on, that feat reads 12. | Which marbles lie on which, how high a toss is, and that all the settled ones count. |
 | Every track that the page runs or saves is sound. | The game and Save take only a type whose values have all passed the check in [soundness.stet](site/src/soundness.stet), which runs on every shape that's bent, loaded or linked. Apart from that check, such a track's nodes are inside the picture and above the floor, and it has four posts in order. A loop that's refused leaves the shape as it was. | That the check means what "sound" does above, which is compared with a slow model. That drags follow the hand, that loops fit where there's room, and Undo. |
 | A saved track comes back as it was saved, until it's replaced or deleted. | Only Save and Delete write to the browser's storage. Delete, and a save that replaces a track, come only after a yes. A new name is written only if fewer than eight were just found. Save writes the track that it's given, and fails if the browser refuses. A name has 1 to 24 characters, and isn't "Unsaved" or a built-in track's. | Finding the saved tracks, that one reads back exactly, and that the question names the right one. That good names are accepted, and all about links. |
+| A track that's saved or shared comes back with its posts where they were left. | Save, Copy link and Bend take only what [tuning.stet](site/src/tuning.stet) has made. With no post moved, that's exactly the shape that the game's wire was made in, and is never refused. Otherwise each post is within 8 units of where it was heading, which is checked on every call. | That the wire is within 2 units, which is checked on every call too. That it's given the game's wire, that shapes are seldom refused, and that a refusal says why and changes nothing. |
+| Moving a post never changes a built-in track, nor a saved one until it's replaced. | Moving a post leaves the shape that the wire was made in as it was. The built-in tracks are constants, and the row on saved tracks covers the others. Save hands Start over a new shape only once it has written that very shape. | What Start over and choosing a track then show. |
 
 The first four rules' proofs hold on any track. The proofs stop at these values, and cover only calls that return. Indexes are checked at run time. That the page takes and scores each step, passes on each release and draws marbles where they are is only tested.
 
@@ -77,13 +84,13 @@ The sag, the hollow, pumping, plucking, the posts' limits, the counts of loops a
 
 ### The referee
 
-[referee.tests](site/src/referee.tests) watches every step of some 180 games, on the built-in tracks and on others that are bent at random or go to the limits. In most, a drawn player uses the buttons and three fingers at once. It checks that:
+[referee.tests](site/src/referee.tests) watches every step of some 190 games, on the built-in tracks and on others that are bent at random, kept with their posts moved, or go to the limits. In most, a drawn player uses the buttons and three fingers at once. It checks that:
 
 - Every force on a marble, beyond falling, is a push from something that it touches. One that leaves the wire got no push from the spot that it left, and doesn't overlap it. One that stays on wasn't falling away.
 - Two marbles that stay within 8 units of the same stretch never pass each other, or overlap by 3 for more than a quarter of a second. A hop that low over the running side never changes strand. A glass marble is 25 across.
 - No marble is stopped dead, and none gets from over the wire to under it, except round an end.
 
-A search of 1,800 such games on the built-in tracks found no fault, and nor did one of 610 on the others. In 500 more, on tracks that were bent into deep, narrow valleys, it found the three marbles that hands carried under the wire, and one marble that a stretched loop nudged as it flew past. To search further, run `stet eval site/src/referee.tests --for 9m 'drawn_game(:twins, each(30..600))'`, or `stet eval site/src/own_tracks.tests --for 9m 'game_on(drawn_track(each(10..200)).track, 1)'`.
+A search of 1,800 such games on the built-in tracks found no fault, and nor did one of 610 on the others. In 500 more, on tracks that were bent into deep, narrow valleys, it found the three marbles that hands carried under the wire, and one marble that a stretched loop nudged as it flew past. A later search found faults in 4 of 600 games on bent tracks, and in 3 of 300 on tracks that were kept with their posts moved. Five were a marble that got under the wire, and two a push that the referee couldn't account for. In the three on kept tracks, hands were pulling the wire about, and the other four weren't traced. To search further, run `stet eval site/src/referee.tests --for 9m 'drawn_game(:twins, each(30..600))'`, or `stet eval site/src/own_tracks.tests --for 9m 'game_on(drawn_track(each(10..200)).track, 1)'`.
 
 It doesn't judge the force on a marble that's inside another, and it's lenient at **kinks**, where hands or a pluck bend the wire about as tightly as a marble. A marble rides one spot of the wire, and one more can prop it up, such as a corner's far wall. So at a kink the rules can look broken for a moment:
 
@@ -113,7 +120,7 @@ It's all in site/src.
 | Hands | `grip`, `pointers`, `stroke`, `procession` |
 | The game | `play`, `score`, `standing`, `wake`, `sound` |
 | The workbench | `workshop`, `bench`, `bending`, `looping`, `splice`, `soundness`, `loops` |
-| Keeping tracks | `library`, `shelf`, `name`, `link` |
+| Keeping tracks | `tuning`, `coaxing`, `library`, `shelf`, `name`, `link` |
 | The views | `app`, `stage`, `controls`, `scoreboard`, `caption`, `svg` and the `_view` files |
 | Shared by the tests | `player`, `referee`, `reading`, `bender`, `extremes`, `inspector` |
 

@@ -23,7 +23,7 @@ pub table BadTuning | cause: Str {
   uphill_start      | "The posts have made the wire start uphill."
   misshapen_loop    | "The posts have pulled a loop out of shape."
   backward          | "The posts have tipped the wire over backward."
-  crowded           | "The posts have left no room for a steel marble between two stretches."
+  crowded           | "The posts have brought two stretches of the wire too close together."
 }
 
 pub fn BadTuning.words(self) -> Text { "{@cause} Move a post back a little, and try again." }
