@@ -63,20 +63,22 @@ Where the tickets left room:
 
 ## The rules
 
-The physics only proposes moves. [rules.stet](site/src/rules.stet) decides what comes of them, 960 times a second, so its proofs hold whatever the physics says. They're proved again for the step that the page calls, with the physics' own answer. The compiler checks that no other code on the page hands the rules a move, or builds a set of marbles other than for the opening.
+The game moves in steps, 960 to a second. In each, the physics proposes a move for every marble, and [rules.stet](site/src/rules.stet) decides what comes of it. The compiler checks that no other code hands the rules a move, or sets marbles out except for the opening. So what's proved of the first four rules holds on any track, whatever the physics says. Whether the physics is right is only tested, and the [referee](#the-referee) has found rare faults in it.
 
 | Rule | Proved | Only tested |
 |-|-|-|
-| A marble leaves the wire exactly when staying on would need a pull. | A marble on the wire takes to the air if the physics says that staying on its spot needs a pull, and otherwise stays on, on the same side. Of the rules' operations, only a step moves a marble that's on the wire, in the air or on the floor. | Working out that force. The referee reads it back from each marble's motion, and another test compares where a marble leaves a hoop with the textbook's answer. |
+| A marble leaves the wire exactly when staying on would need a pull. | A marble takes to the air if the physics says that staying on would need a pull. Otherwise it stays on, on the same side. Sending, carrying or dropping a marble never moves one that's on the wire, in the air or on the floor. | Working out that force. The referee reads it back from each marble's motion, and another test compares where a marble leaves a hoop with the textbook's answer. |
 | Marbles on the same stretch never swap order without leaving it. | If one marble is behind another on the same side of the wire, and both are still on it after a step, it's still behind. As a last resort the rules see to that by stopping a marble dead, but never one whose way is clear. | The order across hops too low to notice, that marbles collide and don't stay overlapped, and that the last resort is hardly ever needed. |
-| Every fallen marble returns to the tray, so the count stays fixed. | Each of the twelve marbles has exactly one place, by its type. A flight ends just when the physics says that the marble has landed on the wire, or reached the floor. A marble on the floor counts down at most three seconds of steps, and is then in the tray, which it never leaves by itself. No press, drag or release leaves a marble in a hand with no pointer holding it. | That every loose marble ends up on or back in the tray, after a game or a drop anywhere. That none falls through the wire, and that the tray's marbles can all be sent out again. |
-| A marble counts as on when the wire carries it, directly or through the marbles that it lies on. | One that's riding the wire is on. One in the tray, the lift or a hand, or on the floor, is neither on nor tossed. No marble is on unless some marble is riding the wire. None is both on and tossed, by its type. Scoring a step keeps the most that were on, and tossed, at once, and never sets a feat back. With twelve on, that feat reads 12. | Which marbles lie on which, how high a toss is, and that all the settled ones count. |
-| Every track that the page runs or saves is sound. | The game and Save take only a type whose values have all passed the check in [soundness.stet](site/src/soundness.stet), which runs on every shape that's bent, loaded or linked. Apart from that check, such a track's nodes are inside the picture and above the floor, and it has four posts in order. A loop that's refused leaves the shape as it was. | That the check means what "sound" does above, which is compared with a slow model. That drags follow the hand, that loops fit where there's room, and Undo. |
-| A saved track comes back as it was saved, until it's replaced or deleted. | Only Save and Delete write to the browser's storage. Delete, and a save that replaces a track, come only after a yes. A new name is written only if fewer than eight were just found. Save writes the track that it's given, and fails if the browser refuses. A name has 1 to 24 characters, and isn't "Unsaved" or a built-in track's. | Finding the saved tracks, that one reads back exactly, and that the question names the right one. That good names are accepted, and all about links. |
-| A track that's saved or shared comes back with its posts where they were left. | Save, Copy link and Bend take only what [tuning.stet](site/src/tuning.stet) has made. With no post moved, that's exactly the shape that the game's wire was made in, and is never refused. Otherwise each post is within 8 units of where it was heading, which is checked on every call. | That the wire is within 2 units, which is checked on every call too. That it's given the game's wire, that shapes are seldom refused, and that a refusal says why and changes nothing. |
-| Moving a post never changes a built-in track, nor a saved one until it's replaced. | Moving a post leaves the shape that the wire was made in as it was. The built-in tracks are constants, and the row on saved tracks covers the others. Save hands Start over a new shape only once it has written that very shape. | What Start over and choosing a track then show. |
+| Every fallen marble returns to the tray, so the count stays fixed. | Each of the twelve marbles is always in exactly one place. A flight ends just when the physics says that the marble has landed on the wire, or reached the floor. One on the floor is in the tray within three seconds of the game's time, and never leaves it by itself. No press, drag or release leaves a marble hanging with no hand on it. | That every loose marble ends up on or back in the tray, after a game or a drop anywhere. That marbles don't fall through the wire, and that the tray's can all be sent out again. |
+| A marble counts as on when the wire carries it, directly or through the marbles that it lies on. | One that's riding the wire is on. One in the tray, the lift or a hand, or on the floor, is neither on nor tossed. No marble is on unless some marble is riding the wire, and none is both on and tossed. The score keeps the most that were on, and tossed, at once, and no feat loses progress during a game. With twelve on, "Put all twelve on" reads 12. | Which marbles lie on which, how high a toss is, and that all the settled ones count. |
+| Every track that the page runs or saves is sound. | A game starts only on a track that has passed the check in [soundness.stet](site/src/soundness.stet), and only such a track is saved. It's inside the picture and above the floor, and has four posts in order. A loop that's refused leaves the shape as it was. **This doesn't cover posts that are moved during the game** (see below). | That the check means what "sound" does above, which is compared with a slow model. That drags follow the hand, that loops fit where there's room, and Undo. |
+| A saved track comes back as it was saved, until it's replaced or deleted. | Only Save and Delete change the saved tracks. Delete, and a save under a name that's found to be taken, go ahead only after a yes. A new name is saved only if fewer than eight tracks were just found. Save fails if the browser refuses. A name has 1 to 24 characters, and isn't "Unsaved" or a built-in track's. | Finding the saved tracks, and that one reads back exactly. That Save and Delete touch only the track that's named, and that the question names the right one. That good names are accepted, and all about links. |
+| A track that's saved or shared comes back with its posts where they were left. | Save, Copy link and Bend all get their shape from [tuning.stet](site/src/tuning.stet). With no post moved, it's exactly the shape that the game started with. Otherwise each post is checked on every call, and the shape is refused unless all are within 8 units of where they were heading. | That the wire is within 2 units, which is checked on every call too. That the shape is taken from the game that's running, that it's seldom refused, and that a refusal says why and changes nothing. |
+| Moving a post never changes a built-in track, nor a saved one until it's replaced. | Nothing can change a built-in track, and only Save and Delete can change a saved one. Save passes the moved posts on to Start over only once it has saved that very shape. | What Start over and choosing a track then show. |
 
-The first four rules' proofs hold on any track. The proofs stop at these values, and cover only calls that return. Indexes are checked at run time. That the page takes and scores each step, passes on each release and draws marbles where they are is only tested.
+Moving posts during a game can leave the running wire unsound. On a built-in track they can tip it over backward. On a track of your own they're meant to stop short, but a first post near the lift can pull the wire's start away from it, so far that marbles miss the wire. [REVIEWS.md](REVIEWS.md) has both cases.
+
+The proofs don't rule out a crash or a freeze, and say nothing of what's drawn. That the page takes and scores each step, notices each release and draws marbles where they are is only tested.
 
 Marbles can come to rest in a heap, with some not touching the wire, and to the physics those stay in the air for good. A marble lies on another if it touches it from above, and isn't just glancing off. So the whole heap is on, and its top isn't tossed, however high it is. "Put all twelve on" shows the most that were on at one time, until the game starts over.
 
