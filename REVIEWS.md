@@ -38,3 +38,33 @@ Three bugs, each seen in the built page in Chromium. None of them harms a saved 
 - **The workbench:** 600 random sessions of 60 changes each. There was no panic, every shape came back exactly from its link, the last one passed the slow model, and Undo led back to the first.
 - **Moved posts:** over 27,000 shapes. There was no panic, and each of the 22,683 that I checked further was either refused, or sound and exact in its link. After a save, each post could be moved back to where it began.
 - **The marbles' rules:** about 1,370 refereed games on bent, tuned and extreme tracks, 480 of them with only the buttons. The two pushes above were the only faults.
+
+## 2027-01-08, a second look, at e292f61
+
+One new bug, a small one, seen in the built page in Chromium. The code hasn't changed since the review above, so its three bugs stand.
+
+### Bug
+
+**4. On the workbench, the arrow keys can stop moving a loop that has room all round it.**
+
+- **Input:** On Big Dipper, press Bend. Press Home, Page Up 3 times and Down 30 times. Press Home, Page Up 5 times and Shift+Right 20 times. Press Home and Page Up 8 times, which puts the ring on the loop. Now press Up, Down, Shift+Left or Shift+Right, ten times each.
+- **Right answer:** The loop moves. README.md says that those keys bend the wire at the ring, and the page says that the wire "goes as far as there's room". The workbench's ticket asks that all of it work by keyboard. There is room, since a mouse drag of 40 units from that spot moves the loop, in any of eight directions.
+- **What it did:** Nothing moved, and the page said nothing. The keys were dead at 32 ring positions in a row, which take in the whole loop. A mouse drag of 20 units straight down or straight left did nothing either.
+- **How often:** 7 of 5,000 random keyboard sessions, of two or four changes each, left 12 or more dead positions. `drawn_track(35)` and `drawn_track(90)` have such a stretch too.
+
+### Known gaps, for the owner to decide
+
+- **Should a link that's opened in the same tab ask before it drops unsaved work?** Bend a track and press Run, and then paste a link into the address bar. It takes the place of "Unsaved", and Back doesn't bring that back. If the workbench is open, its changes are dropped too, even by a link that can't be read.
+- **Should Delete ask again if the track has changed meanwhile?** While one tab is asking "Delete “A”?", replace A from a second tab, and then say yes in the first. The new shape is deleted, though it was saved after the question was put.
+- **Marbles can come to rest inside each other at a loop's crossing.** README.md says that marbles on different strands don't collide, but not that they can stay that way. With all twelve sent and left for 70 seconds, 13 of 200 bent tracks ended so. On `drawn_track(140)`, a glass marble overlaps a steel one by 22 of its 25 units.
+- **Two posts that stand side by side can squeeze the wire between them to almost nothing.** On `Extreme.level`, with the last two at the wire's end and pushed together, a link of 15 units became 0.04. In three games with no hand on the wire, the referee then found one push that it couldn't account for. That's the same kind of fault as in the review above.
+
+### What else I tried, and found right
+
+- **Doing it twice, in Chromium:** a double click on Cancel, which lies over Start over, and on Save track, which lies over "Yes, replace it". Enter held down on a taken name, the same link opened twice, and Back.
+- **Storage:** a reload or a closed tab straight after Delete, coming back to a page after another tab had changed the tracks, and replacing and deleting with the storage full.
+- **Odd input:** links with a query, with `index.html`, with escapes or with a full stop after them. Very wide, right-to-left and `__proto__` names on a phone. Shortcuts while a dialog is open, and a dialog that opens while a marble is held.
+- **Speed:** `Extreme.comb`, about the longest wire, kept to 60 frames a second in play, in post drags and on the workbench. Memory didn't grow in three minutes of Play itself with sound.
+- **Settling,** through `stet eval`: 200 bent tracks left alone, and 456 rough games followed by a rest. Every marble ended on or in the tray, the bell fell silent, and after the games the wire sprang back.
+- **Falling through,** likewise: 300 games with all four posts bunched and pushed together or apart, and eight marbles poured from one spot, all along the built-in tracks and onto the loops of 120 bent ones. None got under the wire, swapped or was stopped dead. Heaps that leaned on the bell for four minutes stayed on.
+- **Loops,** likewise: in 4,800 tries at adding and resizing one on a built-in track, each that fitted could be resized back and removed.
