@@ -4,7 +4,9 @@ import ./inspector { widest_gap }
 import ./library { built_ins, copied_link, run_raised, save_as, shape_of }
 import ./link
 import ./plane { Vector, distance, xy }
-import ./reading { chosen, drawn_at, drawn_shape, listed, open_page, snapshot, wire_points }
+import ./reading {
+  chosen, drawn_at, drawn_shape, figures, listed, open_page, snapshot, wire_points,
+}
 import ./shelf { NotSaved }
 import ./soundness { built_in }
 
@@ -260,4 +262,57 @@ test "Bend says why it can't open an unsound shape, and the game goes on" {
   expect tab.is_visible("Couldn't open the workbench. {tipped_over}") and snapshot(tab) == before
   wait(200ms)
   expect snapshot(tab).1 != before.1 and chosen(tab) == ["Big Dipper"]
+}
+
+// Runs Big Dipper with its first post slid this many nodes toward the lift.
+fn run_slid(tab: BrowserTab, presses: Int) {
+  tab.click("Bend")
+  nudge(tab, 1, "left", presses)
+  tab.click("Run")
+}
+
+test "a post at the lift leaves the wire's start there, and sent marbles land on it" {
+  set_time_limit(120s)
+  tab = open_page()
+  run_slid(tab, 23)
+  wait(3s)
+  start = wire_points(tab)[0]
+  nudge(tab, 1, "up", 6)
+  nudge(tab, 1, "right", 4)
+  wait(1s)
+  expect distance(wire_points(tab)[0], start) <= 2.0
+  for _ in 0..8 { tab.click("Send a marble") }
+  wait(15s)
+  expect figures(tab).starts_with("Out 12, In the tray 0,")
+}
+
+test "a post near the lift still moves, and a link has it where it stopped" {
+  tab = open_page()
+  run_slid(tab, 16)
+  usual = knobs(tab)
+  nudge(tab, 1, "down", 6)
+  wait(1s)
+  expect drops(tab, usual)[0] >= 30
+  friend = open_blank_tab(browser: "friend")
+  friend.visit(copied_link(tab))
+  expect chosen(friend) == ["Unsaved"] and distance(knobs(friend)[0], knobs(tab)[0]) <= 8.0
+}
+
+test "Camelback's first post can be raised and saved three times over" {
+  tab = open_page()
+  tab.click("Camelback")
+  usual = knobs(tab)
+  for name in ["A", "B", "C"] {
+    nudge(tab, 1, "up", 6)
+    save_as(tab, name)
+    expect chosen(tab) == [name] and tab.count(role(:dialog)) == 0
+    tab.click("Start over")
+  }
+
+  rises = ["A", "B", "C"].map(name => {
+    tab.click(name)
+    -drops(tab, usual)[0]
+  })
+
+  expect rises[..2] == [60, 120] and rises[2] >= 160
 }
