@@ -9,14 +9,14 @@ import ./referee { game_on }
 import ./soundness { built_in }
 import ./track { Shape }
 
-fn moved(track: Track, moves: [(Int, Vector)]) -> Wire {
+pub fn moved(track: Track, moves: [(Int, Vector)]) -> Wire {
   var wire = Wire(track)
   for (post, shift) in moves { wire.move_post(post, shift) }
   wire
 }
 
 // A few drags, most of which go to the end of a post's range or until it stops short.
-fn dragged(track: Track, seed: Int) -> Wire {
+pub fn dragged(track: Track, seed: Int) -> Wire {
   var wire = Wire(track), rng = random.new(u64(seed))
   for _ in 0..1 + rng.below(5) {
     wire.move_post(rng.below(4), xy(rng.float() - 0.5, rng.float() - 0.5) * 160.0)
@@ -26,7 +26,7 @@ fn dragged(track: Track, seed: Int) -> Wire {
 }
 
 // The posts slide there step by step, as they do in a game.
-fn arrived(take wire: Wire) -> Wire {
+pub fn arrived(take wire: Wire) -> Wire {
   for _ in 0..steps_a_second { wire.step() }
   wire
 }
@@ -44,7 +44,7 @@ fn outline(nodes: [Vector]) -> List<Vector> {
   points
 }
 
-fn expect_as_left(sound: SoundTrack, wire: Wire) {
+pub fn expect_as_left(sound: SoundTrack, wire: Wire) {
   (left, back) = (arrived(wire), Wire(sound.track))
   expect faults(sound.track) == []
   expect widest_gap(outline(back.nodes), outline(left.relaxed)) <= 2.0

@@ -62,6 +62,10 @@ pub type Wire {
   // The tops of its hills and loops.
   summits: List<Int>,
 }
+  // Nothing moves the spot that the lift holds the wire to, however near it a post may stand.
+  claim if @shape is none {
+    every i in 0..min(3, @curled.size) { identical(@relaxed.get(i), @curled.get(i)) }
+  }
 
 pub fn Wire.new(track: Track) -> Wire {
   nodes = track.nodes

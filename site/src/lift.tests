@@ -1,0 +1,67 @@
+// However the posts are moved, the wire starts at the lift, and the track can be kept.
+import ./bender { drawn_track }
+import ./marble
+import ./place { steps_a_second }
+import ./plane { distance, xy }
+import ./sculpture { Sculpture }
+import ./soundness { SoundTrack, built_in }
+import ./track { Shape, Track }
+import ./tuning { arrived, dragged, expect_as_left, moved }
+import ./wire { Wire }
+
+// Each is further than a post can go.
+const pushes = [
+  xy(0.0, -99.0), xy(99.0, -99.0), xy(99.0, 0.0), xy(99.0, 99.0),
+  xy(0.0, 99.0), xy(-99.0, 99.0), xy(-99.0, 0.0), xy(-99.0, -99.0),
+]
+
+fn with_first_posts(sound: SoundTrack, first: [Int]) -> Track {
+  shape = Track { ..sound.track, posts: first + sound.track.posts[first.size..] }
+  SoundTrack.of(shape)?.track else panic("the posts can't stand there")
+}
+
+fn off_the_lift(wire: Wire) -> F64 { distance(arrived(wire).point(1.0), xy(69.1, 58.0)) }
+
+test "wherever the first post stands and is pushed, the wire starts at the lift and can be kept" {
+  set_time_limit(120s)
+  sound = built_in(each(Shape.all))
+  slid = with_first_posts(sound, [each([2, 3, 4, 5, 7, 9, 12, 16, sound.track.posts[0]])])
+  for push in pushes {
+    wire = moved(slid, [(0, push)])
+    expect off_the_lift(wire) <= 2.0
+    expect_as_left(tuning.of(wire), wire)
+  }
+}
+
+test "on any track, with two posts by the lift and all four dragged about, the wire starts there" {
+  set_time_limit(120s)
+  seed = each(0..8)
+  slid = with_first_posts(drawn_track(seed), [2 + seed, 4 + seed])
+  for game in 0..8 { expect off_the_lift(dragged(slid, 8 * seed + game)) <= 2.0 }
+}
+
+test "a wire that only just starts downhill can be kept, however its first post squeezes it" {
+  set_time_limit(120s)
+  nodes = track.curl([(90.0, 0.0), (60.0, 70.0), (60.0, 0.0), (100.0, -60.0), (500.0, 0.0)])
+  dip = SoundTrack.of(Track { nodes, posts: [each(6, 8, 10, 14), 30, 40, 50] })
+    else panic("it's unsound")
+  expect nodes[10].y < nodes[9].y
+  for push in pushes {
+    wire = moved(dip.track, [(0, push)])
+    expect_as_left(tuning.of(wire), wire)
+  }
+}
+
+test "sent marbles land on the wire, wherever the first post stands and is pushed" {
+  set_time_limit(120s)
+  slid = with_first_posts(built_in(:classic), [each(2, 3, 5, 9)])
+  var sculpture = Sculpture(slid), orders = 8
+  sculpture.wire.move_post(0, each(pushes))
+  for _ in 0..6 * steps_a_second {
+    if orders > 0 and sculpture.marbles.send() { orders -= 1 }
+    sculpture.step()
+    expect sculpture.marbles.places.all(place => place is not :floor(_))
+  }
+
+  expect sculpture.marbles.places.all(place => place is :wire(_) | :air(_))
+}
