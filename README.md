@@ -8,12 +8,9 @@ It's a page of HTML and SVG, written in Stet. Stet's pages are experimental, and
     stet test           # runs the tests
     stet prove          # proves the claims
 
-## A question for the owner
-
-- **Should a track be kept when its first post has pulled the wire's start away from the lift?** It's refused in words, since a track's start stays at the lift. That takes a first post that stands within about 280 units of the lift, along the wire, which no built-in track has. The alternatives are to let a kept track start a little off the lift, or to stop that post sooner during play.
-
 ## What the owner has settled
 
+- **However the posts are moved, the wire starts at the lift,** within 2 units of its place. So sent marbles land on it, and Save, Copy link and Bend don't have to refuse a track over its start.
 - **A marble that crosses a tight corner has left the wire.** In a pinched corner or a squeezed loop, one can go from wall to wall past another, and come out ahead of it.
 - **A marble that's dropped by hand counts as tossed,** so "Toss six at once" doesn't strictly need a toss.
 - **During play, the keyboard needn't squeeze a loop or place a marble.** It has Pump, Pluck, Send and the posts.
@@ -23,7 +20,7 @@ It's a page of HTML and SVG, written in Stet. Stet's pages are experimental, and
 ## How to play
 
 - **Drag the wire** anywhere. Lift a valley as marbles sweep through it, and they speed up. Pull it down and let go, and they're tossed. A tap flicks it, and two fingers squeeze a loop.
-- **Drag a post's knob,** or give it the focus and use the arrow keys. A post stops short of burying its knob, pushing the bell out of the picture or putting a notch in the wire. On a track of your own, it also stops short of making the track unsound.
+- **Drag a post's knob,** or give it the focus and use the arrow keys. A post stops short of burying its knob, pushing the bell out of the picture or putting a notch in the wire. On a track of your own, it also stops short of making the track unsound, or of bending its start into a shape that couldn't be kept.
 - **Drag a marble** out of the tray and drop it, or press **Send a marble** (D) for the lift. A hint points to the tray while there's a marble in it.
 - **Pump** (A) and **Pluck** (S) pull for you, under the heaviest group of marbles. Pluck follows that group, no faster than a marble rolls. An arrow lights when it's time to pump, and a dashed line shows roughly how high that group could climb. If they've stalled, Pump rocks them sideways.
 - **Play itself** sends, pumps and plucks. If the marbles give it no cue for eight seconds, as in a heap against the bell, it plucks them. **Slow** gives you more time. Three tracks are built in. Choosing a track starts over, and scores aren't saved.
@@ -47,12 +44,13 @@ A drag stops short of an unsound shape, and a loop that won't fit is refused in 
 **Bend, Save and Copy link take the track as it stands,** built in or not, with the posts where you've moved them and the wire as they've shaped it. The wire comes back within 2 units of that, and each knob within 8. A post that's still sliding counts as where it's heading. Sag, a hand on the wire and a pluck don't count.
 
 - After Save, Start over gives the shape that was saved. Otherwise it puts the posts back. Moving a post never changes a built-in track for the next game, nor a saved one until it's replaced.
-- If the posts have left a shape that can't be kept as a sound track, the page says why, and nothing changes. After random drags on the built-in tracks, that was 10 shapes in 2,000, all tipped past upright. On tracks that were bent at random, it was 86 in 2,000 for the question above, and 13 more that were at the very edge of sound.
+- If the posts have left a shape that can't be kept as a sound track, the page says why, and nothing changes. After random drags on the built-in tracks, that was 10 shapes in 2,000, all tipped past upright. On tracks that were bent at random, it was 12 in 2,000, at the very edge of sound.
 
 Where the tickets left room:
 
 - The wire slopes down for its first 120 units, which is under the opening marbles. It keeps a steel marble's width from the picture's top and left.
 - A loop curls upward and has one top. It's at least 255 units round, its strands cross at 20 degrees or more, and the wire goes on past it. Otherwise marbles couldn't run it. It's dragged as one piece.
+- On a track of your own, the lift holds the wire's first 15 units where they are, and the posts bend only what's beyond. So a post that's slid all the way to the lift can't be moved during a game. The start still quivers while a post slides, as it does under a marble.
 - A post passes over wire that's too low for its knob. One that stood on a loop that's removed moves to the nearest spot with room.
 - In a kept track, each post's range is measured from where it was kept. A built-in track that's kept with a post moved becomes a track of your own, from the next game on.
 - Saving and copying a link don't interrupt the game. Saved tracks are listed by name, each with its own Delete. A name's characters are counted as a reader sees them, so a flag is one.
@@ -75,8 +73,9 @@ The game moves in steps, 960 to a second. In each, the physics proposes a move f
 | A saved track comes back as it was saved, until it's replaced or deleted. | Only Save and Delete change the saved tracks. Delete, and a save under a name that's found to be taken, go ahead only after a yes. A new name is saved only if fewer than eight tracks were just found. Save fails if the browser refuses. A name has 1 to 24 characters, and isn't "Unsaved" or a built-in track's. | Finding the saved tracks, and that one reads back exactly. That Save and Delete touch only the track that's named, and that the question names the right one. That good names are accepted, and all about links. |
 | A track that's saved or shared comes back with its posts where they were left. | Save, Copy link and Bend all get their shape from [tuning.stet](site/src/tuning.stet). With no post moved, it's exactly the shape that the game started with. Otherwise each post is checked on every call, and the shape is refused unless all are within 8 units of where they were heading. | That the wire is within 2 units, which is checked on every call too. That the shape is taken from the game that's running, that it's seldom refused, and that a refusal says why and changes nothing. |
 | Moving a post never changes a built-in track, nor a saved one until it's replaced. | Nothing can change a built-in track, and only Save and Delete can change a saved one. Save passes the moved posts on to Start over only once it has saved that very shape. | What Start over and choosing a track then show. |
+| However the posts are moved, the wire starts at the lift. | On a track of your own, nothing during a game changes the spot that the wire's start springs back to. | That a built-in track's start stays within 2 units, that the wire does spring back, that sent marbles land on it, and that no track is refused over its start. |
 
-Moving posts during a game can leave the running wire unsound. On a built-in track they can tip it over backward. On a track of your own they're meant to stop short, but a first post near the lift can pull the wire's start away from it, so far that marbles miss the wire. [REVIEWS.md](REVIEWS.md) has both cases.
+Moving posts during a game can leave the running wire unsound. On a built-in track they can tip it over backward. On a track of your own they stop short, which is only tested.
 
 The proofs don't rule out a crash or a freeze, and say nothing of what's drawn. That the page takes and scores each step, notices each release and draws marbles where they are is only tested.
 

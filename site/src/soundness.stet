@@ -14,7 +14,7 @@ pub const most_loops = 3
 
 // The wire slopes down for this many links, which is as far as the opening marbles reach.
 pub const downhill_links = 8
-const fewest_nodes = downhill_links + 4
+pub const fewest_nodes = downhill_links + 4
 
 // The physics takes every link to be about as long as the others.
 pub const link_slack = 3.0
@@ -81,7 +81,7 @@ pub fn shape_flaw(track: Track) -> Flaw? {
   (nodes, wire) = (track.nodes[..], Wire(track))
   if not is_in_bounds(wire) { return :out_of_bounds }
   if curve.bends_tighter(nodes, tightest_bend) { return :too_tight }
-  if links(0, downhill_links).any(i => nodes[i + 1].y <= nodes[i].y) { return :uphill_start }
+  if not starts_downhill(nodes) { return :uphill_start }
   found = loops.of(nodes)
   if found.size > most_loops { return :too_many_loops }
   if not found.all(one => is_proper(wire, one, found)) { return :misshapen_loop }
@@ -113,6 +113,10 @@ fn has_its_posts(track: Track) -> Bool {
 
 fn is_at_the_lift(nodes: [Vector]) -> Bool {
   links(0, track.last_held_node + 1).all(i => distance(nodes[i], track.classic.nodes[i]) < 0.5)
+}
+
+pub fn starts_downhill(nodes: [Vector]) -> Bool {
+  links(0, downhill_links).all(i => nodes[i + 1].y > nodes[i].y)
 }
 
 // There's room for a steel marble over the wire, and between it and the lift's wall.

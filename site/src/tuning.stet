@@ -1,12 +1,12 @@
 // Makes a track of the shape that a game's posts have given its wire. Moving a post stretches the
-// wire's links and tugs at its start, so that shape is seldom a sound track just as it is.
+// wire's links, so that shape is seldom a sound track just as it is.
 import ./coaxing
 import ./curve
 import ./plane { Vector, distance, zero }
 import ./soundness { Flaw, SoundTrack, is_even }
 import ./splice
 import ./track { Track, last_held_node }
-import ./wire { Wire }
+import ./wire { Wire, tightest_bend }
 
 // A track counts as the same shape if its wire and its knobs are no further off than these.
 const wire_slack = 2.0
@@ -17,7 +17,6 @@ const knob_slack = 8.0
 const shares = [1.0, 0.999, 0.995, 0.98]
 
 pub table BadTuning | cause: Str {
-  off_the_lift      | "The first post has pulled the wire's start away from the lift."
   out_of_bounds     | "The posts have pushed the wire too near the floor or the picture's edge."
   too_tight         | "The posts have bent or squeezed the wire too tightly."
   uphill_start      | "The posts have made the wire start uphill."
@@ -56,11 +55,19 @@ pub fn of(wire: Wire) -> SoundTrack {
     if is_same_wire and keeps_the_posts(sound.track, wire) { return sound }
   }
 
-  if distance(settled.nodes[last_held_node], wire.curled[last_held_node]) > wire_slack {
-    fail BadTuning.off_the_lift
-  }
-
   fail blame(soundness.flaw(remade(wire.curled, settled, 1.0)))
+}
+
+// Whether the wire's start would be sound, and the same shape, once it had been respaced. The lift
+// leaves little room to coax it there, so a post stops short of anything less.
+pub fn can_keep_start(settled: Track) -> Bool {
+  nodes = respaced(settled).nodes
+  if nodes.size < soundness.fewest_nodes { return false }
+  start = nodes[..=soundness.downhill_links]
+  is_even(start)
+    and soundness.starts_downhill(start)
+    and not curve.bends_tighter(start, tightest_bend)
+    and runs_along(start, settled.nodes)
 }
 
 // A sound track that isn't the same shape has cut a corner.
@@ -74,24 +81,29 @@ table blame(flaw: Flaw?) -> BadTuning {
   else                  => :too_tight
 }
 
-// The wire is respaced from one post to the next, so that the knobs stay where they are, however
-// often a track is tuned and saved.
 fn remade(curled: [Vector], settled: Track, share: F64) -> Track {
   var shape = copy settled
   for i, edit node in shape.nodes {
     node = if i <= last_held_node { curled[i] } else { curled[i].mix(node, share) }
   }
 
-  ends = [last_held_node] + settled.posts
+  shape = respaced(shape)
+  coaxing.coax(edit shape.nodes, settled.nodes)
+
+  // It's judged as a link will have it.
+  splice.rounded(shape)
+}
+
+// The wire is respaced from one post to the next, so that the knobs stay where they are, however
+// often a track is tuned and saved.
+fn respaced(take shape: Track) -> Track {
+  ends = [last_held_node] + shape.posts
   for i in reverse 1..ends.size {
     (from, to) = (ends[i - 1], ends[i])
     if not is_even(shape.nodes[from..to + 1]) { shape = splice.evened(shape, from, to) }
   }
 
-  coaxing.coax(edit shape.nodes, settled.nodes)
-
-  // It's judged as a link will have it.
-  splice.rounded(shape)
+  shape
 }
 
 fn keeps_the_posts(shape: Track, wire: Wire) -> Bool {

@@ -106,11 +106,12 @@ test "a built-in track's posts can tip its wire backward, which is refused" {
   expect of(wire) fails BadTuning.backward
 }
 
-test "a first post that's near the lift can pull the wire's start away, which is refused" {
+test "a first post that's near the lift can be kept where it's moved to" {
   near = bending.with_post_near(built_in(:classic), 0, track.classic.nodes[6] + xy(0.0, 72.0))
   expect near.track.posts[0] == 6
-  expect of(moved(near.track, [(0, xy(0.0, 30.0))])) fails BadTuning.off_the_lift
-  wire = moved(near.track, [(0, xy(0.0, 5.0)), (1, xy(0.0, 30.0))])
+  down = xy(0.0, each(5.0, 30.0))
+  wire = moved(near.track, [(0, down), (1, xy(0.0, each(0.0, 30.0)))])
+  expect wire.posts[0].goal == down
   expect_as_left(of(wire), wire)
 }
 
@@ -137,10 +138,7 @@ test "two posts that stand side by side can be kept, however they're pushed toge
   expect_as_left(of(wire), wire)
 }
 
-// How far the posts have moved the part of the wire that the lift holds.
-fn tug_at_the_lift(wire: Wire) -> F64 { distance(wire.settled().nodes[2], wire.curled[2]) }
-
-test "a track of one's own is kept as it stands, and hardly ever refused unless it's off the lift" {
+test "a track of one's own is kept as it stands, and hardly ever refused" {
   set_time_limit(120s)
   var kept = 0, refused = 0
   for seed in 0..30 {
@@ -148,8 +146,8 @@ test "a track of one's own is kept as it stands, and hardly ever refused unless 
     for game in 0..10 {
       wire = dragged(own, 10 * seed + game)
       sound = of(wire) catch why {
-        expect (why == :off_the_lift) == (tug_at_the_lift(wire) > 2.0)
-        if why != :off_the_lift { refused += 1 }
+        expect why != :uphill_start
+        refused += 1
         continue
       }
 
@@ -158,7 +156,7 @@ test "a track of one's own is kept as it stands, and hardly ever refused unless 
     }
   }
 
-  expect kept >= 270 and refused <= 3
+  expect kept >= 297 and refused <= 3
 }
 
 // It has been tuned and kept a few times over, so its links are as uneven as they can get.

@@ -6,6 +6,7 @@ import ./place { step_seconds }
 import ./plane { Vector, limited, xy, zero }
 import ./soundness
 import ./track { Shape, Track }
+import ./tuning
 
 // A glass marble's mass is 1.
 const node_mass = 0.08
@@ -62,7 +63,7 @@ pub type Wire {
   // The tops of its hills and loops.
   summits: List<Int>,
 }
-  // Nothing moves the spot that the lift holds the wire to, however near it a post may stand.
+  // A track of someone's own can have a post right by the lift, and its start still stays put.
   claim if @shape is none {
     every i in 0..min(3, @curled.size) { identical(@relaxed.get(i), @curled.get(i)) }
   }
@@ -221,6 +222,7 @@ fn Wire.head_for(edit self, post: Int, wanted: Vector) {
 
 // Whether the sculpture would be whole with the post there, once all of the posts had arrived.
 fn Wire.has_room(self, post: Int, goal: Vector) -> Bool {
+  if @posts[post].node <= @anchor() { return false }
   var trial = copy self
   trial.posts[post].goal = goal
   trial.settle()
@@ -230,8 +232,11 @@ fn Wire.has_room(self, post: Int, goal: Vector) -> Bool {
     and not curve.bends_tighter(trial.nodes, tightest_bend)
     // The built-in tracks were laid out with room to spare, and another may have none.
     and (@shape is not none
-      or soundness.shape_flaw(Track { nodes: trial.nodes, posts: @posts.map(moved => moved.node) })
-        is none)
+      or is_fit(Track { nodes: trial.nodes, posts: @posts.map(moved => moved.node) }))
+}
+
+fn is_fit(settled: Track) -> Bool {
+  soundness.shape_flaw(settled) is none and tuning.can_keep_start(settled)
 }
 
 // The shape that the posts give the wire once they've all arrived, with nothing else bending it.
@@ -259,13 +264,19 @@ fn Wire.slide_posts(edit self) {
   @follow_posts()
 }
 
+// No post moves this node, or any before it. A built-in track's posts are so far from the lift that
+// they can't move its start by a unit.
+fn Wire.anchor(self) -> Int {
+  if @shape is none { track.last_held_node } else { 0 }
+}
+
 fn Wire.follow_posts(edit self) {
-  for i in 0..@nodes.size { @relaxed[i] = @curled[i] + @shift_at(i) }
+  for i in @anchor() + 1..@nodes.size { @relaxed[i] = @curled[i] + @shift_at(i) }
 }
 
 // The wire between two posts follows both, and the nearer one more.
 fn Wire.shift_at(self, node: Int) -> Vector {
-  var last = Post { node: 0 }
+  var last = Post { node: @anchor() }
   for post in @posts {
     if node <= post.node {
       share = F64(node - last.node) / F64(post.node - last.node)
