@@ -1,7 +1,10 @@
 // A link that's opened in a tab costs none of the work there, unless the answer is yes.
-import test_tabs { BrowserTab, css, open_blank_tab, role, wait }
+import test_tabs { BrowserTab, css, open_blank_tab, wait }
 import ./library { copied_link, run_raised, shape_of }
-import ./reading { chosen, drawn_shape, open_page, snapshot }
+import ./link
+import ./reading { chosen, drawn_shape, listed, open_page, snapshot }
+import ./soundness { built_in }
+import ./svg
 
 with test_tabs
 
@@ -52,5 +55,81 @@ test "a link asks before it replaces an Unsaved track of another shape" {
     visitor.visit(whole)
     expect visitor.count(css("dialog")) == 0
     expect chosen(visitor) == ["Unsaved"] and drawn_shape(visitor) == camelback
+  }
+}
+
+type UnsavedTrack = absent | as_linked | playing | set_aside
+type Workbench = closed | untouched | mid_keys | changed | undone
+type Visit = bad_link | agree | decline | escape | go_back | then_bad_link
+
+fn start_game(tab: BrowserTab, unsaved: UnsavedTrack) {
+  tab.click("Camelback")
+  if unsaved == :as_linked {
+    for button in ["Bend", "Run"] { tab.click(button) }
+  }
+
+  if unsaved is :playing | :set_aside { run_raised(tab, 2) }
+  if unsaved is :absent | :set_aside { tab.click("Twin Loops") }
+}
+
+fn start_work(tab: BrowserTab, bench: Workbench) {
+  if bench != :closed { tab.click("Bend") }
+  if bench == :mid_keys { tab.press("up") }
+  if bench is :changed | :undone { tab.click("Make loop 1 smaller") }
+  if bench == :undone { tab.click("Undo") }
+}
+
+// Everything that a link could cost. Finding that out takes the page apart.
+fn work_in(tab: BrowserTab) -> Text {
+  var work = ""
+  if tab.is_visible("Run") {
+    work += "{svg.points(drawn_shape(tab))} on the workbench, "
+    while tab.is_enabled("Undo") {
+      tab.click("Undo")
+      work += "undone to {svg.points(drawn_shape(tab))}, "
+    }
+
+    tab.click("Cancel")
+  }
+
+  (shape, marbles, figures) = snapshot(tab)
+  work += "{svg.points(shape + marbles)} with {figures} on {chosen(tab).join("")}, "
+  if listed(tab).has("Unsaved") { work += "{svg.points(shape_of(tab, "Unsaved"))} unsaved" }
+  work
+}
+
+test "whatever the page holds, a link costs just what was agreed to, and leaves the address" {
+  set_time_limit(120s)
+  (unsaved, bench, visit) = (each(UnsavedTrack.all), each(Workbench.all), each(Visit.all))
+  asks = unsaved is :playing | :set_aside or bench is :mid_keys | :changed
+  if not asks and visit is not :bad_link | :agree { return }
+
+  // The model is a second tab, which does by hand what the link should.
+  (tab, model) = (open_page(), open_page())
+  camelback = shape_of(model, "Camelback")
+  good = "/#" + link.of(built_in(:camelback))
+  for one in [tab, model] { start_game(one, unsaved) }
+  wait(100ms)
+  for one in [tab, model] { start_work(one, bench) }
+  if visit != :bad_link { tab.visit(good) }
+  expect tab.is_visible(question) == (asks and visit != :bad_link)
+  expect not tab.address().contains("#")
+  match visit {
+    :agree => if asks { tab.click(yes) }
+    :decline => tab.click("No")
+    :escape => tab.press("escape")
+    :go_back => tab.back()
+    :bad_link | :then_bad_link => {
+      tab.visit(good[..100])
+      if bench == :closed { model.click("Big Dipper") }
+      expect tab.is_visible(unreadable) == (bench != :closed)
+    }
+  }
+
+  expect tab.count(css("dialog")) == 0 and not tab.address().contains("#")
+  if visit == :agree {
+    expect chosen(tab) == ["Unsaved"] and drawn_shape(tab) == camelback
+  } else {
+    expect work_in(tab) == work_in(model)
   }
 }
