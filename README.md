@@ -41,6 +41,8 @@ A drag stops short of an unsound shape, and a loop that won't fit is refused in 
 
 **Copy link** gives an address that opens the same shape as "Unsaved" in any browser. A link or saved track that's unreadable or unsound is never run. The page says so, starts Big Dipper and keeps the other saved tracks.
 
+**A link asks first** if it would drop changes on the workbench, or replace an "Unsaved" track of another shape. No leaves the game, the workbench, Undo and "Unsaved" as they were. While the workbench is open, a bad link only says that it couldn't be opened.
+
 **Bend, Save and Copy link take the track as it stands,** built in or not, with the posts where you've moved them and the wire as they've shaped it. The wire comes back within 2 units of that, and each knob within 8. A post that's still sliding counts as where it's heading. Sag, a hand on the wire and a pluck don't count.
 
 - After Save, Start over gives the shape that was saved. Otherwise it puts the posts back. Moving a post never changes a built-in track for the next game, nor a saved one until it's replaced.
@@ -56,7 +58,8 @@ Where the tickets left room:
 - Saving and copying a link don't interrupt the game. Saved tracks are listed by name, each with its own Delete. A name's characters are counted as a reader sees them, so a flag is one.
 - A damaged track stays listed, and counts among the eight, until it's deleted or replaced.
 - If another tab replaces or deletes the track that's running, the game goes on, with no track marked as chosen.
-- A link's track is taken out of the address once it's opened, so a reload gives Big Dipper. A link is about 800 characters, and [link.stet](site/src/link.stet) describes it. If the browser won't copy it, the page shows it.
+- The workbench has changes whenever Undo can be pressed. Escape, Back and another link all count as a no to a link's question, and the game goes on while it's asked.
+- A link is taken out of the address as it arrives, whatever comes of it, so a reload gives Big Dipper. A link is about 800 characters, and [link.stet](site/src/link.stet) describes it. If the browser won't copy it, the page shows it.
 - A track that's exactly a built-in one plays as that one does, under any name.
 
 ## The rules
@@ -73,6 +76,7 @@ The game moves in steps, 960 to a second. In each, the physics proposes a move f
 | A saved track comes back as it was saved, until it's replaced or deleted. | Only Save and Delete change the saved tracks. Delete, and a save under a name that's found to be taken, go ahead only after a yes. A new name is saved only if fewer than eight tracks were just found. Save fails if the browser refuses. A name has 1 to 24 characters, and isn't "Unsaved" or a built-in track's. | Finding the saved tracks, and that one reads back exactly. That Save and Delete touch only the track that's named, and that the question names the right one. That good names are accepted, and all about links. |
 | A track that's saved or shared comes back with its posts where they were left. | Save, Copy link and Bend all get their shape from [tuning.stet](site/src/tuning.stet). With no post moved, it's exactly the shape that the game started with. Otherwise each post is checked on every call, and the shape is refused unless all are within 8 units of where they were heading. | That the wire is within 2 units, which is checked on every call too. That the shape is taken from the game that's running, that it's seldom refused, and that a refusal says why and changes nothing. |
 | Moving a post never changes a built-in track, nor a saved one until it's replaced. | Nothing can change a built-in track, and only Save and Delete can change a saved one. Save passes the moved posts on to Start over only once it has saved that very shape. | What Start over and choosing a track then show. |
+| No link costs "Unsaved" or the workbench's changes without a yes. | A link's track is opened only after a yes, or once the page has looked and found nothing to lose. Nothing else about a link closes the workbench or replaces "Unsaved". | Finding what there is to lose, and that a no or a bad link leaves the rest as it was. |
 | However the posts are moved, the wire starts at the lift. | On a track of your own, nothing during a game changes the spot that the wire's start springs back to. | That a built-in track's start stays within 2 units, that the wire does spring back, that sent marbles land on it, and that no track is refused over its start. |
 
 Moving posts during a game can leave the running wire unsound. On a built-in track they can tip it over backward. On a track of your own they stop short, which is only tested.

@@ -3,6 +3,8 @@ import widgets/toasts
 import ./bench { Bench }
 import ./bench_view { BenchControls, BenchHelp, BenchRefusal, BenchStage }
 import ./controls { Controls }
+import ./library
+import ./library_view { Tracks }
 import ./link
 import ./play
 import ./rules { Marbles }
@@ -23,6 +25,14 @@ claim before shelf.erase(_) { dialog.confirm returned true }
 
 claim before shelf.keep(_, _, may_replace) {
   if may_replace { dialog.confirm returned true }
+}
+
+// Only Run, Cancel and a link can drop the workbench or replace "Unsaved", and a link asks first.
+claim never uses workshop.close except [workshop.run, BenchControls, library.open_linked]
+claim never uses library.choose_unsaved except [workshop.run, Tracks, library.open_linked]
+
+claim before library.open_linked(track) {
+  library.loss_to(track) returned none or dialog.confirm returned true
 }
 
 // Save, Copy link and Bend each take the track as it stands.

@@ -60,12 +60,10 @@ test "a link asks before it replaces an Unsaved track of another shape" {
 
 type UnsavedTrack = absent | as_linked | playing | set_aside
 type Workbench = closed | untouched | mid_keys | changed | undone
-type Visit = bad_link | agree | decline | escape | go_back | then_bad_link
 
 fn start_game(tab: BrowserTab, unsaved: UnsavedTrack) {
-  tab.click("Camelback")
   if unsaved == :as_linked {
-    for button in ["Bend", "Run"] { tab.click(button) }
+    for button in ["Camelback", "Bend", "Run"] { tab.click(button) }
   }
 
   if unsaved is :playing | :set_aside { run_raised(tab, 2) }
@@ -98,38 +96,55 @@ fn work_in(tab: BrowserTab) -> Text {
   work
 }
 
-test "whatever the page holds, a link costs just what was agreed to, and leaves the address" {
-  set_time_limit(120s)
-  (unsaved, bench, visit) = (each(UnsavedTrack.all), each(Workbench.all), each(Visit.all))
-  asks = unsaved is :playing | :set_aside or bench is :mid_keys | :changed
-  if not asks and visit is not :bad_link | :agree { return }
+fn is_at_stake(unsaved: UnsavedTrack, bench: Workbench) -> Bool {
+  unsaved is :playing | :set_aside or bench is :mid_keys | :changed
+}
 
-  // The model is a second tab, which does by hand what the link should.
+fn open_link(tab: BrowserTab, address: Str, asks: Bool) {
+  tab.visit(address)
+  expect tab.is_visible(question) == asks and not tab.address().contains("#")
+}
+
+fn camelback_link() -> Text { "/#" + link.of(built_in(:camelback)) }
+
+test "whatever the page holds, a good link opens, and asks first just if there's work to lose" {
+  set_time_limit(120s)
+  (tab, unsaved, bench) = (open_page(), each(UnsavedTrack.all), each(Workbench.all))
+  camelback = shape_of(tab, "Camelback")
+  start_game(tab, unsaved)
+  start_work(tab, bench)
+  open_link(tab, camelback_link(), is_at_stake(unsaved, bench))
+  if is_at_stake(unsaved, bench) { tab.click(yes) }
+  expect chosen(tab) == ["Unsaved"] and drawn_shape(tab) == camelback
+}
+
+test "whatever the page holds, no way of saying no costs any work, and nor does a bad link" {
+  set_time_limit(120s)
+  (unsaved, bench) = (each(UnsavedTrack.all), each(Workbench.all))
+
+  // The model is a second tab, which is never given a link.
   (tab, model) = (open_page(), open_page())
-  camelback = shape_of(model, "Camelback")
-  good = "/#" + link.of(built_in(:camelback))
   for one in [tab, model] { start_game(one, unsaved) }
   wait(100ms)
   for one in [tab, model] { start_work(one, bench) }
-  if visit != :bad_link { tab.visit(good) }
-  expect tab.is_visible(question) == (asks and visit != :bad_link)
-  expect not tab.address().contains("#")
-  match visit {
-    :agree => if asks { tab.click(yes) }
-    :decline => tab.click("No")
-    :escape => tab.press("escape")
-    :go_back => tab.back()
-    :bad_link | :then_bad_link => {
-      tab.visit(good[..100])
-      if bench == :closed { model.click("Big Dipper") }
-      expect tab.is_visible(unreadable) == (bench != :closed)
+  if is_at_stake(unsaved, bench) {
+    open_link(tab, camelback_link(), true)
+    tab.click("No")
+    open_link(tab, camelback_link(), true)
+    tab.press("escape")
+    open_link(tab, camelback_link(), true)
+    tab.back()
+    expect not tab.is_visible(question)
+    if bench == :closed {
+      expect snapshot(tab) == snapshot(model) and chosen(tab) == chosen(model)
     }
+
+    // This one is still asking when the bad one comes.
+    open_link(tab, camelback_link(), true)
   }
 
-  expect tab.count(css("dialog")) == 0 and not tab.address().contains("#")
-  if visit == :agree {
-    expect chosen(tab) == ["Unsaved"] and drawn_shape(tab) == camelback
-  } else {
-    expect work_in(tab) == work_in(model)
-  }
+  open_link(tab, camelback_link()[..100], false)
+  expect tab.is_visible(unreadable) == (bench != :closed)
+  if bench == :closed { model.click("Big Dipper") }
+  expect work_in(tab) == work_in(model)
 }

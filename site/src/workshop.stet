@@ -12,6 +12,7 @@ pub var bench: Bench? = none
 pub var refusal: Refusal? = none
 
 pub live is_open = @bench is not none
+pub live has_changes = @bench?.can_undo() == true
 
 pub fn open() {
   track = tuning.of(play.sculpture.wire) catch bad {
