@@ -15,7 +15,7 @@ with test_tabs
 const tipped_over =
   "The posts have tipped the wire over backward. Move a post back a little, and try again."
 
-fn nudge(tab: BrowserTab, post: Int, key: Str, presses: Int) {
+pub fn nudge(tab: BrowserTab, post: Int, key: Str, presses: Int) {
   for _ in 0..presses { tab.press_in(css("[aria-label='Post {post}']"), key) }
 }
 
