@@ -31,3 +31,43 @@ test "deleting what another tab has put in place of the running track leaves the
   delete(tab, "B")
   expect chosen(tab) == ["Big Dipper"] and drawn_shape(tab) == big_dipper
 }
+
+type Meddling = nothing | same_shape | other_shape | damage | removal
+
+// What another tab could do to the saved track "A".
+fn meddle(tab: BrowserTab, meddling: Meddling) {
+  (own, other) = (tab.stored(:unsent, "marble-track/a"), tab.stored(:unsent, "marble-track/b"))
+  tab.store(:unsent, "marble-track/a", match meddling {
+    :nothing => return
+    :same_shape => own.map(text => text.replace(`"A"`, `"a"`))
+    :other_shape => other.map(text => text.replace(`"B"`, `"A"`))
+    :damage => "?"
+    :removal => none
+  })
+}
+
+test "whatever another tab does while Delete asks, the game ends just if the track is marked at yes" {
+  set_time_limit(120s)
+  tab = open_page()
+  big_dipper = drawn_shape(tab)
+  for (shape, name) in [("Camelback", "A"), ("Twin Loops", "B")] {
+    tab.click(shape)
+    save_as(tab, name)
+  }
+
+  (playing, meddling) = (each("A", "B", "Camelback"), each(Meddling.all))
+  tab.click(playing)
+  wait(100ms)
+  tab.click("Delete A")
+  meddle(tab, meddling)
+  (marked, before) = (chosen(tab), snapshot(tab))
+  is_marked = marked == ["A"] or marked == ["a"]
+  expect is_marked == (playing == "A" and meddling is :nothing | :same_shape)
+  tab.click("Yes, delete it")
+  expect tab.stored_keys(:unsent) == ["marble-track/b"]
+  if is_marked {
+    expect chosen(tab) == ["Big Dipper"] and drawn_shape(tab) == big_dipper
+  } else {
+    expect chosen(tab) == marked and snapshot(tab) == before
+  }
+}

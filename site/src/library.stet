@@ -144,7 +144,13 @@ pub action delete(listed: Kept) {
     decline: "No",
     is_destructive: true,
   )
-  if not agrees { return }
+  if agrees { delete_now(listed) }
+}
+
+fn delete_now(listed: Kept) {
+  // The game ends only if the list is found to mark this very track as chosen.
+  claim before play.start_over() { any is_playing(one) returned true { one.key == listed.key } }
+
   if not shelf.erase(listed.key) {
     toasts.show("This browser wouldn't delete “{listed.name}”.", kind: :error)
     return
