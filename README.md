@@ -37,7 +37,7 @@ A drag stops short of an unsound shape, and a loop that won't fit is refused in 
 - The wire starts downhill from the lift, runs left to right except in loops, and bends no tighter than a post may bend it.
 - It crosses itself once for each loop and nowhere else. Away from those crossings, a steel marble fits between any two stretches.
 
-**Save** keeps the current track in this browser. A name has 1 to 24 characters once trimmed, and can't be "Unsaved" or a built-in track's, whatever its capitals. Eight can be kept. Replacing or deleting one asks first, and deleting the current track starts Big Dipper.
+**Save** keeps the current track in this browser. A name has 1 to 24 characters once trimmed, and can't be "Unsaved" or a built-in track's, whatever its capitals. Eight can be kept. Replacing or deleting one asks first, and Delete starts Big Dipper only if the track is marked as chosen when you say yes. Otherwise the game goes on.
 
 **Copy link** gives an address that opens the same shape as "Unsaved" in any browser. A link or saved track that's unreadable or unsound is never run. The page says so, starts Big Dipper and keeps the other saved tracks.
 
@@ -76,6 +76,7 @@ The game moves in steps, 960 to a second. In each, the physics proposes a move f
 | A saved track comes back as it was saved, until it's replaced or deleted. | Only Save and Delete change the saved tracks. Delete, and a save under a name that's found to be taken, go ahead only after a yes. A new name is saved only if fewer than eight tracks were just found. Save fails if the browser refuses. A name has 1 to 24 characters, and isn't "Unsaved" or a built-in track's. | Finding the saved tracks, and that one reads back exactly. That Save and Delete touch only the track that's named, and that the question names the right one. That good names are accepted, and all about links. |
 | A track that's saved or shared comes back with its posts where they were left. | Save, Copy link and Bend all get their shape from [tuning.stet](site/src/tuning.stet). With no post moved, it's exactly the shape that the game started with. Otherwise each post is checked on every call, and the shape is refused unless all are within 8 units of where they were heading. | That the wire is within 2 units, which is checked on every call too. That the shape is taken from the game that's running, that it's seldom refused, and that a refusal says why and changes nothing. |
 | Moving a post never changes a built-in track, nor a saved one until it's replaced. | Nothing can change a built-in track, and only Save and Delete can change a saved one. Save passes the moved posts on to Start over only once it has saved that very shape. | What Start over and choosing a track then show. |
+| Deleting a track that isn't marked as chosen never disturbs the game. | Delete starts the game over only if the check that marks a track as chosen has just passed for that track. | That check itself, and that deleting the chosen track does start Big Dipper. |
 | No link costs "Unsaved" or the workbench's changes without a yes. | A link's track is opened only after a yes, or once the page has looked and found nothing to lose. Nothing else about a link closes the workbench or replaces "Unsaved". | Finding what there is to lose, and that a no or a bad link leaves the rest as it was. |
 | However the posts are moved, the wire starts at the lift. | On a track of your own, nothing during a game changes the spot that the wire's start springs back to. | That a built-in track's start stays within 2 units, that the wire does spring back, that sent marbles land on it, and that no track is refused over its start. |
 

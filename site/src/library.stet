@@ -151,11 +151,13 @@ fn delete_now(listed: Kept) {
   // The game ends only if the list is found to mark this very track as chosen.
   claim before play.start_over() { any is_playing(one) returned true { one.key == listed.key } }
 
+  // Another tab may have replaced it since it was listed.
+  was_playing = @kept.first_where(one => one.key == listed.key) is some(now) and is_playing(now)
   if not shelf.erase(listed.key) {
     toasts.show("This browser wouldn't delete “{listed.name}”.", kind: :error)
     return
   }
 
   read_again()
-  if @choice == :saved(listed.key) { choose_built_in(:classic) }
+  if was_playing { choose_built_in(:classic) }
 }
