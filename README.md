@@ -5,7 +5,7 @@ A marble sculpture that you can squeeze while it runs. Its track is one soft spr
 It's a page of HTML and SVG, written in Stet. Stet's pages are experimental, and this one has been tried only in Chromium.
 
     stet run --watch    # serves the page, with Node 22.15 or later
-    stet test           # runs the tests
+    stet test           # runs the tests, and with --scripts times the built page too
     stet prove          # proves the claims
 
 ## What the owner has settled
@@ -39,7 +39,7 @@ A drag stops short of an unsound shape, and a loop that won't fit is refused in 
 
 **Save** keeps the current track in this browser. A name has 1 to 24 characters once trimmed, and can't be "Unsaved" or a built-in track's, whatever its capitals. Eight can be kept. Replacing or deleting one asks first, and Delete starts Big Dipper only if the track is marked as chosen when you say yes. Otherwise the game goes on.
 
-**Copy link** gives an address that opens the same shape as "Unsaved" in any browser. A link or saved track that's unreadable or unsound is never run. The page says so, starts Big Dipper and keeps the other saved tracks.
+**Copy link** gives an address that opens the same shape as "Unsaved" in any browser. A link or saved track that's unreadable or unsound is never run. The page says so, starts Big Dipper and keeps the other saved tracks. Any link or saved track is opened or refused within a second, however long or tangled its wire is.
 
 **A link asks first** if it would drop changes on the workbench, or replace an "Unsaved" track of another shape. No leaves the game, the workbench, Undo and "Unsaved" as they were. While the workbench is open, a bad link only says that it couldn't be opened.
 
@@ -82,7 +82,7 @@ The game moves in steps, 960 to a second. In each, the physics proposes a move f
 
 Moving posts during a game can leave the running wire unsound. On a built-in track they can tip it over backward. On a track of your own they stop short, which is only tested.
 
-The proofs don't rule out a crash or a freeze, and say nothing of what's drawn. That the page takes and scores each step, notices each release and draws marbles where they are is only tested.
+The proofs don't rule out a crash or a freeze, and say nothing of what's drawn. [test/long_wires.py](test/long_wires.py) times the longest and most tangled links and saved tracks in Chromium. That the page takes and scores each step, notices each release and draws marbles where they are is only tested.
 
 Marbles can come to rest in a heap, with some not touching the wire, and to the physics those stay in the air for good. A marble lies on another if it touches it from above, and isn't just glancing off. So the whole heap is on, and its top isn't tossed, however high it is. "Put all twelve on" shows the most that were on at one time, until the game starts over.
 

@@ -22,6 +22,8 @@ live other_tabs = storage.watch(shelf.prefix, on.outside_change: read_again())
 
 fn read_again() { @kept = shelf.read_all() }
 
+fn find_kept(key: Str) -> Kept? { @kept.first_where(one => one.key == key) }
+
 // The game goes on if another tab replaces its track, but it's no longer the one that's saved.
 pub fn is_playing(one: Kept) -> Bool { @choice == :saved(one.key) and one.track == play.track }
 
@@ -38,7 +40,7 @@ pub fn choose_unsaved(track: SoundTrack) {
 
 pub fn choose_saved(listed: Kept) {
   read_again()
-  if shelf.read(listed.key)?.track is some(track) {
+  if find_kept(listed.key)?.track is some(track) {
     @choice = :saved(listed.key)
     play.choose(track)
   } else {
@@ -149,10 +151,12 @@ pub action delete(listed: Kept) {
 
 fn delete_now(listed: Kept) {
   // The game ends only if the list is found to mark this very track as chosen.
-  claim before play.start_over() { any is_playing(one) returned true { one.key == listed.key } }
+  claim before play.start_over() {
+    any is_playing(one) returned true { one.key == listed.key }
+  }
 
   // Another tab may have replaced it since it was listed.
-  was_playing = @kept.first_where(one => one.key == listed.key) is some(now) and is_playing(now)
+  was_playing = find_kept(listed.key) is some(now) and is_playing(now)
   if not shelf.erase(listed.key) {
     toasts.show("This browser wouldn't delete “{listed.name}”.", kind: :error)
     return

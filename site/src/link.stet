@@ -30,6 +30,8 @@ pub fn of(sound: SoundTrack) -> Text {
 
 // It's none if the link is unreadable, or its track is unsound.
 pub fn read(fragment: Str) -> SoundTrack? {
+  // A node takes less than six letters.
+  if fragment.size > 6 * soundness.most_nodes { return none }
   bytes = try codec.from_base64_exact(try fragment.strip_prefix(prefix), codec.base64_url_safe)
   count = Int(try bytes.be16(0))
 

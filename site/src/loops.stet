@@ -9,7 +9,8 @@ pub data Loop { enters: Int, leaves: Int, crossing: Vector }
 const stretch_nodes = 5
 
 // Each pair of nodes on different stretches that are less than `gap` apart, in the wire's order.
-pub fn close_nodes(nodes: [Vector], gap: F64) -> List<(Int, Int)> {
+// A tangle can have millions, so it stops once it has more than `most`.
+pub fn close_nodes(nodes: [Vector], gap: F64, most: Int = Int.max_value()) -> List<(Int, Int)> {
   var pairs = List<(Int, Int)>()
   longest = longest_link(nodes)
   for i in 0..nodes.size {
@@ -17,6 +18,7 @@ pub fn close_nodes(nodes: [Vector], gap: F64) -> List<(Int, Int)> {
     while j < nodes.size {
       spare = distance(nodes[i], nodes[j]) - gap
       if spare < 0.0 { pairs.push((i, j)) }
+      if pairs.size > most { return pairs }
 
       // The wire can't come any closer than its links are long.
       j += (spare / longest).to_int_clamped(1, nodes.size)

@@ -24,7 +24,7 @@ pub fn read_all() -> List<Kept> {
   Storage.keys(area).filter_map(stored => read(try stored.strip_prefix(prefix)))
 }
 
-pub fn read(key: Str) -> Kept? {
+fn read(key: Str) -> Kept? {
   text = try Storage.get(area, prefix + key)
   damaged = Kept { key, name: key, track: none }
   saved = json.try_decode<Saved>(text) else return damaged

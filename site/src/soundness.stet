@@ -27,6 +27,13 @@ const least_gap = steel_width + 6.0
 // For this many nodes on each side of a crossing, its two strands may be closer than that.
 const crossing_nodes = 6
 
+// So a sound track has no more pairs of close nodes than this.
+const most_close_pairs = most_loops * (2 * crossing_nodes + 1) * (2 * crossing_nodes + 1)
+
+// No sound wire comes near this length. Apart from nine at the crossings, every fifth node has a
+// disc to itself that's `least_gap` across, and the picture's area holds fewer than 760 of those.
+pub const most_nodes = 4000
+
 // Strands that crossed at less than about 20 degrees would cross again under a marble's weight.
 const least_crossing_sine = 0.35
 
@@ -70,6 +77,7 @@ pub fn built_in(shape: Shape) -> SoundTrack {
 }
 
 pub fn flaw(track: Track) -> Flaw? {
+  if track.nodes.size > most_nodes { return :crowded }
   if track.nodes.size < fewest_nodes or not is_even(track.nodes) { return :uneven }
   if not has_its_posts(track) { return :misplaced_posts }
   if not is_at_the_lift(track.nodes) { return :off_the_lift }
@@ -82,14 +90,17 @@ pub fn shape_flaw(track: Track) -> Flaw? {
   if not is_in_bounds(wire) { return :out_of_bounds }
   if curve.bends_tighter(nodes, tightest_bend) { return :too_tight }
   if not starts_downhill(nodes) { return :uphill_start }
+
+  // This comes before any search that a long tangle could keep busy.
+  close = loops.close_nodes(nodes, least_gap, most: most_close_pairs)
+  if close.size > most_close_pairs { return :crowded }
   found = loops.of(nodes)
   if found.size > most_loops { return :too_many_loops }
   if not found.all(one => is_proper(wire, one, found)) { return :misshapen_loop }
   goes_on =
     links(0, nodes.size - 1).all(i => nodes[i].x < nodes[i + 1].x or found.any(one => one.has(i)))
   if not goes_on { return :backward }
-  has_room = loops.close_nodes(nodes, least_gap)
-    .all(((a, b)) => found.any(one => are_at_crossing(one, a, b)))
+  has_room = close.all(((a, b)) => found.any(one => are_at_crossing(one, a, b)))
   if has_room { none } else { :crowded }
 }
 
