@@ -1,6 +1,10 @@
 // On the workbench, the arrow keys go wherever a drag would.
-import test_tabs { BrowserTab, css }
-import ./plane { Vector, xy }
+import random
+import test_tabs { BrowserTab }
+import ./bench { Bench }
+import ./bender { drawn_track }
+import ./curve
+import ./plane { Vector, distance, xy }
 import ./reading { drawn_at, drawn_shape, open_page }
 
 const no_way = "The wire can't go there. There's no room for it that way."
@@ -41,4 +45,69 @@ test "after two long runs of keys, the loop still moves every way, and the lift 
   expect drawn_shape(tab) == bent and tab.is_visible(no_way)
   tab.press("right")
   expect not tab.is_visible(no_way)
+}
+
+const ways = [xy(0.0, -1.0), xy(0.0, 1.0), xy(-1.0, 0.0), xy(1.0, 0.0)]
+
+// The mouse takes the wire at the ring, and goes 40 units in this many moves.
+fn dragged(take bench: Bench, way: Vector, moves: Int) -> Bench {
+  from = bench.ring()
+  bench.press(1, from, :wire(bench.spot))
+  for i in 1..=moves { bench.move(1, from + way * (40.0 * F64(i) / F64(moves))) }
+  bench
+}
+
+fn keyed(take bench: Bench, way: Vector, presses: Int) -> Bench {
+  for _ in 0..presses { bench.nudge_wire(way * 10.0) }
+  bench
+}
+
+// How far the wire has come that way, as seen from a little beyond the end of a drag.
+fn headway(before: Bench, after: Bench, way: Vector) -> F64 {
+  beyond = before.ring() + way * 60.0
+  away = [before, after].map(bench => {
+    nodes = bench.shape.track.nodes[..]
+    distance(curve.point(nodes, curve.foot(nodes, beyond, F64(bench.spot))), beyond)
+  })
+
+  away[0] - away[1]
+}
+
+fn expect_keys_go_where_a_drag_does(bench: Bench, way: Vector) {
+  by_keys = headway(bench, keyed(bench, way, 4), way)
+  for moves in [1, 10] {
+    if headway(bench, dragged(bench, way, moves), way) > 3.0 { expect by_keys > 0.0 }
+  }
+}
+
+test "all along a wire, four presses move it wherever a drag of 40 units does" {
+  set_time_limit(120s)
+
+  // Each of these has a loop with no room nearby, and some further off.
+  var bench = Bench(drawn_track(each(35, 90)))
+  way = each(ways)
+  bench.move_ring(-bench.spot)
+  for _ in 0..bench.shape.track.nodes.size / 5 {
+    expect_keys_go_where_a_drag_does(bench, way)
+    bench.move_ring(5)
+  }
+}
+
+test "in the middle of any run of keys, four more move the wire wherever a drag does" {
+  set_time_limit(120s)
+  seed = each(0..12)
+  var bench = Bench(drawn_track(seed)), rng = random.new(u64(seed))
+  for _ in 0..6 {
+    bench.move_ring(rng.below(bench.shape.track.nodes.size) - bench.spot)
+    before = copy bench.shape
+    for _ in 0..2 {
+      way = ways[rng.below(4)]
+      bench = keyed(bench, way, rng.below(30))
+      expect_keys_go_where_a_drag_does(bench, way)
+    }
+
+    var undone = copy bench
+    undone.undo()
+    expect bench.shape == before or undone.shape == before
+  }
 }
