@@ -29,7 +29,7 @@ It's a page of HTML and SVG, written in Stet. Stet's pages are experimental, and
 
 **Bend** freezes the game, and opens its track on the workbench, with no marbles. There you can drag the wire, slide the posts along it, and add, resize or remove up to three loops. Undo takes back each change, and one drag is one change. **Cancel** goes back to the game as it was. **Run** starts over on the new shape, which is listed as "Unsaved" until you save it, run another or reload.
 
-A ring on the wire marks where a loop would go, and a click or a tap puts it there. With the keyboard, Left and Right move the ring, as do Page Up, Page Down, Home and End. Up and Down bend the wire at the ring, and Shift with Left or Right bends it sideways. The arrows slide a post that has the focus. A run of arrow keys counts as one drag, and Ctrl+Z or ⌘Z is Undo.
+A ring on the wire marks where a loop would go, and a click or a tap puts it there. With the keyboard, Left and Right move the ring, as do Page Up, Page Down, Home and End. Up and Down bend the wire at the ring, and Shift with Left or Right bends it sideways. The arrows slide a post that has the focus. A run of arrow keys counts as one drag, and Ctrl+Z or ⌘Z is Undo. Wherever a drag of 40 units would move the wire, four presses move it that way too. Where there's no room, the page says so.
 
 A drag stops short of an unsound shape, and a loop that won't fit is refused in words. A track is **sound** when:
 
@@ -53,6 +53,7 @@ Where the tickets left room:
 - The wire slopes down for its first 120 units, which is under the opening marbles. It keeps a steel marble's width from the picture's top and left.
 - A loop curls upward and has one top. It's at least 255 units round, its strands cross at 20 degrees or more, and the wire goes on past it. Otherwise marbles couldn't run it. It's dragged as one piece.
 - On a track of your own, the lift holds the wire's first 15 units where they are, and the posts bend only what's beyond. So a post that's slid all the way to the lift can't be moved during a game. The start still quivers while a post slides, as it does under a marble.
+- A key moves the wire 10 units. If there's no room there but some within 40, the wire leaps to it, and the next presses that way only catch up. A key can miss the last unit or two of room that a drag finds.
 - A post passes over wire that's too low for its knob. One that stood on a loop that's removed moves to the nearest spot with room.
 - In a kept track, each post's range is measured from where it was kept. A built-in track that's kept with a post moved becomes a track of your own, from the next game on.
 - Saving and copying a link don't interrupt the game. Saved tracks are listed by name, each with its own Delete. A name's characters are counted as a reader sees them, so a flag is one.
@@ -72,7 +73,7 @@ The game moves in steps, 960 to a second. In each, the physics proposes a move f
 | Marbles on the same stretch never swap order without leaving it. | If one marble is behind another on the same side of the wire, and both are still on it after a step, it's still behind. As a last resort the rules see to that by stopping a marble dead, but never one whose way is clear. | The order across hops too low to notice, that marbles collide and don't stay overlapped, and that the last resort is hardly ever needed. |
 | Every fallen marble returns to the tray, so the count stays fixed. | Each of the twelve marbles is always in exactly one place. A flight ends just when the physics says that the marble has landed on the wire, or reached the floor. One on the floor is in the tray within three seconds of the game's time, and never leaves it by itself. No press, drag or release leaves a marble hanging with no hand on it. | That every loose marble ends up on or back in the tray, after a game or a drop anywhere. That marbles don't fall through the wire, and that the tray's can all be sent out again. |
 | A marble counts as on when the wire carries it, directly or through the marbles that it lies on. | One that's riding the wire is on. One in the tray, the lift or a hand, or on the floor, is neither on nor tossed. No marble is on unless some marble is riding the wire, and none is both on and tossed. The score keeps the most that were on, and tossed, at once, and no feat loses progress during a game. With twelve on, "Put all twelve on" reads 12. | Which marbles lie on which, how high a toss is, and that all the settled ones count. |
-| Every track that the page runs or saves is sound. | A game starts only on a track that has passed the check in [soundness.stet](site/src/soundness.stet), and only such a track is saved. It's inside the picture and above the floor, and has four posts in order. A loop that's refused leaves the shape as it was. **This doesn't cover posts that are moved during the game** (see below). | That the check means what "sound" does above, which is compared with a slow model. That drags follow the hand, that loops fit where there's room, and Undo. |
+| Every track that the page runs or saves is sound. | A game starts only on a track that has passed the check in [soundness.stet](site/src/soundness.stet), and only such a track is saved. It's inside the picture and above the floor, and has four posts in order. A loop or an arrow key that's refused leaves the shape as it was. **This doesn't cover posts that are moved during the game** (see below). | That the check means what "sound" does above, which is compared with a slow model. That drags follow the hand, that the keys go where a drag does, that loops fit where there's room, and Undo. |
 | A saved track comes back as it was saved, until it's replaced or deleted. | Only Save and Delete change the saved tracks. Delete, and a save under a name that's found to be taken, go ahead only after a yes. A new name is saved only if fewer than eight tracks were just found. Save fails if the browser refuses. A name has 1 to 24 characters, and isn't "Unsaved" or a built-in track's. | Finding the saved tracks, and that one reads back exactly. That Save and Delete touch only the track that's named, and that the question names the right one. That good names are accepted, and all about links. |
 | A track that's saved or shared comes back with its posts where they were left. | Save, Copy link and Bend all get their shape from [tuning.stet](site/src/tuning.stet). With no post moved, it's exactly the shape that the game started with. Otherwise each post is checked on every call, and the shape is refused unless all are within 8 units of where they were heading. | That the wire is within 2 units, which is checked on every call too. That the shape is taken from the game that's running, that it's seldom refused, and that a refusal says why and changes nothing. |
 | Moving a post never changes a built-in track, nor a saved one until it's replaced. | Nothing can change a built-in track, and only Save and Delete can change a saved one. Save passes the moved posts on to Start over only once it has saved that very shape. | What Start over and choosing a track then show. |

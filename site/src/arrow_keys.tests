@@ -2,10 +2,11 @@
 import random
 import test_tabs { BrowserTab }
 import ./bench { Bench }
-import ./bender { drawn_track }
+import ./bender { drawn_track, pulled }
 import ./curve
 import ./plane { Vector, distance, xy }
 import ./reading { drawn_at, drawn_shape, open_page }
+import ./soundness { built_in }
 
 const no_way = "The wire can't go there. There's no room for it that way."
 
@@ -58,7 +59,7 @@ fn dragged(take bench: Bench, way: Vector, moves: Int) -> Bench {
 }
 
 fn keyed(take bench: Bench, way: Vector, presses: Int) -> Bench {
-  for _ in 0..presses { bench.nudge_wire(way * 10.0) }
+  for _ in 0..presses { _ = bench.nudge_wire(way * 10.0) }
   bench
 }
 
@@ -67,7 +68,7 @@ fn headway(before: Bench, after: Bench, way: Vector) -> F64 {
   beyond = before.ring() + way * 60.0
   away = [before, after].map(bench => {
     nodes = bench.shape.track.nodes[..]
-    distance(curve.point(nodes, curve.foot(nodes, beyond, F64(bench.spot))), beyond)
+    distance(curve.point(nodes, curve.foot(nodes, beyond, F64(before.spot))), beyond)
   })
 
   away[0] - away[1]
@@ -75,8 +76,12 @@ fn headway(before: Bench, after: Bench, way: Vector) -> F64 {
 
 fn expect_keys_go_where_a_drag_does(bench: Bench, way: Vector) {
   by_keys = headway(bench, keyed(bench, way, 4), way)
+  var pressed = copy bench
+  is_refused = pressed.nudge_wire(way * 10.0) is not none
   for moves in [1, 10] {
-    if headway(bench, dragged(bench, way, moves), way) > 3.0 { expect by_keys > 0.0 }
+    if headway(bench, dragged(bench, way, moves), way) > 3.0 {
+      expect by_keys > 0.0 and not is_refused
+    }
   }
 }
 
@@ -110,4 +115,32 @@ test "in the middle of any run of keys, four more move the wire wherever a drag 
     undone.undo()
     expect bench.shape == before or undone.shape == before
   }
+}
+
+test "a key that's held down is refused in the end, and never goes unanswered four times running" {
+  set_time_limit(120s)
+  (seed, way) = (each(0..6), each(ways))
+  var bench = Bench(drawn_track(seed)), presses = 0, unanswered = 0, last = copy bench.shape
+  bench.move_ring(20 * seed + 10 - bench.spot)
+  while bench.nudge_wire(way * 10.0) is none {
+    unanswered = if bench.shape == last { unanswered + 1 } else { 0 }
+    (presses, last) = (presses + 1, bench.shape)
+    expect unanswered < 4 and presses < 200
+  }
+}
+
+test "a loop with no room nearby leaps at the first press, and has gone about 40 by the fourth" {
+  valley = pulled(built_in(:classic), 31, xy(0.0, 300.0))
+  var bench = Bench(pulled(valley, 51, xy(93.125, 0.0)))
+  bench.move_ring(81 - bench.spot)
+  way = each(ways)
+  expect pulled(bench.shape, 81, way * 10.0) == bench.shape
+  gone = [1, 4].map(presses => {
+    (keyed(bench, way, presses).loops()[0].crossing - bench.loops()[0].crossing).dot(way)
+  })
+
+  expect gone[0] > 10.0 and 30.0 <= gone[1] <= 50.0
+  var undone = keyed(bench, way, 4)
+  undone.undo()
+  expect undone.shape == bench.shape and not undone.can_undo()
 }

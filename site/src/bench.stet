@@ -21,6 +21,7 @@ pub table Refusal | words: Str {
   too_large       | "There's no room to make that loop larger."
   too_small       | "That loop can't be made any smaller."
   no_way_on       | "There's no room for the wire without that loop. Bend it a little first."
+  blocked         | "The wire can't go there. There's no room for it that way."
 }
 
 type Held = wire(Pull) | post(Int)
@@ -105,21 +106,17 @@ pub fn Bench.move(edit self, id: Int, to: Vector) {
     if pointer.is_tap and distance(to, pointer.pressed_at) <= pointer.wobble { return }
     pointer.is_tap = false
     wanted = pointer.taken_at + (to - pointer.pressed_at)
-    match drag.held {
-      :wire(_) => @pull(_ => wanted)
+    match edit drag.held {
+      :wire(pull) => {
+        pull.move(wanted)
+        (@shape, @spot) = (pull.shape, node_in_hand(pull))
+      }
       :post(post) => @shape = bending.with_post_near(@shape, post, wanted)
     }
   }
 }
 
-// `wanted` is given how far the wire has been drawn already.
-fn Bench.pull(edit self, wanted: fn(Vector) -> Vector) {
-  if edit @drag is some(drag) and edit drag.held is :wire(pull) {
-    pull.move(wanted(pull.by))
-    @shape = pull.shape
-    @spot = node_near(pull.shape, pull.hand())
-  }
-}
+fn node_in_hand(pull: Pull) -> Int { node_near(pull.shape, pull.hand()) }
 
 // The keys move the ring along the wire, by this many nodes or to its end.
 pub fn Bench.move_ring(edit self, nodes: Int) {
@@ -128,12 +125,19 @@ pub fn Bench.move_ring(edit self, nodes: Int) {
 }
 
 // The keys drag the wire from the ring.
-pub fn Bench.nudge_wire(edit self, by: Vector) {
+pub fn Bench.nudge_wire(edit self, by: Vector) -> Refusal? {
+  claim if result is not none { identical(@shape, old @shape) }
+
   if not (@drag is some(drag) and drag.pointer is none and drag.held is :wire(_)) {
     @take_hold(:wire(@spot), none)
   }
 
-  @pull(so_far => so_far + by)
+  if edit @drag is some(drag) and edit drag.held is :wire(pull) {
+    if not pull.nudge(@spot, by) { return :blocked }
+    (@shape, @spot) = (pull.shape, node_in_hand(pull))
+  }
+
+  none
 }
 
 pub fn Bench.nudge_post(edit self, post: Int, is_onward: Bool) {

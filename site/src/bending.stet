@@ -15,12 +15,19 @@ const span_growth = 0.6
 // A loop moves as one piece, and the wire stiffens over this many nodes as it nears one.
 const stiffening_nodes = 4.0
 
+// The lengths that a blocked press of a key tries, as shares of its own. The wire can have room
+// further on where it has none nearby, so it looks as far ahead as four presses go.
+const leaps = List.filled_by(31, i => F64(10 + i) / 10.0)
+const shuffles = List.filled_by(9, i => F64(9 - i) / 10.0)
+
 // A hand on `node` of the track `from`, which has drawn it `by` so far, into the shape `shape`.
 pub type Pull {
   from: Track,
   pub readonly node: Int,
   pub readonly by: Vector,
   pub readonly shape: SoundTrack,
+  // How far a leap has taken the wire ahead of the keys.
+  lead: Vector = zero,
 }
 
 pub fn Pull.new(from: SoundTrack, node: Int) -> Pull {
@@ -33,8 +40,6 @@ pub fn Pull.hand(self) -> Vector { @from.nodes[@node] + @by }
 // The wire goes as far toward `wanted` as there's room for, and then slides along whatever stops
 // it.
 pub fn Pull.move(edit self, wanted: Vector) {
-  // The lift doesn't let go.
-  if @node <= track.last_held_node { return }
   @head_for(wanted)
   @head_for(xy(wanted.x, @by.y))
   @head_for(xy(@by.x, wanted.y))
@@ -50,7 +55,35 @@ fn Pull.head_for(edit self, wanted: Vector) {
   }
 }
 
+// One press of an arrow key. Returns false if there's no room that way.
+pub fn Pull.nudge(edit self, ring: Int, step: Vector) -> Bool {
+  // The keys catch up with a leap, so that four presses go about as far as ever.
+  if @lead.dot(step) > step.length_squared() / 2.0 {
+    @lead -= step
+    return true
+  }
+
+  (shape, so_far) = (@shape, @by)
+  @lead = zero
+  @move(so_far + step)
+  if @by == so_far + step { return true }
+
+  // A new drag from the ring can have room that this one hasn't.
+  has_moved = @by != so_far
+  for share in if has_moved { leaps } else { leaps + shuffles } {
+    by = step * share
+    further = pulled(shape.track, ring, by) else continue
+    lead = step * max(share - 1.0, 0.0)
+    self = Pull { from: shape.track, node: ring, by, shape: further, lead }
+    return true
+  }
+
+  has_moved
+}
+
 fn pulled(from: Track, node: Int, by: Vector) -> SoundTrack? {
+  // The lift doesn't let go.
+  if node <= track.last_held_node { return none }
   found = loops.of(from.nodes)
   lengths = limber_lengths(from.nodes.size, found)
   ahead = least_span + span_growth * by.length()

@@ -8,7 +8,7 @@ import ./tuning
 
 pub var bench: Bench? = none
 
-// Why the latest press of a button did nothing.
+// Why the latest press of a button or a key did nothing.
 pub var refusal: Refusal? = none
 
 pub live is_open = @bench is not none
@@ -64,8 +64,7 @@ pub fn move_ring(nodes: Int) {
 }
 
 pub fn nudge_wire(by: Vector) {
-  @refusal = none
-  if edit @bench is some(open) { open.nudge_wire(by) }
+  if edit @bench is some(open) { @refusal = open.nudge_wire(by) }
 }
 
 pub fn nudge_post(post: Int, is_onward: Bool) {
