@@ -81,7 +81,7 @@ The game moves in steps, 960 to a second. In each, the physics proposes a move f
 | No link costs "Unsaved" or the workbench's changes without a yes. | A link's track is opened only after a yes, or once the page has looked and found nothing to lose. Nothing else about a link closes the workbench or replaces "Unsaved". | Finding what there is to lose, and that a no or a bad link leaves the rest as it was. |
 | However the posts are moved, the wire starts at the lift. | On a track of your own, nothing during a game changes the spot that the wire's start springs back to. | That a built-in track's start stays within 2 units, that the wire does spring back, that sent marbles land on it, and that no track is refused over its start. |
 
-Moving posts during a game can leave the running wire unsound. On a built-in track they can tip it over backward. On a track of your own they stop short, which is only tested.
+Moving a built-in track's posts during a game can leave the running wire unsound. On a track of your own they stop short of that, which is only tested.
 
 The proofs don't rule out a crash or a freeze, and say nothing of what's drawn. [test/long_wires.py](test/long_wires.py) times the longest and most tangled links and saved tracks in Chromium. That the page takes and scores each step, notices each release and draws marbles where they are is only tested.
 
@@ -104,6 +104,17 @@ It doesn't judge the force on a marble that's inside another, and it's lenient a
 - A kink can knock a marble off, or onto another strand.
 - If the far wall lifts a marble off its own, it counts as in the air, though it's touching the wire.
 - A corner can squeeze two marbles into each other, or one into the wire. In 6 of those 1,800 games, which are much rougher than most, a rider sank in by more than 4, for about a frame.
+
+## Limits
+
+- A built-in track's posts can tip its wire over backward, and Save, Copy link and Bend then refuse that shape in words.
+- A few shapes that the posts leave are refused though they're sound, most often as too tight.
+- Very rarely, even with no hand on the wire, a marble that's most of the way past the wire's back is knocked onto its running side.
+- A name can look blank, as a zero-width space does, or look like a built-in track's, as "Big Dipper" does with two spaces in it.
+- Delete doesn't ask again if another tab replaces the track while it's asking, so a yes deletes the new shape.
+- Marbles on different strands can come to rest inside each other at a loop's crossing.
+- Two posts that stand side by side can squeeze the wire between them to almost nothing, and a marble there can get a push that the referee can't account for.
+- Chromium itself takes over a second on an address of a million characters, whatever the page does with it.
 
 ## What the brief left open
 

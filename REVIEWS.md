@@ -1,5 +1,7 @@
 # Reviews
 
+The four bugs below are fixed. So are two of the gaps: a link now asks before it drops unsaved work, and no track is refused over its start. README.md gives the other gaps as limits.
+
 ## 2027-01-08, at 85ae271
 
 Three bugs, each seen in the built page in Chromium. None of them harms a saved track.
