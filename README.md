@@ -79,7 +79,7 @@ The game moves in steps, 960 to a second. In each, the physics proposes a move f
 | Moving a post never changes a built-in track, nor a saved one until it's replaced. | Nothing can change a built-in track, and only Save and Delete can change a saved one. Save passes the moved posts on to Start over only once it has saved that very shape. | What Start over and choosing a track then show. |
 | Deleting a track that isn't marked as chosen never disturbs the game. | Delete starts the game over only if the check that marks a track as chosen has just passed for that track. | That check itself, and that deleting the chosen track does start Big Dipper. |
 | No link costs "Unsaved" or the workbench's changes without a yes. | A link's track is opened only after a yes, or once the page has looked and found nothing to lose. Nothing else about a link closes the workbench or replaces "Unsaved". | Finding what there is to lose, and that a no or a bad link leaves the rest as it was. |
-| However the posts are moved, the wire starts at the lift. | On a track of your own, nothing during a game changes the spot that the wire's start springs back to. | That a built-in track's start stays within 2 units, that the wire does spring back, that sent marbles land on it, and that no track is refused over its start. |
+| However the posts are moved, the wire starts at the lift. | On a track of your own, moving a post never changes the spot that the wire's start springs back to. | That a built-in track's start stays within 2 units, that the wire does spring back, that sent marbles land on it, and that no track is refused over its start. |
 
 Moving a built-in track's posts during a game can leave the running wire unsound. On a track of your own they stop short of that, which is only tested.
 
@@ -108,7 +108,7 @@ It doesn't judge the force on a marble that's inside another, and it's lenient a
 ## Limits
 
 - A built-in track's posts can tip its wire over backward, and Save, Copy link and Bend then refuse that shape in words.
-- A few shapes that the posts leave are refused though they're sound, most often as too tight.
+- A few shapes that the posts leave are refused though they're sound.
 - Very rarely, even with no hand on the wire, a marble that's most of the way past the wire's back is knocked onto its running side.
 - A name can look blank, as a zero-width space does, or look like a built-in track's, as "Big Dipper" does with two spaces in it.
 - Delete doesn't ask again if another tab replaces the track while it's asking, so a yes deletes the new shape.

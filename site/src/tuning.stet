@@ -36,11 +36,7 @@ pub fn of(wire: Wire) -> SoundTrack {
       and result.track.posts == wire.posts.map(post => post.node)
   }
 
-  claim if succeeds and not is_unmoved {
-    every i, post in wire.posts {
-      distance(result.track.nodes[result.track.posts[i]], wire.curled[post.node] + post.goal) <= 8.0
-    }
-  }
+  claim if succeeds and not is_unmoved { has_posts_where_left(result.track, wire) }
 
   if wire.posts.all(post => post.goal == zero) {
     return SoundTrack.of(Track { nodes: wire.curled, posts: wire.posts.map(post => post.node) })
@@ -106,7 +102,20 @@ fn respaced(take shape: Track) -> Track {
   shape
 }
 
+spec fn has_posts_where_left(shape: Track, wire: Wire) -> Bool {
+  opaque
+
+  every i, post in wire.posts {
+    i < shape.posts.size
+      and shape.nodes.get(shape.posts[i]) is some(kept)
+      and wire.curled.get(post.node) is some(home)
+      and distance(kept, home + post.goal) <= 8.0
+  }
+}
+
 fn keeps_the_posts(shape: Track, wire: Wire) -> Bool {
+  claim if result { has_posts_where_left(shape, wire) }
+
   for i, post in wire.posts {
     away = distance(shape.nodes[shape.posts[i]], wire.curled[post.node] + post.goal)
     if not (away <= knob_slack) { return false }
