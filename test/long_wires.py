@@ -197,7 +197,7 @@ def main():
             reason.write("it needs Chromium")
         return
     files = functools.partial(Quiet, directory=os.environ["SITE"])
-    server = http.server.ThreadingHTTPServer(("127.0.0.1", int(os.environ["PORT"])), files)
+    server = http.server.ThreadingHTTPServer(("127.0.0.1", 0), files)
     threading.Thread(target=server.serve_forever, daemon=True).start()
     with tempfile.TemporaryDirectory(ignore_cleanup_errors=True) as profile:
         tab = Chromium(program, profile)
