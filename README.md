@@ -91,13 +91,13 @@ The sag, the hollow, pumping, plucking, the posts' limits, the counts of loops a
 
 ### The referee
 
-[referee.tests](site/src/referee.tests) watches every step of some 190 games, on the built-in tracks and on others that are bent at random, kept with their posts moved, or go to the limits. In most, a drawn player uses the buttons and three fingers at once. It checks that:
+[referee.tests](site/src/testing/referee.tests) watches every step of some 190 games, on the built-in tracks and on others that are bent at random, kept with their posts moved, or go to the limits. In most, a drawn player uses the buttons and three fingers at once. It checks that:
 
 - Every force on a marble, beyond falling, is a push from something that it touches. One that leaves the wire got no push from the spot that it left, and doesn't overlap it. One that stays on wasn't falling away.
 - Two marbles that stay within 8 units of the same stretch never pass each other, or overlap by 3 for more than a quarter of a second. A hop that low over the running side never changes strand. A glass marble is 25 across.
 - No marble is stopped dead, and none gets from over the wire to under it, except round an end.
 
-A search of 1,800 such games on the built-in tracks found no fault, and nor did one of 610 on the others. In 500 more, on tracks that were bent into deep, narrow valleys, it found the three marbles that hands carried under the wire, and one marble that a stretched loop nudged as it flew past. A later search found faults in 4 of 600 games on bent tracks, and in 3 of 300 on tracks that were kept with their posts moved. Five were a marble that got under the wire, and two a push that the referee couldn't account for. In the three on kept tracks, hands were pulling the wire about, and the other four weren't traced. To search further, run `stet eval site/src/referee.tests --for 9m 'drawn_game(:twins, each(30..600))'`, or `stet eval site/src/own_tracks.tests --for 9m 'game_on(drawn_track(each(10..200)).track, 1)'`.
+A search of 1,800 such games on the built-in tracks found no fault, and nor did one of 610 on the others. In 500 more, on tracks that were bent into deep, narrow valleys, it found the three marbles that hands carried under the wire, and one marble that a stretched loop nudged as it flew past. A later search found faults in 4 of 600 games on bent tracks, and in 3 of 300 on tracks that were kept with their posts moved. Five were a marble that got under the wire, and two a push that the referee couldn't account for. In the three on kept tracks, hands were pulling the wire about, and the other four weren't traced. To search further, run `stet eval site/src/games.tests --for 9m 'game_on(Shape.twins.track, each(30..600))'`, or `stet eval site/src/own_tracks.tests --for 9m 'game_on(drawn_track(each(10..200)).track, 1)'`.
 
 It doesn't judge the force on a marble that's inside another, and it's lenient at **kinks**, where hands or a pluck bend the wire about as tightly as a marble. A marble rides one spot of the wire, and one more can prop it up, such as a corner's far wall. So at a kink the rules can look broken for a moment:
 

@@ -1,6 +1,6 @@
 import test_tabs { css, open_blank_tab, open_tab, wait }
 import ./plane { distance, xy }
-import ./reading { distance_to_wire, marble_at }
+import ./testing/reading { distance_to_wire, marble_at }
 
 with test_tabs
 

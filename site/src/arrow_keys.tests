@@ -2,11 +2,11 @@
 import random
 import test_tabs { BrowserTab }
 import ./bench { Bench }
-import ./bender { drawn_track, pulled }
 import ./curve
 import ./plane { Vector, distance, xy }
-import ./reading { drawn_at, drawn_shape, open_page }
 import ./soundness { built_in }
+import ./testing/bender { drawn_track, pulled }
+import ./testing/reading { drawn_at, drawn_shape, open_page }
 
 const no_way = "The wire can't go there. There's no room for it that way."
 
@@ -51,14 +51,14 @@ test "after two long runs of keys, the loop still moves every way, and the lift 
 const ways = [xy(0.0, -1.0), xy(0.0, 1.0), xy(-1.0, 0.0), xy(1.0, 0.0)]
 
 // The mouse takes the wire at the ring, and goes 40 units in this many moves.
-fn dragged(take bench: Bench, way: Vector, moves: Int) -> Bench {
+fn by_mouse(take bench: Bench, way: Vector, moves: Int) -> Bench {
   from = bench.ring()
   bench.press(1, from, :wire(bench.spot))
   for i in 1..=moves { bench.move(1, from + way * (40.0 * F64(i) / F64(moves))) }
   bench
 }
 
-fn keyed(take bench: Bench, way: Vector, presses: Int) -> Bench {
+fn by_keys(take bench: Bench, way: Vector, presses: Int) -> Bench {
   for _ in 0..presses { _ = bench.nudge_wire(way * 10.0) }
   bench
 }
@@ -75,12 +75,12 @@ fn headway(before: Bench, after: Bench, way: Vector) -> F64 {
 }
 
 fn expect_keys_go_where_a_drag_does(bench: Bench, way: Vector) {
-  by_keys = headway(bench, keyed(bench, way, 4), way)
+  keyed = headway(bench, by_keys(bench, way, 4), way)
   var pressed = copy bench
   is_refused = pressed.nudge_wire(way * 10.0) is not none
   for moves in [1, 10] {
-    if headway(bench, dragged(bench, way, moves), way) > 3.0 {
-      expect by_keys > 0.0 and not is_refused
+    if headway(bench, by_mouse(bench, way, moves), way) > 3.0 {
+      expect keyed > 0.0 and not is_refused
     }
   }
 }
@@ -107,7 +107,7 @@ test "in the middle of any run of keys, four more move the wire wherever a drag 
     before = copy bench.shape
     for _ in 0..2 {
       way = ways[rng.below(4)]
-      bench = keyed(bench, way, rng.below(30))
+      bench = by_keys(bench, way, rng.below(30))
       expect_keys_go_where_a_drag_does(bench, way)
     }
 
@@ -136,11 +136,11 @@ test "a loop with no room nearby leaps at the first press, and has gone about 40
   way = each(ways)
   expect pulled(bench.shape, 81, way * 10.0) == bench.shape
   gone = [1, 4].map(presses => {
-    (keyed(bench, way, presses).loops()[0].crossing - bench.loops()[0].crossing).dot(way)
+    (by_keys(bench, way, presses).loops()[0].crossing - bench.loops()[0].crossing).dot(way)
   })
 
   expect gone[0] > 10.0 and 30.0 <= gone[1] <= 50.0
-  var undone = keyed(bench, way, 4)
+  var undone = by_keys(bench, way, 4)
   undone.undo()
   expect undone.shape == bench.shape and not undone.can_undo()
 }

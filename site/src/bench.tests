@@ -1,7 +1,7 @@
 import random
-import ./inspector { faults, loop_count }
 import ./soundness { built_in }
 import ./track { Shape }
+import ./testing/inspector { faults, loop_count }
 
 const valley = xy(1012.0, 526.0)
 

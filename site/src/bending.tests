@@ -1,16 +1,17 @@
 import random
 import ./cabinet
 import ./curve
-import ./inspector { faults, loop_count }
 import ./soundness { built_in }
 import ./track { Shape }
 import ./wire { Wire }
+import ./testing/inspector { faults, loop_count }
 
 const big_dipper = built_in(:classic)
 const wide_valley = 105
 const loop_side = 951.0
 
-fn dragged(from: SoundTrack, node: Int, by: Vector) -> Pull {
+// The wire has to be sound all the way.
+fn pulled_in_stages(from: SoundTrack, node: Int, by: Vector) -> Pull {
   var pull = Pull(from, node)
   for i in 1..=20 {
     pull.move(by * (F64(i) / 20.0))
@@ -31,7 +32,7 @@ test "the wire stays where it's dragged to, in a smooth curve, and the far wire 
     (35, xy(0.0, 250.0)),
     (50, xy(0.0, -250.0)),
   )
-  shape = dragged(big_dipper, node, by).shape.track
+  shape = pulled_in_stages(big_dipper, node, by).shape.track
   expect distance_to(shape, track.classic.nodes[node] + by) < 1.0
   expect not curve.bends_tighter(shape.nodes, 30.0)
   expect distance(shape.nodes[10], track.classic.nodes[10]) < 0.001
@@ -39,20 +40,20 @@ test "the wire stays where it's dragged to, in a smooth curve, and the far wire 
 }
 
 test "the start stays at the lift, and the bell rides the end" {
-  expect dragged(big_dipper, each(1, 2), xy(50.0, 50.0)).shape == big_dipper
+  expect pulled_in_stages(big_dipper, each(1, 2), xy(50.0, 50.0)).shape == big_dipper
   by = xy(-40.0, 200.0)
-  shape = dragged(big_dipper, track.classic.nodes.size - 2, by).shape.track
+  shape = pulled_in_stages(big_dipper, track.classic.nodes.size - 2, by).shape.track
   expect distance(Wire(shape).bell(), Wire(track.classic).bell() + by) < 5.0
 }
 
 test "a loop is dragged as one piece" {
   by = xy(-30.0, -40.0)
-  shape = dragged(big_dipper, 80, by).shape.track
+  shape = pulled_in_stages(big_dipper, 80, by).shape.track
   expect track.classic.nodes[67..96].all(node => distance_to(shape, node + by) < 1.0)
 }
 
 test "a valley goes down as far as the floor, and then slides along it" {
-  pull = dragged(big_dipper, wide_valley, xy(-30.0, 400.0))
+  pull = pulled_in_stages(big_dipper, wide_valley, xy(-30.0, 400.0))
   gap = pull.shape.track.nodes.map(node => cabinet.floor_at(node.x) - node.y).min()
     else panic("no wire")
   expect 5.0 <= gap < 7.0
@@ -60,13 +61,13 @@ test "a valley goes down as far as the floor, and then slides along it" {
 }
 
 test "the end stops with the bell at the picture's edge" {
-  shape = dragged(big_dipper, track.classic.nodes.size - 2, xy(300.0, 0.0)).shape.track
+  shape = pulled_in_stages(big_dipper, track.classic.nodes.size - 2, xy(300.0, 0.0)).shape.track
   expect Wire(shape).bell().x.is_near(cabinet.width - 36.0, 1.5)
 }
 
 test "the climb to the bell can't be dragged through the loop" {
   node = each(112, 118, 124, 136)
-  pull = dragged(big_dipper, node, xy(700.0, 385.0) - track.classic.nodes[node])
+  pull = pulled_in_stages(big_dipper, node, xy(700.0, 385.0) - track.classic.nodes[node])
   expect loop_side < pull.hand().x < track.classic.nodes[node].x - 10.0
 }
 
@@ -80,7 +81,7 @@ test "a post follows its knob along the wire, and stops short of the next" {
 }
 
 test "a post passes over a valley that's too low for its knob" {
-  var shape = dragged(big_dipper, wide_valley, xy(0.0, 400.0)).shape
+  var shape = pulled_in_stages(big_dipper, wide_valley, xy(0.0, 400.0)).shape
   for _ in 0..120 {
     shape = with_post_nudged(shape, 2, false)
     expect faults(shape.track) == []

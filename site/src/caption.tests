@@ -1,8 +1,8 @@
-import ./bender { drawn_track }
-import ./extremes { Extreme }
 import ./plane
-import ./sculpture { run }
 import ./wake { Wakes }
+import ./testing/bender { drawn_track }
+import ./testing/extremes { Extreme }
+import ./testing/scenes { run }
 
 // Points all over everything that's drawn near the line.
 fn drawn_points(sculpture: Sculpture) -> List<Vector> {

@@ -1,8 +1,8 @@
 import test_tabs { becomes_true, css, wait }
-import ./extremes { Extreme }
 import ./link
 import ./plane { distance, xy }
-import ./reading { distance_to_wire, drawn_at, marble_at, open_page }
+import ./testing/extremes { Extreme }
+import ./testing/reading { distance_to_wire, drawn_at, marble_at, open_page }
 
 with test_tabs
 

@@ -3,7 +3,7 @@ import test_tabs { BrowserTab, wait }
 import ./library { save_as }
 import ./moved_posts { nudge }
 import ./plane { distance, xy }
-import ./reading { chosen, drawn_at, drawn_shape, open_page, snapshot }
+import ./testing/reading { chosen, drawn_at, drawn_shape, open_page, snapshot }
 
 with test_tabs
 

@@ -1,11 +1,11 @@
 import json
 import test_tabs { BrowserTab, css, open_blank_tab, open_tab, role, wait }
-import ./bender { drawn_track }
 import ./link { straight_link }
 import ./plane
-import ./reading { chosen, drawn_at, drawn_shape, listed, marble_at, open_page }
 import ./shelf { NotSaved }
 import ./track { Track }
+import ./testing/bender { drawn_track }
+import ./testing/reading { chosen, drawn_at, drawn_shape, listed, marble_at, open_page }
 
 with test_tabs
 

@@ -1,13 +1,14 @@
 // However the posts are moved, the wire starts at the lift, and the track can be kept.
-import ./bender { drawn_track }
 import ./marble
 import ./place { steps_a_second }
 import ./plane { distance, xy }
 import ./sculpture { Sculpture }
 import ./soundness { SoundTrack, built_in }
 import ./track { Shape, Track }
-import ./tuning { arrived, dragged, expect_as_left, moved }
+import ./tuning
 import ./wire { Wire }
+import ./testing/bender { drawn_track }
+import ./testing/tuner { arrived, expect_as_left, with_drawn_moves, with_posts_moved }
 
 // Each is further than a post can go.
 const pushes = [
@@ -27,7 +28,7 @@ test "wherever the first post stands and is pushed, the wire starts at the lift 
   sound = built_in(each(Shape.all))
   slid = with_first_posts(sound, [each([2, 3, 4, 5, 7, 9, 12, 16, sound.track.posts[0]])])
   for push in pushes {
-    wire = moved(slid, [(0, push)])
+    wire = with_posts_moved(slid, [(0, push)])
     expect off_the_lift(wire) <= 2.0
     expect_as_left(tuning.of(wire), wire)
   }
@@ -37,7 +38,9 @@ test "on any track, with two posts by the lift and all four dragged about, the w
   set_time_limit(120s)
   seed = each(0..8)
   slid = with_first_posts(drawn_track(seed), [2 + seed, 4 + seed])
-  for game in 0..8 { expect off_the_lift(dragged(slid, 8 * seed + game)) <= 2.0 }
+  for game in 0..8 {
+    expect off_the_lift(with_drawn_moves(slid, 8 * seed + game)) <= 2.0
+  }
 }
 
 test "a wire that only just starts downhill can be kept, however its first post squeezes it" {
@@ -47,7 +50,7 @@ test "a wire that only just starts downhill can be kept, however its first post 
     else panic("it's unsound")
   expect nodes[10].y < nodes[9].y
   for push in pushes {
-    wire = moved(dip.track, [(0, push)])
+    wire = with_posts_moved(dip.track, [(0, push)])
     expect_as_left(tuning.of(wire), wire)
   }
 }

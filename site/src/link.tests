@@ -1,8 +1,8 @@
-import ./bender { drawn_track }
 import ./bending
-import ./extremes { Extreme }
-import ./inspector { faults }
 import ./soundness { built_in }
+import ./testing/bender { drawn_track }
+import ./testing/extremes { Extreme }
+import ./testing/inspector { faults }
 
 // The link for a wire that goes straight on from the lift, for this many nodes.
 pub fn straight_link(count: Int) -> Text {

@@ -4,8 +4,8 @@ import json
 import test_tabs { open_blank_tab }
 import ./link
 import ./plane { Vector, xy }
-import ./reading { chosen, open_page }
 import ./track { Track }
+import ./testing/reading { chosen, open_page }
 
 // It comes straight down from the lift, and then goes round and round one circle.
 fn circling(count: Int) -> Track {

@@ -1,10 +1,10 @@
 import random
-import ./bender { pulled, without_loops }
-import ./inspector { faults, loop_count }
 import ./place { steps_a_second }
 import ./sculpture { Sculpture }
 import ./soundness { built_in }
 import ./track { Shape }
+import ./testing/bender { pulled, without_loops }
+import ./testing/inspector { faults, loop_count }
 
 // Whether the opening steel marble is counted over the loop, and then rolls out past its crossing.
 // A glass one that runs into it can lose its speed and fall.

@@ -1,14 +1,14 @@
 // The page keeps the posts where they were moved to.
 import test_tabs { BrowserTab, css, open_blank_tab, role, wait }
-import ./inspector { widest_gap }
 import ./library { built_ins, copied_link, run_raised, save_as, shape_of }
 import ./link
 import ./plane { Vector, distance, xy }
-import ./reading {
-  chosen, drawn_at, drawn_shape, figures, listed, open_page, snapshot, wire_points,
-}
 import ./shelf { NotSaved }
 import ./soundness { built_in }
+import ./testing/inspector { widest_gap }
+import ./testing/reading {
+  chosen, drawn_at, drawn_shape, figures, listed, open_page, snapshot, wire_points,
+}
 
 with test_tabs
 

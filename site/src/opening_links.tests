@@ -2,9 +2,9 @@
 import test_tabs { BrowserTab, css, open_blank_tab, wait }
 import ./library { copied_link, run_raised, shape_of }
 import ./link
-import ./reading { chosen, drawn_shape, listed, open_page, snapshot }
 import ./soundness { built_in }
 import ./svg
+import ./testing/reading { chosen, drawn_shape, listed, open_page, snapshot }
 
 with test_tabs
 

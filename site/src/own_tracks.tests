@@ -1,16 +1,16 @@
 // The rules hold on tracks of one's own, as they do on the built-in ones.
-import ./bender { drawn_track, pulled }
-import ./extremes { Extreme }
 import ./grip { Grip }
 import ./loops
 import ./marble
 import ./place { steps_a_second }
 import ./plane { distance, xy }
-import ./referee { Referee, game_on }
-import ./sculpture { Sculpture, run }
-import ./settling { strays_after }
+import ./sculpture { Sculpture }
 import ./soundness { built_in }
 import ./track { Track }
+import ./testing/bender { drawn_track, pulled }
+import ./testing/extremes { Extreme }
+import ./testing/referee { Referee, game_on }
+import ./testing/scenes { run, strays_after }
 
 test "no rule is broken in a drawn game on a drawn track" {
   set_time_limit(120s)
@@ -32,7 +32,7 @@ test "a narrow valley's far wall holds a marble, however far along the wire it i
 }
 
 // The referee watches while the tray's eight are sent for.
-pub fn with_all_sent(track: Track, seconds: Int) -> Sculpture {
+fn with_all_sent(track: Track, seconds: Int) -> Sculpture {
   var sculpture = Sculpture(track), referee = Referee {}, orders = 8
   for _ in 0..seconds * steps_a_second {
     if orders > 0 and sculpture.marbles.send() { orders -= 1 }

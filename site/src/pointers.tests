@@ -4,9 +4,9 @@ import random
 import ./cabinet
 import ./place { steps_a_second }
 import ./plane { xy }
-import ./referee { is_under_wire }
-import ./sculpture { run }
 import ./track { Shape, Track }
+import ./testing/referee { is_under_wire }
+import ./testing/scenes { run }
 
 // Takes a step, and says what went wrong in it.
 fn watch_step(edit sculpture: Sculpture) -> Text? {

@@ -1,10 +1,10 @@
 import random
 import ./place { steps_a_second }
 import ./plane { distance, xy }
-import ./player { Player }
-import ./referee { Seen, see }
-import ./sculpture { run, with_flyer, with_riders }
 import ./track { Shape }
+import ./testing/player { Player }
+import ./testing/referee { Seen, see }
+import ./testing/scenes { run, with_flyer, with_riders }
 
 // What's scored in the next few seconds alone.
 fn watch(take sculpture: Sculpture, seconds: Int) -> Score {

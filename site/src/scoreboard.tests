@@ -1,5 +1,7 @@
 import test_tabs { BrowserTab, becomes_true, css, wait }
-import ./reading { across_caption, distance_to_wire, drawn_at, figures, marble_at, open_page }
+import ./testing/reading {
+  across_caption, distance_to_wire, drawn_at, figures, marble_at, open_page,
+}
 
 with test_tabs
 

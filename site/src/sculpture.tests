@@ -2,9 +2,7 @@ import ./curve
 import ./place { Flight, step_seconds, steps_a_second }
 import ./plane { distance, xy }
 import ./track { Shape }
-
-const steel = 0
-const glass = 1
+import ./testing/scenes { glass, run, steel, with_flyer, with_riders }
 
 // This is level from node 5 on.
 const level = Track { nodes: track.curl([(30.0, 42.0), (1200.0, 0.0)]), posts: [80] }
@@ -13,32 +11,6 @@ const level = Track { nodes: track.curl([(30.0, 42.0), (1200.0, 0.0)]), posts: [
 const hoop = Track {
   nodes: track.curl([(400.0, 0.0), (100.0, 42.0), (300.0, 0.0), (558.5, 320.0)]),
   posts: [],
-}
-
-// Each of these marbles is on the wire, with its spot and speed. The rest are in the tray.
-pub fn with_riders(track: Track, riders: [(Id, F64, F64)]) -> Sculpture {
-  var places: Places = [Place.tray(0.0); marble.count]
-  for (id, along, speed) in riders {
-    velocity = curve.tangent(track.nodes, along) * speed
-    places[id] = :wire(Ride { side: :running, along, velocity })
-  }
-
-  Sculpture(track, places: places)
-}
-
-pub fn with_flyer(
-  position: Vector,
-  velocity: Vector,
-  id: Id = glass,
-  over: Track = track.classic,
-) -> Sculpture {
-  var places: Places = [Place.tray(0.0); marble.count]
-  places[id] = :air(Flight { position, velocity, near: 1.0 })
-  Sculpture(over, places: places)
-}
-
-pub fn run(edit sculpture: Sculpture, seconds: F64) {
-  for _ in 0..(seconds / step_seconds).to_int_clamped() { sculpture.step() }
 }
 
 // Returns false if the marble isn't in such a place within ten seconds.
@@ -140,7 +112,7 @@ test "a steel marble that's tossed against the loop's side doesn't drop through 
   expect not sculpture.run_until(steel, place => place is :floor(_))
 }
 
-pub fn loop_tops(shape: Shape) -> List<Vector> {
+fn loop_tops(shape: Shape) -> List<Vector> {
   wire = Wire(shape.track)
   List
     .filled_by(wire.nodes.size - 2, i => i + 1)

@@ -4,28 +4,10 @@ import ./cabinet
 import ./marble
 import ./place { steps_a_second }
 import ./plane { xy }
-import ./player { Player }
-import ./sculpture { Sculpture, run, with_riders }
-import ./standing { Standing }
+import ./sculpture { Sculpture }
 import ./track { Shape }
-
-fn strays(sculpture: Sculpture) -> List<Int> {
-  List
-    .filled_by(marble.count, id => id)
-    .filter(
-      id => sculpture.marbles.places[id] is not :tray(_) and Standing.of(sculpture, id) != :on
-    )
-}
-
-// Marbles that are rolling make small hops, so this waits for a moment when none is astray.
-pub fn strays_after(edit sculpture: Sculpture, at_most_seconds: Int) -> List<Int> {
-  for _ in 0..at_most_seconds * steps_a_second {
-    if strays(sculpture).is_empty() { break }
-    sculpture.step()
-  }
-
-  strays(sculpture)
-}
+import ./testing/player { Player }
+import ./testing/scenes { run, strays_after, with_riders }
 
 fn after_a_game(shape: Shape, seed: Int) -> Sculpture {
   var sculpture = Sculpture(shape.track), player = Player(seed)

@@ -1,8 +1,8 @@
 import random
-import ./bender { drawn_track }
-import ./inspector { faults }
 import ./plane { xy }
 import ./track { Bend }
+import ./testing/bender { drawn_track }
+import ./testing/inspector { faults }
 
 // This comes down from the lift, and levels out at a height of about 400.
 const run_in: List<Bend> = [(470.0, 0.0), (120.0, 42.0)]

@@ -1,6 +1,6 @@
 import test_tabs { BrowserTab, becomes_true, css, wait }
 import ./plane { distance }
-import ./reading { distance_to_wire, drawn_at, marble_at, open_page }
+import ./testing/reading { distance_to_wire, drawn_at, marble_at, open_page }
 
 with test_tabs
 

@@ -1,7 +1,7 @@
 import ./place { Flight, Place }
 import ./plane { Vector, xy }
-import ./sculpture { with_riders }
 import ./track
+import ./testing/scenes { with_riders }
 
 // A glass marble is at rest in the wide valley. It's 25 across.
 const base = 7

@@ -2,8 +2,8 @@ import ./body
 import ./marble
 import ./place { steps_a_second }
 import ./plane { distance }
-import ./sculpture { run, with_riders }
 import ./track { Shape }
+import ./testing/scenes { run, with_riders }
 
 const wide_valley = 105
 

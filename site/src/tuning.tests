@@ -1,66 +1,22 @@
 import random
-import ./bender { changed, drawn_track }
 import ./bending
-import ./inspector { faults, widest_gap }
-import ./link
-import ./place { steps_a_second }
 import ./plane { xy }
-import ./referee { game_on }
 import ./soundness { built_in }
 import ./track { Shape }
-
-pub fn moved(track: Track, moves: [(Int, Vector)]) -> Wire {
-  var wire = Wire(track)
-  for (post, shift) in moves { wire.move_post(post, shift) }
-  wire
-}
-
-// A few drags, most of which go to the end of a post's range or until it stops short.
-pub fn dragged(track: Track, seed: Int) -> Wire {
-  var wire = Wire(track), rng = random.new(u64(seed))
-  for _ in 0..1 + rng.below(5) {
-    wire.move_post(rng.below(4), xy(rng.float() - 0.5, rng.float() - 0.5) * 160.0)
-  }
-
-  wire
-}
-
-// The posts slide there step by step, as they do in a game.
-pub fn arrived(take wire: Wire) -> Wire {
-  for _ in 0..steps_a_second { wire.step() }
-  wire
-}
-
-// Its points are so close together that the line through them is as good as the curve.
-fn outline(nodes: [Vector]) -> List<Vector> {
-  var points: List<Vector> = [curve.point(nodes, 1.0)]
-  for node in 1..nodes.size - 2 {
-    pieces = (distance(nodes[node], nodes[node + 1]) / 5.0).to_int_clamped() + 1
-    for i in 1..=pieces {
-      points.push(curve.point(nodes, F64(node) + F64(i) / F64(pieces)))
-    }
-  }
-
-  points
-}
-
-pub fn expect_as_left(sound: SoundTrack, wire: Wire) {
-  (left, back) = (arrived(wire), Wire(sound.track))
-  expect faults(sound.track) == []
-  expect widest_gap(outline(back.nodes), outline(left.relaxed)) <= 2.0
-  for post in 0..4 { expect distance(back.knob(post), left.knob(post)) <= 8.0 }
-  expect link.read(link.of(sound)) == sound
-}
+import ./testing/bender { changed, drawn_track }
+import ./testing/inspector { faults }
+import ./testing/referee { game_on }
+import ./testing/tuner { arrived, expect_as_left, tuned_track, with_drawn_moves, with_posts_moved }
 
 test "with no post moved, or with each put back, the track is exactly what it was" {
   sound = built_in(each(Shape.all))
-  var wire = arrived(moved(sound.track, [(1, xy(0.0, each(0.0, 30.0)))]))
+  var wire = arrived(with_posts_moved(sound.track, [(1, xy(0.0, each(0.0, 30.0)))]))
   wire.move_post(1, zero)
   expect of(wire) == sound
 }
 
 test "a hand on the wire is no part of the shape, and a sliding post is where it's heading" {
-  var wire = moved(track.classic, [(2, xy(0.0, -60.0))])
+  var wire = with_posts_moved(track.classic, [(2, xy(0.0, -60.0))])
   at_once = of(wire)
   for _ in 0..100 {
     wire.hold(105, xy(0.0, 80.0))
@@ -74,7 +30,7 @@ test "a hand on the wire is no part of the shape, and a sliding post is where it
 test "on a built-in track, each post can be kept at the end of its range, every way" {
   set_time_limit(120s)
   way = each(xy(0.0, -1.0), xy(0.0, 1.0), xy(-1.0, 0.0), xy(1.0, 0.0))
-  wire = moved(each(Shape.all).track, [(each(0..4), way * 100.0)])
+  wire = with_posts_moved(each(Shape.all).track, [(each(0..4), way * 100.0)])
   expect_as_left(of(wire), wire)
 }
 
@@ -92,7 +48,7 @@ test "the knobs don't creep, however often a track is tuned and kept" {
   var sound = built_in(:classic)
   for round in 0..20 {
     shift = xy(0.0, if round % 2 == 0 { -60.0 } else { 60.0 })
-    sound = of(moved(sound.track, [(2, shift)]))
+    sound = of(with_posts_moved(sound.track, [(2, shift)]))
   }
 
   for post in 0..4 {
@@ -101,7 +57,7 @@ test "the knobs don't creep, however often a track is tuned and kept" {
 }
 
 test "a built-in track's posts can tip its wire backward, which is refused" {
-  wire = moved(track.classic, [(2, xy(40.0, 60.0)), (3, xy(-40.0, -60.0))])
+  wire = with_posts_moved(track.classic, [(2, xy(40.0, 60.0)), (3, xy(-40.0, -60.0))])
   expect faults(wire.settled()) == ["it runs backward"]
   expect of(wire) fails BadTuning.backward
 }
@@ -110,7 +66,7 @@ test "a first post that's near the lift can be kept where it's moved to" {
   near = bending.with_post_near(built_in(:classic), 0, track.classic.nodes[6] + xy(0.0, 72.0))
   expect near.track.posts[0] == 6
   down = xy(0.0, each(5.0, 30.0))
-  wire = moved(near.track, [(0, down), (1, xy(0.0, each(0.0, 30.0)))])
+  wire = with_posts_moved(near.track, [(0, down), (1, xy(0.0, each(0.0, 30.0)))])
   expect wire.posts[0].goal == down
   expect_as_left(of(wire), wire)
 }
@@ -119,7 +75,10 @@ test "wherever a built-in track's posts are dragged, it's kept as it stands unle
   set_time_limit(120s)
 
   // On Big Dipper, the last three are unsound.
-  wire = dragged(each(Shape.all).track, each(List.filled_by(100, seed => seed) + [114, 202, 312]))
+  wire = with_drawn_moves(
+    each(Shape.all).track,
+    each(List.filled_by(100, seed => seed) + [114, 202, 312]),
+  )
   sound = of(wire) catch _ {
     expect faults(wire.settled()) != []
     return
@@ -134,7 +93,7 @@ test "two posts that stand side by side can be kept, however they're pushed toge
   expect close.track.posts[..2] == [44, 46]
   along = (track.classic.nodes[46] - track.classic.nodes[44]).normalize_or_zero()
   way = each(along, -along, along.perpendicular(), -along.perpendicular())
-  wire = moved(close.track, [(1, way * each(8.0, 10.0, 20.0, 25.0, 40.0))])
+  wire = with_posts_moved(close.track, [(1, way * each(8.0, 10.0, 20.0, 25.0, 40.0))])
   expect_as_left(of(wire), wire)
 }
 
@@ -144,7 +103,7 @@ test "a track of one's own is kept as it stands, and hardly ever refused" {
   for seed in 0..30 {
     own = drawn_track(seed).track
     for game in 0..10 {
-      wire = dragged(own, 10 * seed + game)
+      wire = with_drawn_moves(own, 10 * seed + game)
       sound = of(wire) catch why {
         expect why != :uphill_start
         refused += 1
@@ -157,16 +116,6 @@ test "a track of one's own is kept as it stands, and hardly ever refused" {
   }
 
   expect kept >= 297 and refused <= 3
-}
-
-// It has been tuned and kept a few times over, so its links are as uneven as they can get.
-pub fn tuned_track(seed: Int) -> SoundTrack {
-  var sound = if seed % 2 == 0 { built_in(Shape.all[seed % 3]) } else { drawn_track(seed) }
-  for round in 0..4 {
-    sound = of(dragged(sound.track, 4 * seed + round)) catch _ { continue }
-  }
-
-  sound
 }
 
 test "no rule is broken in a drawn game on a tuned track" {

@@ -1,10 +1,10 @@
 import random
-import ./bender { drawn_track }
-import ./inspector { faults }
 import ./marble
 import ./place { steps_a_second }
 import ./plane { distance }
 import ./track { Shape }
+import ./testing/bender { drawn_track }
+import ./testing/inspector { faults }
 
 fn run(edit wire: Wire, seconds: Int) {
   for _ in 0..seconds * steps_a_second { wire.step() }

@@ -1,6 +1,6 @@
 import test_tabs { becomes_true, css, wait }
-import ./reading { across_caption, drawn_at, open_page }
 import ./track { Shape }
+import ./testing/reading { across_caption, drawn_at, open_page }
 
 with test_tabs
 

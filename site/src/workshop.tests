@@ -1,9 +1,9 @@
 import test_tabs { BrowserTab, becomes_true, css, wait }
 import ./cabinet
-import ./extremes { Extreme }
 import ./link
 import ./plane { distance, xy }
-import ./reading {
+import ./testing/extremes { Extreme }
+import ./testing/reading {
   chosen, distance_to_wire, drawn_at, drawn_shape, figures, listed, marble_at, open_page, snapshot,
   wire_points,
 }

@@ -1,11 +1,11 @@
 // Someone at the workbench, for the tests, who makes whatever changes a seed decides.
 import random { Rng }
-import ./bending { Pull }
-import ./looping
-import ./loops
-import ./plane { Vector, xy }
-import ./soundness { SoundTrack, built_in }
-import ./track { Shape }
+import ../bending { Pull }
+import ../looping
+import ../loops
+import ../plane { Vector, xy }
+import ../soundness { SoundTrack, built_in }
+import ../track { Shape }
 
 type Change = drag | nudge | slide | add | remove | enlarge | shrink
 

@@ -1,7 +1,7 @@
 // Helpers that read the drawing back, for the page's tests.
 import test_tabs { BoundingBox, BrowserTab, css, open_tab }
-import ./cabinet
-import ./plane { Vector, distance, xy }
+import ../cabinet
+import ../plane { Vector, distance, xy }
 
 // Fewer frames make a test quicker, and the sculpture takes the same steps.
 pub fn open_page() -> BrowserTab {

@@ -1,10 +1,10 @@
 // A slow model of a sound track, from the owner's words. It goes by the smooth curve that a player
 // sees, and shares nothing with soundness.stet or loops.stet.
-import ./cabinet
-import ./curve
-import ./plane { Vector, distance, xy }
-import ./track { Track }
-import ./wire { Wire }
+import ../cabinet
+import ../curve
+import ../plane { Vector, distance, xy }
+import ../track { Track }
+import ../wire { Wire }
 
 // The curve is sampled twice for each node, so these are about 7.5 apart.
 fn samples(nodes: [Vector]) -> List<Vector> {

@@ -1,17 +1,15 @@
 // A referee, who watches every step of a game. It goes by where the marbles are and how they move,
 // and never asks the physics what it meant to do.
-import ./body
-import ./cabinet
-import ./curve
-import ./grip { Grip }
-import ./marble { Id }
-import ./place { Side, step_seconds, steps_a_second }
-import ./plane { Vector, distance, xy }
+import ../body
+import ../cabinet
+import ../curve
+import ../marble { Id }
+import ../place { Side, step_seconds, steps_a_second }
+import ../plane { Vector, distance, xy }
+import ../sculpture { Sculpture }
+import ../track { Track }
+import ../wire { Wire }
 import ./player { Player }
-import ./sculpture { Sculpture }
-import ./stroke { Stroke }
-import ./track { Shape, Track }
-import ./wire { Wire }
 
 const longest_move = body.top_speed * step_seconds
 const kink_radius = 25.0
@@ -301,8 +299,7 @@ test is_made_of {
   xy(-1.0, -2.0), [xy(0.0, 1.0), xy(1.0, 0.0)] => false
 }
 
-pub fn drawn_game(shape: Shape, seed: Int) -> Text? { game_on(shape.track, seed) }
-
+// Watches a drawn player for twenty seconds, and says which rule was broken.
 pub fn game_on(track: Track, seed: Int) -> Text? {
   var sculpture = Sculpture(track), player = Player(seed), referee = Referee {}
   for step in 0..20 * steps_a_second {
@@ -311,42 +308,4 @@ pub fn game_on(track: Track, seed: Int) -> Text? {
   }
 
   none
-}
-
-test "no rule is broken in a drawn game" {
-  set_time_limit(120s)
-  expect drawn_game(each(Shape.all), each(0..30)) is none
-}
-
-// A wider search found these. A change to the physics makes them into other games.
-const roughest_games: List<(Shape, Int)> = [
-  // Marbles were stopped dead, or jumped.
-  (:classic, 129), (:twins, 73), (:twins, 50), (:camelback, 273),
-  // The wire's end whips about with a marble against its stop.
-  (:classic, 208), (:twins, 155),
-  // The wire turns under two marbles that overlap.
-  (:classic, 442), (:twins, 57),
-  // A marble reaches the floor as it pushes another, and one grazes the wire's underside.
-  (:twins, 49), (:twins, 165),
-  // A corner squeezes two marbles into each other.
-  (:classic, 359),
-]
-
-test "no rule is broken in the roughest games" {
-  set_time_limit(120s)
-  (shape, seed) = each(roughest_games)
-  expect drawn_game(shape, seed) is none
-}
-
-test "no rule is broken by a pluck while a hand holds the wire up" {
-  set_time_limit(120s)
-  var sculpture = Sculpture(Shape.twins.track), pluck: Stroke? = none, referee = Referee {}
-  var hand = Grip { ..Grip(sculpture.wire, 10 * each(4..=13)), goal: xy(0.0, -grip.longest_pull) }
-  pressed_at = each(2..=7) * steps_a_second
-  for step in 0..pressed_at + 3 * steps_a_second {
-    if step == pressed_at { pluck = stroke.pluck(sculpture) }
-    if edit pluck is some(playing) and not playing.step(edit sculpture) { pluck = none }
-    hand.step(edit sculpture.wire)
-    expect referee.step(edit sculpture) is none
-  }
 }

@@ -1,12 +1,12 @@
 // A player for the tests, who does all that the page allows, as a seed decides.
 import random { Rng }
-import ./cabinet
-import ./marble
-import ./place { steps_a_second }
-import ./plane { Vector, xy }
-import ./pointers { Pointers, target_at }
-import ./sculpture { Sculpture }
-import ./stroke { Stroke }
+import ../cabinet
+import ../marble
+import ../place { steps_a_second }
+import ../plane { Vector, xy }
+import ../pointers { Pointers, target_at }
+import ../sculpture { Sculpture }
+import ../stroke { Stroke }
 
 const fingers = 3
 

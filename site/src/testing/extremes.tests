@@ -1,6 +1,6 @@
 // Sound tracks that go to the limits, for the tests. A link could bring any of them.
-import ./soundness { SoundTrack }
-import ./track { Bend, Track }
+import ../soundness { SoundTrack }
+import ../track { Bend, Track }
 
 pub type Extreme = shaft | comb | chute | level | floor | ceiling | stub
 
