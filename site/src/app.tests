@@ -1,5 +1,6 @@
 import test_tabs { css, open_blank_tab, open_tab, wait }
 import ./plane { distance, xy }
+import ./testing/landmarks { front_of_tray }
 import ./testing/reading { distance_to_wire, marble_at }
 
 with test_tabs
@@ -13,7 +14,7 @@ test "four marbles set off by themselves, drawn on the wire, and eight wait in t
   // The wire's middle is a radius away, and half its own thickness.
   expect distance_to_wire(tab, marble_at(tab, 0)).is_near(20.5, 0.6)
   expect distance_to_wire(tab, marble_at(tab, 3)).is_near(15.0, 0.6)
-  expect marble_at(tab, 4) == xy(44.0, 693.5)
+  expect marble_at(tab, 4) == front_of_tray
   expect marble_at(tab, 8) == xy(149.5, 688.0)
 }
 

@@ -6,17 +6,14 @@ import ./curve
 import ./plane { Vector, distance, xy }
 import ./soundness { built_in }
 import ./testing/bender { drawn_track, pulled }
-import ./testing/reading { drawn_at, drawn_shape, open_page }
+import ./testing/reading { drawn_at, drawn_shape }
+import ./testing/visitor { open_page, press_times }
 
 const no_way = "The wire can't go there. There's no room for it that way."
 
-fn press(tab: BrowserTab, key: Str, times: Int) {
-  for _ in 0..times { tab.press(key) }
-}
-
 fn put_ring_at(tab: BrowserTab, pages: Int) {
   tab.press("home")
-  press(tab, "pageup", pages)
+  press_times(tab, "pageup", pages)
 }
 
 test "after two long runs of keys, the loop still moves every way, and the lift says no"
@@ -25,16 +22,16 @@ test "after two long runs of keys, the loop still moves every way, and the lift 
   tab = open_page()
   tab.click("Bend")
   put_ring_at(tab, 3)
-  press(tab, "down", 30)
+  press_times(tab, "down", 30)
   put_ring_at(tab, 5)
-  press(tab, "shift+right", 20)
+  press_times(tab, "shift+right", 20)
   (bent, middle) = (drawn_shape(tab), drawn_at(tab, ".loop-number"))
   for (key, way) in [
     ("up", xy(0.0, -1.0)), ("down", xy(0.0, 1.0)),
     ("shift+left", xy(-1.0, 0.0)), ("shift+right", xy(1.0, 0.0)),
   ] {
     put_ring_at(tab, 8)
-    press(tab, key, 4)
+    press_times(tab, key, 4)
     expect 30.0 <= (drawn_at(tab, ".loop-number") - middle).dot(way) <= 50.0
     expect not tab.is_visible(no_way)
     tab.press("ctrl+z")
@@ -42,7 +39,7 @@ test "after two long runs of keys, the loop still moves every way, and the lift 
   }
 
   tab.press("home")
-  press(tab, "up", 4)
+  press_times(tab, "up", 4)
   expect drawn_shape(tab) == bent and tab.is_visible(no_way)
   tab.press("right")
   expect not tab.is_visible(no_way)
@@ -130,8 +127,8 @@ test "a key that's held down is refused in the end, and never goes unanswered fo
 }
 
 test "a loop with no room nearby leaps at the first press, and has gone about 40 by the fourth" {
-  valley = pulled(built_in(:classic), 31, xy(0.0, 300.0))
-  var bench = Bench(pulled(valley, 51, xy(93.125, 0.0)))
+  deepened = pulled(built_in(:classic), 31, xy(0.0, 300.0))
+  var bench = Bench(pulled(deepened, 51, xy(93.125, 0.0)))
   bench.move_ring(81 - bench.spot)
   way = each(ways)
   expect pulled(bench.shape, 81, way * 10.0) == bench.shape

@@ -2,8 +2,7 @@ import random
 import ./soundness { built_in }
 import ./track { Shape }
 import ./testing/inspector { faults, loop_count }
-
-const valley = xy(1012.0, 526.0)
+import ./testing/landmarks { valley, valley_node }
 
 fn Bench.drag_along(edit self, path: [Vector]) {
   @press(1, path[0], @handle_at(path[0], 30.0) else return)
@@ -33,7 +32,7 @@ test "the wire, the bell and the knobs can be taken, and nothing else" {
 
 test "a second finger doesn't disturb the first, and a button ends its drag" {
   var bench = Bench(built_in(:classic))
-  bench.press(1, valley, :wire(105))
+  bench.press(1, valley, :wire(valley_node))
   bench.move(1, valley - xy(0.0, 30.0))
   raised = copy bench.shape
   bench.press(2, valley, :post(0))

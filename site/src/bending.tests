@@ -5,9 +5,9 @@ import ./soundness { built_in }
 import ./track { Shape }
 import ./wire { Wire }
 import ./testing/inspector { faults, loop_count }
+import ./testing/landmarks { valley_node }
 
 const big_dipper = built_in(:classic)
-const wide_valley = 105
 const loop_side = 951.0
 
 // The wire has to be sound all the way.
@@ -27,8 +27,8 @@ fn distance_to(track: Track, from: Vector) -> F64 {
 
 test "the wire stays where it's dragged to, in a smooth curve, and the far wire is left alone" {
   (node, by) = each(
-    (wide_valley, xy(0.0, -60.0)),
-    (wide_valley + 6, xy(60.0, 60.0)),
+    (valley_node, xy(0.0, -60.0)),
+    (valley_node + 6, xy(60.0, 60.0)),
     (35, xy(0.0, 250.0)),
     (50, xy(0.0, -250.0)),
   )
@@ -53,7 +53,7 @@ test "a loop is dragged as one piece" {
 }
 
 test "a valley goes down as far as the floor, and then slides along it" {
-  pull = pulled_in_stages(big_dipper, wide_valley, xy(-30.0, 400.0))
+  pull = pulled_in_stages(big_dipper, valley_node, xy(-30.0, 400.0))
   gap = pull.shape.track.nodes.map(node => cabinet.floor_at(node.x) - node.y).min()
     else panic("no wire")
   expect 5.0 <= gap < 7.0
@@ -81,7 +81,7 @@ test "a post follows its knob along the wire, and stops short of the next" {
 }
 
 test "a post passes over a valley that's too low for its knob" {
-  var shape = pulled_in_stages(big_dipper, wide_valley, xy(0.0, 400.0)).shape
+  var shape = pulled_in_stages(big_dipper, valley_node, xy(0.0, 400.0)).shape
   for _ in 0..120 {
     shape = with_post_nudged(shape, 2, false)
     expect faults(shape.track) == []

@@ -1,8 +1,9 @@
 import test_tabs { becomes_true, css, wait }
-import ./link
 import ./plane { distance, xy }
 import ./testing/extremes { Extreme }
-import ./testing/reading { distance_to_wire, drawn_at, marble_at, open_page }
+import ./testing/landmarks { front_of_tray, valley }
+import ./testing/reading { distance_to_wire, drawn_at, marble_at }
+import ./testing/visitor { link_to, open_page, press_times }
 
 with test_tabs
 
@@ -12,11 +13,11 @@ test "the cue lights as the steel marble passes over it, and Pump lifts the wire
   wait(5500ms)
   expect tab.count(css(".cue.lit")) == 0
   expect becomes_true(3s, () => tab.count(css(".cue.lit")) == 1)
-  expect distance(drawn_at(tab, ".cue"), xy(1012.0, 568.0)) < 10.0
-  expect marble_at(tab, 0).x.is_near(1012.0, 110.0)
+  expect distance(drawn_at(tab, ".cue"), valley + xy(0.0, 42.0)) < 10.0
+  expect marble_at(tab, 0).x.is_near(valley.x, 110.0)
   if each(true, false) { tab.click("Pump") } else { tab.press("a") }
   wait(500ms)
-  expect distance(drawn_at(tab, ".pinch"), xy(1012.0, 526.0 - 37.0)) < 10.0
+  expect distance(drawn_at(tab, ".pinch"), valley - xy(0.0, 37.0)) < 10.0
   wait(600ms)
   expect tab.count(css(".pinch")) == 0
 }
@@ -49,8 +50,8 @@ test "quick presses send one marble each, in the tray's order, until it's empty"
   expect marble_at(tab, 4).y < marble_at(tab, 5).y < 650.0
   wait(2s)
   expect distance_to_wire(tab, marble_at(tab, 4)) < 40.0
-  expect marble_at(tab, 6) == xy(44.0, 693.5)
-  for _ in 0..5 { tab.press("d") }
+  expect marble_at(tab, 6) == front_of_tray
+  press_times(tab, "d", 5)
   expect tab.is_enabled("Send a marble")
   tab.press("d")
   expect tab.is_disabled("Send a marble")
@@ -68,7 +69,7 @@ test "sound is off until it's asked for, and the sculpture runs with it on" {
 test "Play itself doesn't give up on marbles that are heaped against the bell" {
   set_time_limit(5m)
   tab = open_page()
-  tab.visit("/#" + link.of(Extreme.chute.sound()))
+  tab.visit(link_to(Extreme.chute.sound()))
   tab.click("Play itself")
   wait(15s)
   for _ in 0..2 {

@@ -1,38 +1,18 @@
 import json
 import test_tabs { BrowserTab, css, open_blank_tab, open_tab, role, wait }
-import ./link { straight_link }
-import ./plane
 import ./shelf { NotSaved }
 import ./track { Track }
 import ./testing/bender { drawn_track }
-import ./testing/reading { chosen, drawn_at, drawn_shape, listed, marble_at, open_page }
+import ./testing/forger { forged_link, straight }
+import ./testing/landmarks { valley }
+import ./testing/reading {
+  built_ins, chosen, drawn_at, drawn_shape, knob, knob_at, knobs, listed, marble_at, stage,
+}
+import ./testing/visitor {
+  copied_link, delete, open_page, press_times, run_raised, save_as, save_eight, shape_of,
+}
 
 with test_tabs
-
-pub const built_ins: List<Text> = ["Big Dipper", "Camelback", "Twin Loops"]
-
-pub fn save_as(tab: BrowserTab, name: Str) {
-  tab.click("Save")
-  tab.type("Name", name)
-  tab.click("Save track")
-}
-
-// Runs Big Dipper with its valley raised by this many presses.
-pub fn run_raised(tab: BrowserTab, presses: Int) {
-  tab.click("Big Dipper")
-  tab.click("Bend")
-  for _ in 0..presses { tab.press("up") }
-  tab.click("Run")
-}
-
-pub fn shape_of(tab: BrowserTab, name: Str) -> List<plane.Vector> {
-  tab.click(name)
-  drawn_shape(tab)
-}
-
-fn save_eight(tab: BrowserTab) {
-  for name in ["Alps", "B", "C", "D", "E", "F", "G", "H"] { save_as(tab, name) }
-}
 
 test "a saved track is listed by its trimmed name, and comes back in its shape" {
   tab = open_page()
@@ -47,7 +27,7 @@ test "a saved track is listed by its trimmed name, and comes back in its shape" 
   tab.reload()
   expect chosen(tab) == ["Big Dipper"] and drawn_shape(tab) == big_dipper
   expect shape_of(tab, "Alps") == alps and alps != big_dipper
-  tab.press_in(css("[aria-label='Post 2']"), "up")
+  tab.press_in(knob(2), "up")
   wait(1s)
   expect drawn_shape(tab)[alps.size - 3] != alps[alps.size - 3]
   tab.click("Start over")
@@ -101,8 +81,7 @@ test "a ninth track is refused, and replacing or deleting one asks first" {
   tab.click("Delete ALPS")
   tab.click("No")
   expect chosen(tab) == ["ALPS"]
-  tab.click("Delete ALPS")
-  tab.click("Yes, delete it")
+  delete(tab, "ALPS")
   expect chosen(tab) == ["Big Dipper"] and drawn_shape(tab) == big_dipper
   tab.reload()
   expect listed(tab) == built_ins + ["B", "C", "D", "E", "F", "G", "H"]
@@ -113,8 +92,7 @@ test "deleting a track that isn't the current one leaves the game alone" {
   for name in ["Alps", "Andes"] { save_as(tab, name) }
   wait(1s)
   rolling = marble_at(tab, 0)
-  tab.click("Delete Alps")
-  tab.click("Yes, delete it")
+  delete(tab, "Alps")
   expect chosen(tab) == ["Andes"] and marble_at(tab, 0) == rolling
 }
 
@@ -155,8 +133,7 @@ test "a saved track that's unreadable or unsound is never run, and the others ar
   expect chosen(tab) == ["Big Dipper"] and drawn_shape(tab) == big_dipper
   save_as(tab, "Urals")
   expect shape_of(tab, "Andes") == andes and tab.stored(:unsent, "marble-track/alps") == bad
-  tab.click("Delete alps")
-  tab.click("Yes, delete it")
+  delete(tab, "alps")
   expect listed(tab).filter(name => name != "Unsaved") == built_ins + ["Andes", "Urals"]
 }
 
@@ -196,8 +173,8 @@ test "any track comes back from storage exactly as it was saved" {
 test "with the keyboard alone, a track can be bent, run and saved" {
   tab = open_page()
   tab.press_in("Bend", "enter")
-  for _ in 0..4 { tab.press("up") }
-  for _ in 0..4 { tab.press("tab") }
+  press_times(tab, "up", 4)
+  press_times(tab, "tab", 4)
   expect tab.is_focused("Remove loop 1")
   tab.press("enter")
   bent = drawn_shape(tab)
@@ -211,21 +188,21 @@ test "with the keyboard alone, a track can be bent, run and saved" {
 
 test "by touch on a phone, a track can be bent, run and saved, and eight long names fit" {
   set_time_limit(120s)
-  (tab, stage) = (open_blank_tab(), css("#stage"))
+  tab = open_blank_tab()
   tab.add_touch_screen()
   tab.resize(390, 800)
   tab.visit("/")
   tab.tap("Bend")
-  tab.finger_down(stage, 1012.0, 526.0)
-  tab.finger_move(stage, 1012.0, 466.0)
+  tab.finger_down(stage, valley.x, valley.y)
+  tab.finger_move(stage, valley.x, valley.y - 60.0)
   tab.finger_up()
-  expect drawn_at(tab, ".ring").y.is_near(466.0, 8.0)
+  expect drawn_at(tab, ".ring").y.is_near(valley.y - 60.0, 8.0)
   tab.tap("Remove loop 1")
-  (bent, knob) = (drawn_shape(tab), drawn_at(tab, "[aria-label='Post 1']"))
-  tab.finger_down(stage, knob.x, knob.y)
-  tab.finger_move(stage, knob.x - 150.0, knob.y)
+  (bent, home) = (drawn_shape(tab), knob_at(tab, 1))
+  tab.finger_down(stage, home.x, home.y)
+  tab.finger_move(stage, home.x - 150.0, home.y)
   tab.finger_up()
-  expect drawn_at(tab, "[aria-label='Post 1']").x.is_near(knob.x - 150.0, 10.0)
+  expect knob_at(tab, 1).x.is_near(home.x - 150.0, 10.0)
   expect not tab.overflows_horizontally(css("html"))
   tab.tap("Undo")
   tab.tap("Run")
@@ -245,16 +222,6 @@ test "by touch on a phone, a track can be bent, run and saved, and eight long na
 
   expect not tab.overflows_horizontally(css("html"))
 }
-
-// The part of the copied address that's after its site.
-pub fn copied_link(tab: BrowserTab) -> Text {
-  tab.click("Copy link")
-  address = tab.copied() else panic("nothing was copied")
-  expect address.starts_with("http") and tab.is_visible("Link copied.")
-  "/#" + (address.cut_text("/#").1 else panic("it has no track"))
-}
-
-fn knobs(tab: BrowserTab) -> List<plane.Vector> { drawn_shape(tab).reversed()[..4] }
 
 test "a link opens the same shape as Unsaved in another browser, and leaves its saved track alone" {
   set_time_limit(120s)
@@ -284,7 +251,7 @@ test "a link that's cut short, or goes below the floor, says so and starts Big D
   tab.click("Camelback")
   save_as(tab, "Alps")
   whole = copied_link(tab)
-  bad = each(whole[..whole.size / 2], "/#" + straight_link(70), "/#track=")
+  bad = each(whole[..whole.size / 2], "/#" + forged_link(straight(70)), "/#track=")
   visitor = if each(false, true) { tab } else { open_blank_tab() }
   visitor.visit(bad)
   expect visitor.is_visible("Couldn't open the track in that link, so here is Big Dipper.")

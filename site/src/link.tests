@@ -2,18 +2,8 @@ import ./bending
 import ./soundness { built_in }
 import ./testing/bender { drawn_track }
 import ./testing/extremes { Extreme }
+import ./testing/forger { forged_link, straight }
 import ./testing/inspector { faults }
-
-// The link for a wire that goes straight on from the lift, for this many nodes.
-pub fn straight_link(count: Int) -> Text {
-  var bytes = List<u8>()
-  for number in [count, 5, 10, 15, 20, 32_768, 32_768] { bytes.put_be16(u16(number)) }
-  for _ in 1..count {
-    for step in [11_415, 10_278] { bytes.put_be16(u16(32_768 + step)) }
-  }
-
-  "track=" + codec.base64_url(bytes)
-}
 
 test "a link gives back exactly the track that it was made from" {
   set_time_limit(120s)
@@ -30,8 +20,8 @@ test "a link can hold the longest wire, and the shortest" {
 }
 
 test "a wire that goes below the floor is refused" {
-  expect read(straight_link(40))?.track.nodes.size == 40
-  expect read(straight_link(each(70, 65_535))) is none
+  expect read(forged_link(straight(40)))?.track.nodes.size == 40
+  expect read(forged_link(straight(each(70, 65_535)))) is none
 }
 
 test "a link that's cut short anywhere, or runs on, is refused" {

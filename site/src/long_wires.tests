@@ -5,34 +5,9 @@ import test_tabs { open_blank_tab }
 import ./link
 import ./plane { Vector, xy }
 import ./track { Track }
-import ./testing/reading { chosen, open_page }
-
-// It comes straight down from the lift, and then goes round and round one circle.
-fn circling(count: Int) -> Track {
-  var nodes: List<Vector> = [xy(58.0, 48.0)]
-  for step in 0..count - 1 {
-    angle = (42.0).to_radians() - 0.3 * F64(max(step - 30, 0))
-    nodes.push(nodes[step] + xy(angle.cos(), angle.sin()) * 15.0)
-  }
-
-  Track { nodes, posts: [10, 12, 14, 16] }
-}
-
-// Copy link takes only a sound track.
-fn forged_link(shape: Track) -> Text {
-  var bytes = List<u8>(), last = xy(58.0, 48.0) * 1024.0
-  for number in [shape.nodes.size] + shape.posts { bytes.put_be16(u16(number)) }
-  for node in shape.nodes {
-    at = (node * 1024.0).map(parts => parts.round())
-    for step in [at.x - last.x, at.y - last.y] {
-      bytes.put_be16(u16(32_768 + step.to_int_clamped()))
-    }
-
-    last = at
-  }
-
-  "track=" + codec.base64_url(bytes)
-}
+import ./testing/forger { circling, forged_link }
+import ./testing/reading { chosen }
+import ./testing/visitor { open_page }
 
 expect link.read(forged_link(track.classic))?.track == track.classic
 

@@ -5,6 +5,7 @@ import ./soundness { built_in }
 import ./track { Shape }
 import ./testing/bender { pulled, without_loops }
 import ./testing/inspector { faults, loop_count }
+import ./testing/landmarks { valley }
 
 // Whether the opening steel marble is counted over the loop, and then rolls out past its crossing.
 // A glass one that runs into it can lose its speed and fall.
@@ -46,7 +47,7 @@ test "a loop goes where it's asked for, on a slope, in a valley or on a hill" {
 
 test "the first marble gets round a loop that's added at Big Dipper's lowest point" {
   bare = without_loops(built_in(:classic))
-  lowest = curve.nearest(bare.track.nodes, xy(1012.0, 700.0)).round().to_int_clamped()
+  lowest = curve.nearest(bare.track.nodes, xy(valley.x, 700.0)).round().to_int_clamped()
   looped = with_loop_at(bare, lowest + each(-2..=2)) else panic("it was refused")
   expect leader_gets_round(looped)
 }
@@ -62,7 +63,7 @@ test "a loop fits in a valley that has been dragged down to the floor" {
   low = pulled(without_loops(built_in(:classic)), 75, xy(0.0, 400.0))
   expect with_loop_at(
     low,
-    curve.nearest(low.track.nodes, xy(1012.0, 700.0)).round().to_int_clamped(),
+    curve.nearest(low.track.nodes, xy(valley.x, 700.0)).round().to_int_clamped(),
   ) is not none
 }
 

@@ -1,27 +1,22 @@
 // The page keeps the posts where they were moved to.
 import test_tabs { BrowserTab, css, open_blank_tab, role, wait }
-import ./library { built_ins, copied_link, run_raised, save_as, shape_of }
 import ./link
 import ./plane { Vector, distance, xy }
 import ./shelf { NotSaved }
 import ./soundness { built_in }
 import ./testing/inspector { widest_gap }
 import ./testing/reading {
-  chosen, drawn_at, drawn_shape, figures, listed, open_page, snapshot, wire_points,
+  built_ins, chosen, drawn_shape, figures, knobs, listed, snapshot, wire_points,
+}
+import ./testing/visitor {
+  copied_link, link_to, open_page, press_on_post, press_times, run_raised, run_slid, save_as,
+  shape_of,
 }
 
 with test_tabs
 
 const tipped_over =
   "The posts have tipped the wire over backward. Move a post back a little, and try again."
-
-pub fn nudge(tab: BrowserTab, post: Int, key: Str, presses: Int) {
-  for _ in 0..presses { tab.press_in(css("[aria-label='Post {post}']"), key) }
-}
-
-fn knobs(tab: BrowserTab) -> List<Vector> {
-  List.filled_by(4, i => drawn_at(tab, "[aria-label='Post {i + 1}']"))
-}
 
 // How much lower each knob is than usual, to the nearest unit. None may have gone sideways.
 fn drops(tab: BrowserTab, usual: [Vector]) -> List<Int> {
@@ -33,15 +28,15 @@ fn drops(tab: BrowserTab, usual: [Vector]) -> List<Int> {
 // Big Dipper's last two posts can tip the climb between them past upright.
 fn tip_over(tab: BrowserTab) {
   for (post, key) in [(3, "right"), (3, "down"), (4, "left"), (4, "up")] {
-    nudge(tab, post, key, 6)
+    press_on_post(tab, post, key, 6)
   }
 
   wait(1s)
 }
 
 fn save_tuned(tab: BrowserTab) {
-  nudge(tab, 2, "down", 3)
-  nudge(tab, 3, "up", 3)
+  press_on_post(tab, 2, "down", 3)
+  press_on_post(tab, 3, "up", 3)
   wait(2s)
   save_as(tab, "Tuned")
 }
@@ -64,8 +59,8 @@ test "after Save, the game goes on exactly as one does that wasn't saved" {
   set_time_limit(120s)
   (tab, other) = (open_page(), open_page())
   for one in [tab, other] {
-    nudge(one, 2, "down", 3)
-    nudge(one, 3, "up", 3)
+    press_on_post(one, 2, "down", 3)
+    press_on_post(one, 3, "up", 3)
   }
 
   wait(each(0s, 2s))
@@ -81,12 +76,12 @@ test "a saved track's posts are put back by Start over, until it's replaced" {
 
   // The game that was saved may still be going on.
   if each(false, true) { tab.click("Tuned") }
-  nudge(tab, 3, "down", 3)
+  press_on_post(tab, 3, "down", 3)
   wait(1s)
   expect drops(tab, usual) == [0, 30, 0, 0]
   tab.click("Start over")
   expect drops(tab, usual) == [0, 30, -30, 0]
-  nudge(tab, 3, "down", 3)
+  press_on_post(tab, 3, "down", 3)
   save_as(tab, "tuned")
   tab.click("Yes, replace it")
   tab.reload()
@@ -99,9 +94,9 @@ test "a second save in the same game counts each move once, and leaves the first
   (big_dipper, usual) = (drawn_shape(tab), knobs(tab))
   save_tuned(tab)
   save_as(tab, "Again")
-  nudge(tab, 2, "up", 3)
+  press_on_post(tab, 2, "up", 3)
   save_as(tab, "Half")
-  nudge(tab, 3, "down", 3)
+  press_on_post(tab, 3, "down", 3)
   save_as(tab, "Back")
   expect chosen(tab) == ["Back"] and shape_of(tab, "Back") == big_dipper
   expect shape_of(tab, "Again") == shape_of(tab, "Tuned") and drops(tab, usual) == [0, 30, -30, 0]
@@ -112,8 +107,8 @@ test "a second save in the same game counts each move once, and leaves the first
 test "a saved track's wire is as the posts had shaped it" {
   tab = open_page()
   (unmoved, usual) = (wire_points(tab), knobs(tab))
-  nudge(tab, 1, "down", 3)
-  nudge(tab, 3, "up", 6)
+  press_on_post(tab, 1, "down", 3)
+  press_on_post(tab, 3, "up", 6)
   save_as(tab, "Steep")
   wait(2s)
   shaped = wire_points(tab, line: ".relaxed")
@@ -141,7 +136,7 @@ test "an unsaved track that's saved with a post moved is no longer listed as Uns
   tab = open_page()
   run_raised(tab, 4)
   usual = knobs(tab)
-  nudge(tab, 1, "down", 2)
+  press_on_post(tab, 1, "down", 2)
   save_as(tab, "Alps")
   expect listed(tab) == built_ins + ["Alps"] and chosen(tab) == ["Alps"]
   tab.click("Start over")
@@ -152,7 +147,7 @@ test "after a save that's declined or that the browser refuses, Start over puts 
   tab = open_page()
   big_dipper = drawn_shape(tab)
   save_as(tab, "Alps")
-  nudge(tab, 2, "down", 3)
+  press_on_post(tab, 2, "down", 3)
   tab.set_storage_full(true)
   save_as(tab, "Alps")
   answer = each("No", "Yes, replace it")
@@ -170,7 +165,7 @@ test "a link that opens while Save is asking counts as a no, and keeps its own t
   tab.click("Big Dipper")
   save_as(tab, "Tuned")
   save_tuned(tab)
-  tab.visit("/#" + link.of(built_in(:twins)))
+  tab.visit(link_to(built_in(:twins)))
   tab.click("Cancel")
   tab.click("Start over")
   expect drawn_shape(tab) == twins and chosen(tab) == ["Unsaved"]
@@ -197,7 +192,7 @@ test "Save says why it can't keep an unsound shape, and nothing changes" {
 test "a link has a sliding post where it's heading, and the game it came from is left alone" {
   tab = open_page()
   (twins, usual) = (shape_of(tab, "Twin Loops"), knobs(tab))
-  nudge(tab, 3, "up", 3)
+  press_on_post(tab, 3, "up", 3)
   wait(100ms)
   sliding = snapshot(tab)
   expect -25 < drops(tab, usual)[2] < -5
@@ -219,14 +214,14 @@ test "Copy link says why it can't share an unsound shape, and nothing changes" {
   tab.click("Copy link")
   expect tab.is_visible("Couldn't copy a link. {tipped_over}") and tab.copied() is none
   expect snapshot(tab) == before and chosen(tab) == ["Big Dipper"]
-  nudge(tab, 3, "left", 4)
+  press_on_post(tab, 3, "left", 4)
   expect link.read(copied_link(tab)[2..]) is not none
 }
 
 test "Bend opens the track as it stands, which Cancel leaves alone and Run starts as Unsaved" {
   tab = open_page()
   (camelback, usual) = (shape_of(tab, "Camelback"), knobs(tab))
-  nudge(tab, 3, "down", 2)
+  press_on_post(tab, 3, "down", 2)
   wait(each(0s, 2s))
   before = snapshot(tab)
   tab.click("Bend")
@@ -243,10 +238,10 @@ test "Bend opens the track as it stands, which Cancel leaves alone and Run start
 test "Start over puts the posts back after Bend and Cancel, and Undo goes back to the moved ones" {
   tab = open_page()
   big_dipper = drawn_shape(tab)
-  nudge(tab, 3, "up", 6)
+  press_on_post(tab, 3, "up", 6)
   tab.click("Bend")
   steep = drawn_shape(tab)
-  for _ in 0..3 { tab.press("up") }
+  press_times(tab, "up", 3)
   expect drawn_shape(tab) != steep
   tab.click("Undo")
   expect drawn_shape(tab) == steep and steep != big_dipper and tab.is_disabled("Undo")
@@ -264,21 +259,14 @@ test "Bend says why it can't open an unsound shape, and the game goes on" {
   expect snapshot(tab).1 != before.1 and chosen(tab) == ["Big Dipper"]
 }
 
-// Runs Big Dipper with its first post slid this many nodes toward the lift.
-fn run_slid(tab: BrowserTab, presses: Int) {
-  tab.click("Bend")
-  nudge(tab, 1, "left", presses)
-  tab.click("Run")
-}
-
 test "a post at the lift leaves the wire's start there, and sent marbles land on it" {
   set_time_limit(120s)
   tab = open_page()
   run_slid(tab, 23)
   wait(3s)
   start = wire_points(tab)[0]
-  nudge(tab, 1, "up", 6)
-  nudge(tab, 1, "right", 4)
+  press_on_post(tab, 1, "up", 6)
+  press_on_post(tab, 1, "right", 4)
   wait(1s)
   expect distance(wire_points(tab)[0], start) <= 2.0
   for _ in 0..8 { tab.click("Send a marble") }
@@ -290,7 +278,7 @@ test "a post near the lift still moves, and a link has it where it stopped" {
   tab = open_page()
   run_slid(tab, 16)
   usual = knobs(tab)
-  nudge(tab, 1, "down", 6)
+  press_on_post(tab, 1, "down", 6)
   wait(1s)
   expect drops(tab, usual)[0] >= 30
   friend = open_blank_tab(browser: "friend")
@@ -303,7 +291,7 @@ test "Camelback's first post can be raised and saved three times over" {
   tab.click("Camelback")
   usual = knobs(tab)
   for name in ["A", "B", "C"] {
-    nudge(tab, 1, "up", 6)
+    press_on_post(tab, 1, "up", 6)
     save_as(tab, name)
     expect chosen(tab) == [name] and tab.count(role(:dialog)) == 0
     tab.click("Start over")

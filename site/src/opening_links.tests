@@ -1,10 +1,10 @@
 // A link that's opened in a tab costs none of the work there, unless the answer is yes.
 import test_tabs { BrowserTab, css, open_blank_tab, wait }
-import ./library { copied_link, run_raised, shape_of }
 import ./link
 import ./soundness { built_in }
 import ./svg
-import ./testing/reading { chosen, drawn_shape, listed, open_page, snapshot }
+import ./testing/reading { chosen, drawn_shape, listed, snapshot }
+import ./testing/visitor { copied_link, link_to, open_page, run_raised, shape_of }
 
 with test_tabs
 
@@ -105,7 +105,7 @@ fn open_link(tab: BrowserTab, address: Str, asks: Bool) {
   expect tab.is_visible(question) == asks and not tab.address().contains("#")
 }
 
-fn camelback_link() -> Text { "/#" + link.of(built_in(:camelback)) }
+fn camelback_link() -> Text { link_to(built_in(:camelback)) }
 
 test "whatever the page holds, a good link opens, and asks first just if there's work to lose" {
   set_time_limit(120s)

@@ -9,6 +9,7 @@ import ./soundness { built_in }
 import ./track { Track }
 import ./testing/bender { drawn_track, pulled }
 import ./testing/extremes { Extreme }
+import ./testing/landmarks { valley_node }
 import ./testing/referee { Referee, game_on }
 import ./testing/scenes { run, strays_after }
 
@@ -58,7 +59,7 @@ test "with all twelve sent to any extreme, each ends up on or in the tray, and n
 
 test "no marble drops through Big Dipper once it has been dragged as far as it will go" {
   set_time_limit(120s)
-  var shape = pulled(built_in(:classic), 105, xy(0.0, 400.0))
+  var shape = pulled(built_in(:classic), valley_node, xy(0.0, 400.0))
   shape = pulled(shape, shape.track.nodes.size - 2, xy(300.0, 0.0))
   shape = pulled(shape, shape.track.nodes.size - 22, xy(-600.0, 0.0))
   var sculpture = with_all_sent(shape.track, 60)

@@ -1,7 +1,7 @@
 import test_tabs { BrowserTab, becomes_true, css, wait }
-import ./testing/reading {
-  across_caption, distance_to_wire, drawn_at, figures, marble_at, open_page,
-}
+import ./testing/landmarks { front_of_tray, valley }
+import ./testing/reading { across_caption, distance_to_wire, drawn_at, figures, marble_at, stage }
+import ./testing/visitor { open_page }
 
 with test_tabs
 
@@ -55,21 +55,21 @@ test "sending all twelve does the feat, though they end in a heap, until the gam
   expect crowd(tab) == "12 of 12"
   expect tab.texts(css(".done h2")).has("Put all twelve on 12 of 12")
   expect across_caption(tab) == []
-  expect not tab.has_text(css("#stage"), "Drag a marble")
+  expect not tab.has_text(stage, "Drag a marble")
   tab.click("Pluck")
   expect not becomes_true(2s, () => crowd(tab) != "12 of 12")
   tab.click("Start over")
   wait(1s)
   expect crowd(tab) == "4 of 12"
-  expect tab.has_text(css("#stage"), "Drag a marble")
+  expect tab.has_text(stage, "Drag a marble")
 }
 
 test "a marble that's held against the wire isn't on until it's let go" {
   set_time_limit(120s)
   tab = open_page()
   wait(1s)
-  tab.finger_down(css("#stage"), 44.0, 693.5)
-  tab.finger_move(css("#stage"), 1012.0, 526.0)
+  tab.finger_down(stage, front_of_tray.x, front_of_tray.y)
+  tab.finger_move(stage, valley.x, valley.y)
   wait(5s)
   expect distance_to_wire(tab, marble_at(tab, 4)) < 20.0
   expect crowd(tab) == "4 of 12"
@@ -81,8 +81,8 @@ test "a marble that's dropped under the wire is never on, all the way back to th
   set_time_limit(120s)
   tab = open_page()
   wait(1s)
-  tab.finger_down(css("#stage"), 44.0, 693.5)
-  tab.finger_move(css("#stage"), 1012.0, 600.0)
+  tab.finger_down(stage, front_of_tray.x, front_of_tray.y)
+  tab.finger_move(stage, valley.x, 600.0)
   tab.finger_up()
   expect figures(tab).starts_with("Out 5,")
   expect not becomes_true(4s, () => crowd(tab) != "4 of 12")

@@ -1,13 +1,10 @@
 import test_tabs { BrowserTab, becomes_true, css, wait }
 import ./plane { distance }
-import ./testing/reading { distance_to_wire, drawn_at, marble_at, open_page }
+import ./testing/landmarks { front_of_tray, valley }
+import ./testing/reading { distance_to_wire, drawn_at, knob, knob_at, marble_at, stage }
+import ./testing/visitor { open_page, press_on_post }
 
 with test_tabs
-
-const stage = css("#stage")
-
-// The bottom of the wide valley, which no marble reaches in the first three seconds.
-const valley = xy(1012.0, 526.0)
 
 test "the wire follows a drag, and springs back when it's let go" {
   tab = open_page()
@@ -95,17 +92,16 @@ test "a press on nothing takes nothing, and a press on the wire ends a pause" {
 }
 
 test "a post moves by a drag or by the arrow keys, and the wire goes with it" {
-  knob = "[aria-label='Post 4']"
   tab = open_page()
-  home = drawn_at(tab, knob)
+  home = knob_at(tab, 4)
   tab.point_at(stage, home.x + 5.0, home.y)
   tab.pointer_down()
   tab.point_at(stage, home.x - 15.0, home.y + 40.0)
   tab.pointer_up()
-  tab.press_in(css(knob), "up")
+  tab.press_in(knob(4), "up")
   wait(2s)
-  expect distance(drawn_at(tab, knob), home + xy(-20.0, 30.0)) < 1.5
-  expect tab.attribute(css(knob), "aria-valuenow") == "-30"
+  expect distance(knob_at(tab, 4), home + xy(-20.0, 30.0)) < 1.5
+  expect tab.attribute(knob(4), "aria-valuenow") == "-30"
   expect distance_to_wire(tab, home + xy(-20.0, 30.0 - 72.0)) < 5.0
 }
 
@@ -124,7 +120,7 @@ test "a marble from the tray that's let go on the wire, even a little low, rests
 
 test "a marble that's dropped under the wire, or by an interrupted touch, rolls back to the tray" {
   tab = open_page()
-  tab.finger_down(stage, 44.0, 693.5)
+  tab.finger_down(stage, front_of_tray.x, front_of_tray.y)
   tab.finger_move(stage, 420.0, 560.0)
   if each(true, false) { tab.finger_up() } else { tab.cancel_touch() }
   wait(3s)
@@ -135,7 +131,7 @@ test "choosing a shorter track in the middle of a drag lets go of the old one" {
   tab = open_page()
   tab.click("Twin Loops")
   expect distance_to_wire(tab, valley) > 30.0
-  near_end = drawn_at(tab, "[aria-label='Post 4']") - xy(0.0, 72.0)
+  near_end = knob_at(tab, 4) - xy(0.0, 72.0)
   tab.point_at(stage, near_end.x, near_end.y)
   tab.pointer_down()
   expect tab.count(css(".pinch.closed")) == 1
@@ -181,7 +177,12 @@ test "however the last marble comes and goes, the hint shows just while it's in 
   wait(3s)
   expect tab.is_visible(tray_hint)
   exit = each(Exit.all)
-  if exit == :sent { tab.click("Send a marble") } else { tab.finger_down(stage, 44.0, 693.5) }
+  if exit == :sent {
+    tab.click("Send a marble")
+  } else {
+    tab.finger_down(stage, front_of_tray.x, front_of_tray.y)
+  }
+
   if exit == :dropped_on_floor { tab.finger_move(stage, 420.0, 560.0) }
   if exit == :dropped_on_wire { tab.finger_move(stage, valley.x, valley.y) }
   if exit is not :sent | :held { tab.finger_up() }
@@ -190,11 +191,10 @@ test "however the last marble comes and goes, the hint shows just while it's in 
 }
 
 test "a knob that's dragged down as far as it goes stays above the floor" {
-  knob = "[aria-label='Post 2']"
   tab = open_page()
   tab.click("Twin Loops")
-  for _ in 0..8 { tab.press_in(css(knob), "down") }
+  press_on_post(tab, 2, "down", 8)
   wait(1s)
-  at = drawn_at(tab, knob)
+  at = knob_at(tab, 2)
   expect 600.0 < at.y < cabinet.floor_at(at.x) - 14.0
 }

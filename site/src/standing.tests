@@ -1,21 +1,22 @@
 import ./place { Flight, Place }
 import ./plane { Vector, xy }
 import ./track
+import ./testing/landmarks { valley_node }
 import ./testing/scenes { with_riders }
 
 // A glass marble is at rest in the wide valley. It's 25 across.
 const base = 7
-const valley = with_riders(track.classic, [(base, 105.0, 0.0)])
+const resting = with_riders(track.classic, [(base, F64(valley_node), 0.0)])
 
-fn from_base(x: F64, y: F64) -> Vector { valley.position(base) + xy(x, y) }
+fn from_base(x: F64, y: F64) -> Vector { resting.position(base) + xy(x, y) }
 
 fn loose(x: F64, y: F64, velocity: Vector = plane.zero) -> Place {
-  :air(Flight { position: from_base(x, y), velocity, near: 105.0 })
+  :air(Flight { position: from_base(x, y), velocity, near: F64(valley_node) })
 }
 
 // How more glass marbles would count, if they were in these places.
 fn standings(others: [Place]) -> Text {
-  var places = copy valley.marbles.places
+  var places = copy resting.marbles.places
   for i, other in others { places[1 + i] = other }
   sculpture = Sculpture(track.classic, places: places)
   List.filled_by(others.size, i => Standing.of(sculpture, 1 + i).name).join(" ")

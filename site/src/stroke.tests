@@ -3,9 +3,8 @@ import ./marble
 import ./place { steps_a_second }
 import ./plane { distance }
 import ./track { Shape }
+import ./testing/landmarks { valley_node }
 import ./testing/scenes { run, with_riders }
-
-const wide_valley = 105
 
 fn four_from(along: F64) -> Sculpture {
   with_riders(track.classic, [
@@ -49,7 +48,7 @@ test "a pump on the cue adds speed, and one that's far too early takes some away
   var sculpture = four_from(each(115.0, 118.0, 121.0))
   expect gain_from_pump(sculpture) < 0.0
   while timely_pump(sculpture) is none { sculpture.step() }
-  expect Procession.of(sculpture)?.valley == wide_valley
+  expect Procession.of(sculpture)?.valley == valley_node
   expect gain_from_pump(sculpture) > 15.0
 }
 

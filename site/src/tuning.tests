@@ -5,6 +5,7 @@ import ./soundness { built_in }
 import ./track { Shape }
 import ./testing/bender { changed, drawn_track }
 import ./testing/inspector { faults }
+import ./testing/landmarks { valley_node }
 import ./testing/referee { game_on }
 import ./testing/tuner { arrived, expect_as_left, tuned_track, with_drawn_moves, with_posts_moved }
 
@@ -19,11 +20,11 @@ test "a hand on the wire is no part of the shape, and a sliding post is where it
   var wire = with_posts_moved(track.classic, [(2, xy(0.0, -60.0))])
   at_once = of(wire)
   for _ in 0..100 {
-    wire.hold(105, xy(0.0, 80.0))
+    wire.hold(valley_node, xy(0.0, 80.0))
     wire.step()
   }
 
-  expect wire.offset(105).y > 30.0 and -50.0 < wire.posts[2].shift.y < -10.0
+  expect wire.offset(valley_node).y > 30.0 and -50.0 < wire.posts[2].shift.y < -10.0
   expect of(wire) == at_once and of(arrived(wire)) == at_once
 }
 

@@ -5,6 +5,7 @@ import ./plane { distance }
 import ./track { Shape }
 import ./testing/bender { drawn_track }
 import ./testing/inspector { faults }
+import ./testing/landmarks { valley_node }
 
 fn run(edit wire: Wire, seconds: Int) {
   for _ in 0..seconds * steps_a_second { wire.step() }
@@ -41,11 +42,11 @@ test "a post carries the wire as far as its range, and leaves the other posts al
 test "a hand can't pull the wire through the floor" {
   var wire = Wire(track.classic)
   for _ in 0..steps_a_second {
-    wire.hold(105, xy(0.0, 150.0))
+    wire.hold(valley_node, xy(0.0, 150.0))
     wire.step()
   }
 
-  expect wire.offset(105).y > 60.0
+  expect wire.offset(valley_node).y > 60.0
   expect wire.nodes.all(node => node.y < cabinet.floor_at(node.x))
 }
 

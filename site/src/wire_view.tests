@@ -1,6 +1,8 @@
 import test_tabs { becomes_true, css, wait }
 import ./track { Shape }
-import ./testing/reading { across_caption, drawn_at, open_page }
+import ./testing/landmarks { front_of_tray }
+import ./testing/reading { across_caption, drawn_at, stage }
+import ./testing/visitor { open_page, press_times }
 
 with test_tabs
 
@@ -24,18 +26,18 @@ fn valleys(nodes: [Vector]) -> List<Vector> {
 test "whichever valley marbles are heaped in, the caption is clear, on a phone too" {
   set_time_limit(5m)
   shape = each(Shape.all)
-  valley = each(valleys(shape.track.nodes))
+  bottom = each(valleys(shape.track.nodes))
   tab = open_page()
   tab.click(shape.title)
   wait(6s)
   for i in 0..8 {
-    tab.finger_down(css("#stage"), 44.0, 693.5)
-    tab.finger_move(css("#stage"), valley.x + F64(i % 3 - 1) * 20.0, valley.y - 70.0)
+    tab.finger_down(stage, front_of_tray.x, front_of_tray.y)
+    tab.finger_move(stage, bottom.x + F64(i % 3 - 1) * 20.0, bottom.y - 70.0)
     tab.finger_up()
     wait(400ms)
   }
 
-  expect becomes_true(70s, () => drawn_at(tab, ".reach").y.is_near(valley.y, 30.0))
+  expect becomes_true(70s, () => drawn_at(tab, ".reach").y.is_near(bottom.y, 30.0))
   wait(3s)
   for (width, height) in [(1280, 800), (844, 390), (390, 750)] {
     tab.resize(width, height)
@@ -48,7 +50,7 @@ test "on a track of one's own the caption is clear once play settles, on a phone
   tab = open_page()
   tab.click("Bend")
   tab.click("Remove loop 1")
-  for _ in 0..20 { tab.press("up") }
+  press_times(tab, "up", 20)
   tab.click("Run")
   wait(50s)
   for (width, height) in [(1280, 800), (844, 390), (390, 750)] {

@@ -1,25 +1,15 @@
 import test_tabs { BrowserTab, becomes_true, css, wait }
 import ./cabinet
-import ./link
 import ./plane { distance, xy }
 import ./testing/extremes { Extreme }
+import ./testing/landmarks { valley }
 import ./testing/reading {
-  chosen, distance_to_wire, drawn_at, drawn_shape, figures, listed, marble_at, open_page, snapshot,
-  wire_points,
+  built_ins, chosen, distance_to_wire, drawn_at, drawn_shape, figures, knob, knob_at, listed,
+  marble_at, snapshot, stage, wire_points,
 }
+import ./testing/visitor { drag, link_to, open_page, press_on_post, press_times }
 
 with test_tabs
-
-const stage = css("#stage")
-const valley = xy(1012.0, 526.0)
-
-fn drag(tab: BrowserTab, from: Vector, to: Vector) {
-  tab.point_at(stage, from.x, from.y)
-  tab.pointer_down()
-  tab.point_at(stage, (from.x + to.x) / 2.0, (from.y + to.y) / 2.0)
-  tab.point_at(stage, to.x, to.y)
-  tab.pointer_up()
-}
 
 test "Cancel returns to the game just as it was, and it goes on from there" {
   set_time_limit(120s)
@@ -33,7 +23,7 @@ test "Cancel returns to the game just as it was, and it goes on from there" {
   wait(10s)
   expect distance_to_wire(tab, valley - xy(0.0, 60.0)) < 5.0
   tab.click("Cancel")
-  expect snapshot(tab) == before and listed(tab) == ["Big Dipper", "Camelback", "Twin Loops"]
+  expect snapshot(tab) == before and listed(tab) == built_ins
   wait(200ms)
   expect 0.0 < distance(marble_at(tab, 0), before.1[0]) < 120.0
   expect tab.count(css(".pinch.closed")) == 0 and figures(tab).starts_with("Out 4,")
@@ -41,13 +31,13 @@ test "Cancel returns to the game just as it was, and it goes on from there" {
 
 test "the workbench opens with a post where it was moved, and Cancel keeps a pause and that post" {
   tab = open_page()
-  unmoved = drawn_at(tab, "[aria-label='Post 2']")
-  for _ in 0..3 { tab.press_in(css("[aria-label='Post 2']"), "up") }
+  unmoved = knob_at(tab, 2)
+  press_on_post(tab, 2, "up", 3)
   wait(1s)
   tab.click("Pause")
   moved = snapshot(tab)
   tab.click("Bend")
-  expect distance(drawn_at(tab, "[aria-label='Post 2']"), unmoved - xy(0.0, 30.0)) < 0.2
+  expect distance(knob_at(tab, 2), unmoved - xy(0.0, 30.0)) < 0.2
   tab.click("Cancel")
   wait(1s)
   expect snapshot(tab) == moved and tab.is_visible("Play")
@@ -107,9 +97,9 @@ test "drags stop short of the floor, the edge, the loop and the next post" {
   expect 1395.0 < drawn_at(tab, ".bell").x < cabinet.width - 33.0
   drag(tab, xy(1240.0, 325.0), xy(700.0, 385.0))
   expect 951.0 < drawn_at(tab, ".ring").x < 1230.0
-  drag(tab, drawn_at(tab, "[aria-label='Post 1']"), xy(760.0, 560.0))
-  first = drawn_at(tab, "[aria-label='Post 1']")
-  expect 550.0 < first.x < drawn_at(tab, "[aria-label='Post 2']").x
+  drag(tab, knob_at(tab, 1), xy(760.0, 560.0))
+  first = knob_at(tab, 1)
+  expect 550.0 < first.x < knob_at(tab, 2).x
   bent = drawn_shape(tab)
   tab.click("Run")
   expect drawn_shape(tab) == bent
@@ -133,7 +123,7 @@ test "the unsaved track is kept through Start over and other tracks, until anoth
   tab.click("Bend")
   tab.click("Remove loop 1")
   tab.click("Run")
-  expect listed(tab) == ["Big Dipper", "Camelback", "Twin Loops", "Unsaved"]
+  expect listed(tab) == built_ins + ["Unsaved"]
   expect drawn_shape(tab) != larger
   tab.reload()
   expect listed(tab).size == 3 and chosen(tab) == ["Big Dipper"]
@@ -154,21 +144,21 @@ test "the keys move the ring, bend the wire every way and slide a post, a run of
   start = drawn_shape(tab)
   tab.press_in("Bend", "enter")
   expect tab.is_focused(css(".ring"))
-  for _ in 0..6 { tab.press("up") }
-  for _ in 0..2 { tab.press("shift+right") }
+  press_times(tab, "up", 6)
+  press_times(tab, "shift+right", 2)
   tab.press("down")
   expect distance_to_wire(tab, valley + xy(20.0, -50.0)) < 5.0
   raised = drawn_shape(tab)
   tab.press("end")
-  for _ in 0..3 { tab.press("shift+left") }
+  press_times(tab, "shift+left", 3)
   expect distance(drawn_at(tab, ".bell"), xy(1357.0, 182.0)) < 3.0
   tab.press("ctrl+z")
   expect drawn_shape(tab) == raised
   tab.press("shift+tab")
-  expect tab.is_focused(css("[aria-label='Post 4']"))
-  home = drawn_at(tab, "[aria-label='Post 4']")
-  for _ in 0..3 { tab.press("right") }
-  expect drawn_at(tab, "[aria-label='Post 4']").x > home.x + 30.0
+  expect tab.is_focused(knob(4))
+  home = knob_at(tab, 4)
+  press_times(tab, "right", 3)
+  expect knob_at(tab, 4).x > home.x + 30.0
   tab.press_in("Undo", "enter")
   expect drawn_shape(tab) == raised and tab.is_focused("Undo")
   tab.press("enter")
@@ -185,7 +175,7 @@ test "the keys move the ring, bend the wire every way and slide a post, a run of
 test "the bell doesn't ring again on Cancel, but does in the next game" {
   set_time_limit(120s)
   tab = open_page()
-  tab.visit("/#" + link.of(Extreme.stub.sound()))
+  tab.visit(link_to(Extreme.stub.sound()))
   expect becomes_true(2s, () => tab.count(css(".ringing")) == 1)
   tab.click("Bend")
   tab.click("Cancel")
