@@ -1,7 +1,10 @@
 import test_tabs { css, open_blank_tab, open_tab, wait }
 import ./plane { distance, xy }
-import ./testing/landmarks { front_of_tray }
-import ./testing/reading { distance_to_wire, marble_at }
+import ./testing/landmarks { front_of_tray, valley }
+import ./testing/reading {
+  built_ins, chosen, distance_to_wire, drawn_at, drawn_shape, knob_at, marble_at, stage,
+}
+import ./testing/visitor { open_page, press_times }
 
 with test_tabs
 
@@ -58,4 +61,57 @@ test "the sculpture and the Pump button fit on one screen" {
   expect not tab.overflows_horizontally(css("html"))
   button = tab.bounding_box("Pump")
   expect button.y + button.height <= F64(height)
+}
+
+test "with the keyboard alone, a track can be bent, run and saved" {
+  tab = open_page()
+  tab.press_in("Bend", "enter")
+  press_times(tab, "up", 4)
+  press_times(tab, "tab", 4)
+  expect tab.is_focused("Remove loop 1")
+  tab.press("enter")
+  bent = drawn_shape(tab)
+  for key in ["shift+tab", "left", "left"] { tab.press(key) }
+  expect drawn_shape(tab) != bent
+  for key in ["tab", "tab", "tab", "enter", "tab", "tab", "enter"] { tab.press(key) }
+  expect chosen(tab) == ["Unsaved"] and drawn_shape(tab) == bent
+  for key in ["tab", "enter", "a", "s", "d", "enter"] { tab.press(key) }
+  expect chosen(tab) == ["asd"] and tab.count(css(".pinch")) == 0
+}
+
+test "by touch on a phone, a track can be bent, run and saved, and eight long names fit" {
+  set_time_limit(120s)
+  tab = open_blank_tab()
+  tab.add_touch_screen()
+  tab.resize(390, 800)
+  tab.visit("/")
+  tab.tap("Bend")
+  tab.finger_down(stage, valley.x, valley.y)
+  tab.finger_move(stage, valley.x, valley.y - 60.0)
+  tab.finger_up()
+  expect drawn_at(tab, ".ring").y.is_near(valley.y - 60.0, 8.0)
+  tab.tap("Remove loop 1")
+  (bent, home) = (drawn_shape(tab), knob_at(tab, 1))
+  tab.finger_down(stage, home.x, home.y)
+  tab.finger_move(stage, home.x - 150.0, home.y)
+  tab.finger_up()
+  expect knob_at(tab, 1).x.is_near(home.x - 150.0, 10.0)
+  expect not tab.overflows_horizontally(css("html"))
+  tab.tap("Undo")
+  tab.tap("Run")
+  expect drawn_shape(tab) == bent
+  names = List.filled_by(8, i => "W".repeat(24 - i) + "M".repeat(i))
+  for name in names {
+    tab.tap("Save")
+    tab.type("Name", name)
+    tab.tap("Save track")
+  }
+
+  for name in built_ins + names {
+    tab.tap(name)
+    box = tab.bounding_box(name)
+    expect chosen(tab) == [name] and box.x >= 0.0 and box.x + box.width <= 390.0
+  }
+
+  expect not tab.overflows_horizontally(css("html"))
 }

@@ -1,10 +1,35 @@
-// Deleting a track disturbs the game only if that track is marked as chosen.
+// Deleting a track asks first, and disturbs the game only if that track is marked as chosen.
 import test_tabs { BrowserTab, wait }
 import ./plane { distance, xy }
-import ./testing/reading { chosen, drawn_shape, knob_at, snapshot }
-import ./testing/visitor { delete, open_page, press_on_post, save_as }
+import ./testing/reading { built_ins, chosen, drawn_shape, knob_at, listed, marble_at, snapshot }
+import ./testing/visitor { delete, open_page, press_on_post, run_raised, save_as, save_eight }
 
 with test_tabs
+
+test "Delete asks first, and deleting the chosen track starts Big Dipper and keeps the others" {
+  tab = open_page()
+  big_dipper = drawn_shape(tab)
+  run_raised(tab, 2)
+  save_eight(tab)
+  tab.reload()
+  tab.click("Alps")
+  tab.click("Delete Alps")
+  tab.click("No")
+  expect chosen(tab) == ["Alps"]
+  delete(tab, "Alps")
+  expect chosen(tab) == ["Big Dipper"] and drawn_shape(tab) == big_dipper
+  tab.reload()
+  expect listed(tab) == built_ins + ["B", "C", "D", "E", "F", "G", "H"]
+}
+
+test "deleting a track that isn't the current one leaves the game alone" {
+  tab = open_page()
+  for name in ["Alps", "Andes"] { save_as(tab, name) }
+  wait(1s)
+  rolling = marble_at(tab, 0)
+  delete(tab, "Alps")
+  expect chosen(tab) == ["Andes"] and marble_at(tab, 0) == rolling
+}
 
 test "deleting what another tab has put in place of the running track leaves the game alone" {
   set_time_limit(120s)

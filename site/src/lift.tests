@@ -1,5 +1,5 @@
 // However the posts are moved, the wire starts at the lift, and the track can be kept.
-import ./marble
+import test_tabs { wait }
 import ./place { steps_a_second }
 import ./plane { distance, xy }
 import ./sculpture { Sculpture }
@@ -8,7 +8,9 @@ import ./track { Shape, Track }
 import ./tuning
 import ./wire { Wire }
 import ./testing/bender { drawn_track }
+import ./testing/reading { figures, wire_points }
 import ./testing/tuner { arrived, expect_as_left, with_drawn_moves, with_posts_moved }
+import ./testing/visitor { open_page, press_on_post, run_slid }
 
 // Each is further than a post can go.
 const pushes = [
@@ -67,4 +69,20 @@ test "sent marbles land on the wire, wherever the first post stands and is pushe
   }
 
   expect sculpture.marbles.places.all(place => place is :wire(_) | :air(_))
+}
+
+test "a post at the lift leaves the wire's start there, and sent marbles land on it"
+    with test_tabs {
+  set_time_limit(120s)
+  tab = open_page()
+  run_slid(tab, 23)
+  wait(3s)
+  start = wire_points(tab)[0]
+  press_on_post(tab, 1, "up", 6)
+  press_on_post(tab, 1, "right", 4)
+  wait(1s)
+  expect distance(wire_points(tab)[0], start) <= 2.0
+  for _ in 0..8 { tab.click("Send a marble") }
+  wait(15s)
+  expect figures(tab).starts_with("Out 12, In the tray 0,")
 }

@@ -19,6 +19,8 @@ test "a link can hold the longest wire, and the shortest" {
   expect read(link).map(of) == link and link.size < 3000
 }
 
+expect read(forged_link(track.classic))?.track == track.classic
+
 test "a wire that goes below the floor is refused" {
   expect read(forged_link(straight(40)))?.track.nodes.size == 40
   expect read(forged_link(straight(each(70, 65_535)))) is none

@@ -1,16 +1,14 @@
-// The page keeps the posts where they were moved to.
-import test_tabs { BrowserTab, css, open_blank_tab, role, wait }
+// Save, Copy link and Bend each keep the posts where they were moved to.
+import test_tabs { BrowserTab, open_blank_tab, role, wait }
 import ./link
 import ./plane { Vector, distance, xy }
 import ./shelf { NotSaved }
-import ./soundness { built_in }
 import ./testing/inspector { widest_gap }
 import ./testing/reading {
-  built_ins, chosen, drawn_shape, figures, knobs, listed, snapshot, wire_points,
+  built_ins, chosen, drawn_shape, knob_at, knobs, listed, snapshot, wire_points,
 }
 import ./testing/visitor {
-  copied_link, link_to, open_page, press_on_post, press_times, run_raised, run_slid, save_as,
-  shape_of,
+  copied_link, open_page, press_on_post, press_times, run_raised, run_slid, save_as, shape_of,
 }
 
 with test_tabs
@@ -158,21 +156,6 @@ test "after a save that's declined or that the browser refuses, Start over puts 
   expect drawn_shape(tab) == big_dipper and chosen(tab) == ["Alps"]
 }
 
-test "a link that opens while Save is asking counts as a no, and keeps its own track" {
-  tab = open_page()
-  usual = knobs(tab)
-  twins = shape_of(tab, "Twin Loops")
-  tab.click("Big Dipper")
-  save_as(tab, "Tuned")
-  save_tuned(tab)
-  tab.visit(link_to(built_in(:twins)))
-  tab.click("Cancel")
-  tab.click("Start over")
-  expect drawn_shape(tab) == twins and chosen(tab) == ["Unsaved"]
-  tab.click("Tuned")
-  expect drops(tab, usual) == [0, 0, 0, 0]
-}
-
 test "Save says why it can't keep an unsound shape, and nothing changes" {
   tab = open_page()
   big_dipper = drawn_shape(tab)
@@ -235,6 +218,20 @@ test "Bend opens the track as it stands, which Cancel leaves alone and Run start
   expect shape_of(tab, "Camelback") == camelback
 }
 
+test "the workbench opens with a post where it was moved, and Cancel keeps a pause and that post" {
+  tab = open_page()
+  unmoved = knob_at(tab, 2)
+  press_on_post(tab, 2, "up", 3)
+  wait(1s)
+  tab.click("Pause")
+  moved = snapshot(tab)
+  tab.click("Bend")
+  expect distance(knob_at(tab, 2), unmoved - xy(0.0, 30.0)) < 0.2
+  tab.click("Cancel")
+  wait(1s)
+  expect snapshot(tab) == moved and tab.is_visible("Play")
+}
+
 test "Start over puts the posts back after Bend and Cancel, and Undo goes back to the moved ones" {
   tab = open_page()
   big_dipper = drawn_shape(tab)
@@ -257,21 +254,6 @@ test "Bend says why it can't open an unsound shape, and the game goes on" {
   expect tab.is_visible("Couldn't open the workbench. {tipped_over}") and snapshot(tab) == before
   wait(200ms)
   expect snapshot(tab).1 != before.1 and chosen(tab) == ["Big Dipper"]
-}
-
-test "a post at the lift leaves the wire's start there, and sent marbles land on it" {
-  set_time_limit(120s)
-  tab = open_page()
-  run_slid(tab, 23)
-  wait(3s)
-  start = wire_points(tab)[0]
-  press_on_post(tab, 1, "up", 6)
-  press_on_post(tab, 1, "right", 4)
-  wait(1s)
-  expect distance(wire_points(tab)[0], start) <= 2.0
-  for _ in 0..8 { tab.click("Send a marble") }
-  wait(15s)
-  expect figures(tab).starts_with("Out 12, In the tray 0,")
 }
 
 test "a post near the lift still moves, and a link has it where it stopped" {

@@ -1,16 +1,61 @@
-// A link that's opened in a tab costs none of the work there, unless the answer is yes.
-import test_tabs { BrowserTab, css, open_blank_tab, wait }
-import ./link
+// Opening a link, which costs none of the work in a tab unless the answer is yes.
+import test_tabs { BrowserTab, css, open_blank_tab, open_tab, wait }
 import ./soundness { built_in }
 import ./svg
-import ./testing/reading { chosen, drawn_shape, listed, snapshot }
-import ./testing/visitor { copied_link, link_to, open_page, run_raised, shape_of }
+import ./testing/forger { circling, forged_link, straight }
+import ./testing/reading { built_ins, chosen, drawn_shape, knobs, listed, snapshot }
+import ./testing/visitor {
+  copied_link, link_to, open_page, press_on_post, run_raised, save_as, shape_of,
+}
 
 with test_tabs
 
 const question = "Open the track in that link?"
 const yes = "Yes, open it"
 const unreadable = "Couldn't open the track in that link."
+
+test "a link opens the same shape as Unsaved in another browser, and leaves its saved track alone" {
+  set_time_limit(120s)
+  tab = open_page()
+  for button in ["Twin Loops", "Bend"] { tab.click(button) }
+  for key in ["end", "pagedown", "pagedown"] { tab.press(key) }
+  for button in ["Add a loop", "Run"] { tab.click(button) }
+  three_loops = drawn_shape(tab)
+  address = copied_link(tab)
+
+  friend = open_tab("/", browser: "friend")
+  run_raised(friend, 3)
+  save_as(friend, "Alps")
+  alps = drawn_shape(friend)
+  visitor = if each(false, true) { friend } else { open_blank_tab(browser: "friend") }
+  visitor.visit(address)
+  expect chosen(visitor) == ["Unsaved"] and listed(visitor) == built_ins + ["Unsaved", "Alps"]
+  visitor.click("Bend")
+  expect drawn_shape(visitor) == three_loops and visitor.count(css(".loop-number")) == 3
+  visitor.reload()
+  expect chosen(visitor) == ["Big Dipper"] and shape_of(visitor, "Alps") == alps
+}
+
+test "a link that's cut short, or goes below the floor, says so and starts Big Dipper" {
+  tab = open_page()
+  big_dipper = knobs(tab)
+  tab.click("Camelback")
+  save_as(tab, "Alps")
+  whole = copied_link(tab)
+  bad = each(whole[..whole.size / 2], "/#" + forged_link(straight(70)), "/#track=")
+  visitor = if each(false, true) { tab } else { open_blank_tab() }
+  visitor.visit(bad)
+  expect visitor.is_visible("Couldn't open the track in that link, so here is Big Dipper.")
+  expect chosen(visitor) == ["Big Dipper"] and knobs(visitor) == big_dipper
+  expect listed(visitor) == built_ins + ["Alps"]
+}
+
+test "a link whose wire goes round and round is refused" {
+  tab = open_blank_tab()
+  tab.visit("/#" + forged_link(circling(each(32_000, 65_535))))
+  expect tab.is_visible("Couldn't open the track in that link, so here is Big Dipper.")
+  expect chosen(tab) == ["Big Dipper"]
+}
 
 fn raise_valley(tab: BrowserTab) {
   for _ in 0..6 { tab.press_in(css(".ring"), "up") }
@@ -56,6 +101,24 @@ test "a link asks before it replaces an Unsaved track of another shape" {
     expect visitor.count(css("dialog")) == 0
     expect chosen(visitor) == ["Unsaved"] and drawn_shape(visitor) == camelback
   }
+}
+
+test "a link that opens while Save is asking counts as a no, and keeps its own track" {
+  tab = open_page()
+  usual = knobs(tab)
+  twins = shape_of(tab, "Twin Loops")
+  tab.click("Big Dipper")
+  save_as(tab, "Tuned")
+  press_on_post(tab, 2, "down", 3)
+  press_on_post(tab, 3, "up", 3)
+  wait(2s)
+  save_as(tab, "Tuned")
+  tab.visit(link_to(built_in(:twins)))
+  tab.click("Cancel")
+  tab.click("Start over")
+  expect drawn_shape(tab) == twins and chosen(tab) == ["Unsaved"]
+  tab.click("Tuned")
+  expect knobs(tab) == usual
 }
 
 type UnsavedTrack = absent | as_linked | playing | set_aside

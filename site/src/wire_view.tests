@@ -1,4 +1,4 @@
-import test_tabs { becomes_true, css, wait }
+import test_tabs { becomes_true, wait }
 import ./track { Shape }
 import ./testing/landmarks { front_of_tray }
 import ./testing/reading { across_caption, drawn_at, stage }

@@ -1,4 +1,4 @@
-import test_tabs { BrowserTab, becomes_true, css, wait }
+import test_tabs { becomes_true, css, wait }
 import ./cabinet
 import ./plane { distance, xy }
 import ./testing/extremes { Extreme }
@@ -7,7 +7,7 @@ import ./testing/reading {
   built_ins, chosen, distance_to_wire, drawn_at, drawn_shape, figures, knob, knob_at, listed,
   marble_at, snapshot, stage, wire_points,
 }
-import ./testing/visitor { drag, link_to, open_page, press_on_post, press_times }
+import ./testing/visitor { drag, link_to, open_page, press_times }
 
 with test_tabs
 
@@ -27,20 +27,6 @@ test "Cancel returns to the game just as it was, and it goes on from there" {
   wait(200ms)
   expect 0.0 < distance(marble_at(tab, 0), before.1[0]) < 120.0
   expect tab.count(css(".pinch.closed")) == 0 and figures(tab).starts_with("Out 4,")
-}
-
-test "the workbench opens with a post where it was moved, and Cancel keeps a pause and that post" {
-  tab = open_page()
-  unmoved = knob_at(tab, 2)
-  press_on_post(tab, 2, "up", 3)
-  wait(1s)
-  tab.click("Pause")
-  moved = snapshot(tab)
-  tab.click("Bend")
-  expect distance(knob_at(tab, 2), unmoved - xy(0.0, 30.0)) < 0.2
-  tab.click("Cancel")
-  wait(1s)
-  expect snapshot(tab) == moved and tab.is_visible("Play")
 }
 
 test "a track with no loop counts none, and one that's added in its valley is run by itself" {
@@ -103,30 +89,6 @@ test "drags stop short of the floor, the edge, the loop and the next post" {
   bent = drawn_shape(tab)
   tab.click("Run")
   expect drawn_shape(tab) == bent
-}
-
-test "the unsaved track is kept through Start over and other tracks, until another is run or a reload" {
-  tab = open_page()
-  tab.click("Pause")
-  tab.click("Bend")
-  tab.click("Make loop 1 larger")
-  tab.click("Run")
-  larger = drawn_shape(tab)
-  wait(1s)
-  expect marble_at(tab, 0).x > 200.0
-  tab.click("Start over")
-  expect drawn_shape(tab) == larger
-  tab.click("Camelback")
-  expect chosen(tab) == ["Camelback"]
-  tab.click("Unsaved")
-  expect drawn_shape(tab) == larger and chosen(tab) == ["Unsaved"]
-  tab.click("Bend")
-  tab.click("Remove loop 1")
-  tab.click("Run")
-  expect listed(tab) == built_ins + ["Unsaved"]
-  expect drawn_shape(tab) != larger
-  tab.reload()
-  expect listed(tab).size == 3 and chosen(tab) == ["Big Dipper"]
 }
 
 test "a finger that's on the wire when Bend is pressed lets go of it" {
