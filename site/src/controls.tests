@@ -1,9 +1,9 @@
-import test_tabs { becomes_true, css, wait }
+import test_tabs { becomes_true, css, role, wait }
 import ./plane { distance, xy }
 import ./testing/extremes { Extreme }
 import ./testing/landmarks { front_of_tray, valley }
 import ./testing/reading { distance_to_wire, drawn_at, marble_at }
-import ./testing/visitor { link_to, open_page, press_times }
+import ./testing/visitor { link_to, open_page, press_on_post, press_times }
 
 with test_tabs
 
@@ -55,6 +55,31 @@ test "quick presses send one marble each, in the tray's order, until it's empty"
   expect tab.is_enabled("Send a marble")
   tab.press("d")
   expect tab.is_disabled("Send a marble")
+}
+
+test "working the sculpture ends a pause, and a setting or a new game doesn't" {
+  (control, ends_pause) = each(
+    ("Pump", true),
+    ("Pluck", true),
+    ("Send a marble", true),
+    ("Play itself", true),
+    ("Slow", false),
+    ("Start over", false),
+    ("Camelback", false),
+  )
+  tab = open_page()
+  tab.click("Pause")
+  tab.click(control)
+  expect tab.is_visible("Pause") == ends_pause
+    and tab.is_visible(role(:button, "Play")) != ends_pause
+}
+
+test "an arrow key on a post ends a pause" {
+  tab = open_page()
+  tab.click("Pause")
+  expect tab.is_visible("Play")
+  press_on_post(tab, 2, "up", 1)
+  expect tab.is_visible("Pause")
 }
 
 test "sound is off until it's asked for, and the sculpture runs with it on" {

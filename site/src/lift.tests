@@ -8,7 +8,7 @@ import ./track { Shape, Track }
 import ./tuning
 import ./wire { Wire }
 import ./testing/bender { drawn_track }
-import ./testing/reading { figures, wire_points }
+import ./testing/reading { figures, knob_at, knobs, wire_points }
 import ./testing/tuner { arrived, expect_as_left, with_drawn_moves, with_posts_moved }
 import ./testing/visitor { open_page, press_on_post, run_slid }
 
@@ -85,4 +85,15 @@ test "a post at the lift leaves the wire's start there, and sent marbles land on
   for _ in 0..8 { tab.click("Send a marble") }
   wait(15s)
   expect figures(tab).starts_with("Out 12, In the tray 0,")
+}
+
+test "a post at the lift can't be moved in a game, and the next one can" with test_tabs {
+  tab = open_page()
+  run_slid(tab, 23)
+  usual = knobs(tab)
+  press_on_post(tab, 1, each("up", "down", "left", "right"), 3)
+  press_on_post(tab, 2, "up", 3)
+  wait(1s)
+  expect knob_at(tab, 1) == usual[0]
+  expect distance(knob_at(tab, 2), usual[1] - xy(0.0, 30.0)) < 0.1
 }

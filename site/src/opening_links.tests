@@ -1,11 +1,12 @@
 // Opening a link, which costs none of the work in a tab unless the answer is yes.
 import test_tabs { BrowserTab, css, open_blank_tab, open_tab, wait }
+import ./plane { xy }
 import ./soundness { built_in }
 import ./svg
 import ./testing/forger { circling, forged_link, straight }
 import ./testing/reading { built_ins, chosen, drawn_shape, knobs, listed, snapshot }
 import ./testing/visitor {
-  copied_link, link_to, open_page, press_on_post, run_raised, save_as, shape_of,
+  copied_link, link_to, open_page, press_on_post, press_times, run_raised, save_as, shape_of,
 }
 
 with test_tabs
@@ -13,6 +14,15 @@ with test_tabs
 const question = "Open the track in that link?"
 const yes = "Yes, open it"
 const unreadable = "Couldn't open the track in that link."
+
+test "a link that's written out letter for letter opens, and Copy link gives the same letters" {
+  address = "/#track=AAwAAwAFAAcACYAAgACsl6gmrJaoJqyXqCasl6glrJeoJqyWqCasl6gmrJeoJqyWqCasl6glrJeoJg"
+  tab = open_blank_tab()
+  tab.visit(address)
+  expect chosen(tab) == ["Unsaved"]
+  expect knobs(tab) == [xy(91.4, 150.1), xy(113.7, 170.2), xy(136.0, 190.3), xy(158.3, 210.3)]
+  expect copied_link(tab) == address
+}
 
 test "a link opens the same shape as Unsaved in another browser, and leaves its saved track alone" {
   set_time_limit(120s)
@@ -101,6 +111,23 @@ test "a link asks before it replaces an Unsaved track of another shape" {
     expect visitor.count(css("dialog")) == 0
     expect chosen(visitor) == ["Unsaved"] and drawn_shape(visitor) == camelback
   }
+}
+
+test "a link's question says just what would be lost" {
+  tab = open_page()
+  tab.click("Camelback")
+  address = copied_link(tab)
+  for button in ["Big Dipper", "Bend"] { tab.click(button) }
+  press_times(tab, "up", 2)
+  tab.visit(address)
+  expect tab.is_visible("Your changes on the workbench will be lost.")
+  for button in ["No", "Run"] { tab.click(button) }
+  tab.visit(address)
+  expect tab.is_visible("Your “Unsaved” track will be lost.")
+  for button in ["No", "Bend"] { tab.click(button) }
+  press_times(tab, "up", 2)
+  tab.visit(address)
+  expect tab.is_visible("Your changes on the workbench and your “Unsaved” track will be lost.")
 }
 
 test "a link that opens while Save is asking counts as a no, and keeps its own track" {

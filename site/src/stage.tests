@@ -2,7 +2,7 @@ import test_tabs { BrowserTab, becomes_true, css, wait }
 import ./plane { distance }
 import ./testing/landmarks { front_of_tray, valley }
 import ./testing/reading { distance_to_wire, drawn_at, knob, knob_at, marble_at, stage }
-import ./testing/visitor { open_page, press_on_post }
+import ./testing/visitor { open_page, press_on_post, visit_another_window }
 
 with test_tabs
 
@@ -79,6 +79,19 @@ test "two fingers squeeze the loop, and an interrupted touch lets it go" {
   expect distance_to_wire(tab, left) < 8.0 and distance_to_wire(tab, right) < 8.0
 }
 
+test "only three fingers take hold at once" {
+  fourth = xy(1240.0, 325.0)
+  tab = open_page()
+  for i, at in [xy(828.0, 385.0), xy(951.0, 385.0), valley, fourth] {
+    tab.finger_down(stage, at.x, at.y, finger: i + 1)
+    expect tab.count(css(".pinch.closed")) == min(i + 1, 3)
+  }
+
+  tab.cancel_touch()
+  tab.finger_down(stage, fourth.x, fourth.y)
+  expect tab.count(css(".pinch.closed")) == 1
+}
+
 test "a press on nothing takes nothing, and a press on the wire ends a pause" {
   tab = open_page()
   tab.click("Pause")
@@ -148,8 +161,7 @@ test "going to another window lets go of the wire" {
   tab.point_at(stage, valley.x, valley.y)
   tab.pointer_down()
   expect tab.count(css(".pinch.closed")) == 1
-  tab.hide()
-  tab.show()
+  visit_another_window(tab)
   expect tab.count(css(".pinch.closed")) == 0
 }
 

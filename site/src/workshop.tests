@@ -7,7 +7,9 @@ import ./testing/reading {
   built_ins, chosen, distance_to_wire, drawn_at, drawn_shape, figures, knob, knob_at, listed,
   marble_at, snapshot, stage, wire_points,
 }
-import ./testing/visitor { drag, link_to, open_page, press_times }
+import ./testing/visitor {
+  drag, link_to, open_page, press_on_post, press_times, visit_another_window,
+}
 
 with test_tabs
 
@@ -70,6 +72,67 @@ test "a fourth loop is refused, and Undo goes back to exactly Twin Loops" {
   expect drawn_shape(tab) == three
   for _ in 0..4 { tab.click("Undo") }
   expect drawn_shape(tab) == twins and tab.is_disabled("Undo")
+}
+
+const too_small = "That loop can't be made any smaller."
+
+test "Big Dipper's loop shrinks three times and grows nine, and a refused press is no change" {
+  set_time_limit(120s)
+  tab = open_page()
+  tab.click("Bend")
+  for _ in 0..3 { tab.click("Make loop 1 smaller") }
+  expect not tab.is_visible(too_small)
+  tab.click("Make loop 1 smaller")
+  expect tab.is_visible(too_small)
+  for _ in 0..3 {
+    expect tab.is_enabled("Undo")
+    tab.click("Undo")
+    expect not tab.is_visible(too_small)
+  }
+
+  expect tab.is_disabled("Undo")
+  for _ in 0..9 { tab.click("Make loop 1 larger") }
+  expect tab.count(css(".refusal p")) == 0
+  tab.click("Make loop 1 larger")
+  expect tab.is_visible("There's no room to make that loop larger.")
+}
+
+type Sequel = ring_key | wire_key | post_key | pointer | reopening | hover | other_window | focus
+
+test "a refusal stays until the next press, whatever else happens" {
+  set_time_limit(120s)
+  tab = open_page()
+  tab.click("Bend")
+  for _ in 0..4 { tab.click("Make loop 1 smaller") }
+  sequel = each(Sequel.all)
+  match sequel {
+    :ring_key => tab.press_in(css(".ring"), "right")
+    :wire_key => tab.press_in(css(".ring"), "up")
+    :post_key => press_on_post(tab, 1, "right", 1)
+    :pointer => tab.finger_down(stage, valley.x, valley.y)
+    :reopening => for button in ["Cancel", "Bend"] { tab.click(button) }
+    :hover => tab.point_at(stage, valley.x, valley.y)
+    :other_window => visit_another_window(tab)
+    :focus => tab.press_in(css(".ring"), "shift+tab")
+  }
+
+  expect tab.is_visible(too_small) == (sequel is :hover | :other_window | :focus)
+}
+
+test "going to another window ends a drag where it has got to" {
+  tab = open_page()
+  big_dipper = drawn_shape(tab)
+  tab.click("Bend")
+  tab.point_at(stage, valley.x, valley.y)
+  tab.pointer_down()
+  tab.point_at(stage, valley.x, valley.y - 40.0)
+  raised = drawn_shape(tab)
+  visit_another_window(tab)
+  tab.point_at(stage, valley.x, valley.y - 80.0)
+  expect drawn_shape(tab) == raised and raised != big_dipper
+  tab.pointer_up()
+  tab.click("Undo")
+  expect drawn_shape(tab) == big_dipper and tab.is_disabled("Undo")
 }
 
 test "drags stop short of the floor, the edge, the loop and the next post" {

@@ -28,6 +28,11 @@ pub fn drag(tab: BrowserTab, from: Vector, to: Vector) {
   tab.pointer_up()
 }
 
+pub fn visit_another_window(tab: BrowserTab) {
+  tab.hide()
+  tab.show()
+}
+
 // Runs Big Dipper with its valley raised by this many presses.
 pub fn run_raised(tab: BrowserTab, presses: Int) {
   tab.click("Big Dipper")
