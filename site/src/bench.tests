@@ -1,6 +1,6 @@
 import random
 import ./soundness { built_in }
-import ./track { Shape }
+import ./track { BuiltIn }
 import ./testing/inspector { faults, loop_count }
 import ./testing/landmarks { valley, valley_node }
 
@@ -59,7 +59,7 @@ test "a loop that's refused changes nothing, and the refusal says why" {
 
 test "Undo goes back through every shape, to exactly the first" {
   set_time_limit(120s)
-  start = built_in(each(Shape.all))
+  start = built_in(each(BuiltIn.all))
   var bench = Bench(start), rng = random.new(7), shapes: List<SoundTrack> = [start]
   for _ in 0..80 {
     (wire, way) = (Wire(bench.shape.track), xy(rng.float() - 0.5, rng.float() - 0.5) * 300.0)

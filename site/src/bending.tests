@@ -2,7 +2,7 @@ import random
 import ./cabinet
 import ./curve
 import ./soundness { built_in }
-import ./track { Shape }
+import ./track { BuiltIn }
 import ./wire { Wire }
 import ./testing/inspector { faults, loop_count }
 import ./testing/landmarks { valley_node }
@@ -92,7 +92,7 @@ test "a post passes over a valley that's too low for its knob" {
 
 test "wherever the wire is dragged, it stays sound and keeps its loops" {
   set_time_limit(120s)
-  start = each(Shape.all)
+  start = each(BuiltIn.all)
   var shape = built_in(start), rng = random.new(u64(each(0..4))), followed = 0
   for _ in 0..40 {
     var pull = Pull(shape, 1 + rng.below(shape.track.nodes.size - 2))

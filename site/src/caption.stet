@@ -3,7 +3,7 @@ import ./cabinet
 import ./marble
 import ./plane { Vector }
 import ./sculpture { Sculpture }
-import ./track { Shape }
+import ./track { BuiltIn }
 
 // How far the words reach from their middle on the line, in the widest of the page's fonts. They
 // take two lines on an upright phone.
@@ -34,7 +34,7 @@ pub data Caption { one_line: F64? = none, two_lines: F64? = none }
 const mid_height = 380.0
 
 // The middle of a gap that the dashed line's caption fits in. No one gap is open at every height.
-table caption_x(shape: Shape, is_low: Bool) -> F64 {
+table caption_x(which: BuiltIn, is_low: Bool) -> F64 {
   :classic   | false => 1080.0
   :classic   | true  => 230.0
   :camelback | false => 395.0
@@ -45,8 +45,8 @@ table caption_x(shape: Shape, is_low: Bool) -> F64 {
 
 // `reach` is the line's height.
 pub fn Caption.follow(edit self, sculpture: Sculpture, reach: F64) {
-  if sculpture.wire.shape is some(shape) {
-    x = caption_x(shape, reach > mid_height)
+  if sculpture.wire.origin is :built_in(which) {
+    x = caption_x(which, reach > mid_height)
     (@one_line, @two_lines) = (x, x)
   } else {
     y = max(reach, highest_line)

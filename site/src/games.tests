@@ -4,16 +4,16 @@ import ./place { steps_a_second }
 import ./plane { xy }
 import ./sculpture { Sculpture }
 import ./stroke { Stroke }
-import ./track { Shape }
+import ./track { BuiltIn }
 import ./testing/referee { Referee, game_on }
 
 test "no rule is broken in a drawn game" {
   set_time_limit(120s)
-  expect game_on(each(Shape.all).track, each(0..30)) is none
+  expect game_on(each(BuiltIn.all).track, each(0..30)) is none
 }
 
 // A wider search found these. A change to the physics makes them into other games.
-const roughest_games: List<(Shape, Int)> = [
+const roughest_games: List<(BuiltIn, Int)> = [
   // Marbles were stopped dead, or jumped.
   (:classic, 129), (:twins, 73), (:twins, 50), (:camelback, 273),
   // The wire's end whips about with a marble against its stop.
@@ -28,13 +28,13 @@ const roughest_games: List<(Shape, Int)> = [
 
 test "no rule is broken in the roughest games" {
   set_time_limit(120s)
-  (shape, seed) = each(roughest_games)
-  expect game_on(shape.track, seed) is none
+  (which, seed) = each(roughest_games)
+  expect game_on(which.track, seed) is none
 }
 
 test "no rule is broken by a pluck while a hand holds the wire up" {
   set_time_limit(120s)
-  var sculpture = Sculpture(Shape.twins.track), pluck: Stroke? = none, referee = Referee {}
+  var sculpture = Sculpture(BuiltIn.twins.track), pluck: Stroke? = none, referee = Referee {}
   var hand = Grip { ..Grip(sculpture.wire, 10 * each(4..=13)), goal: xy(0.0, -grip.longest_pull) }
   pressed_at = each(2..=7) * steps_a_second
   for step in 0..pressed_at + 3 * steps_a_second {

@@ -8,11 +8,11 @@ import ./name { Name }
 import ./play
 import ./shelf { Kept }
 import ./soundness { SoundTrack, built_in }
-import ./track { Shape }
+import ./track { BuiltIn }
 import ./tuning
 import ./workshop
 
-pub type Choice = built_in(Shape) | unsaved | saved(key: Text)
+pub type Choice = built_in(BuiltIn) | unsaved | saved(key: Text)
 
 pub var choice = Choice.built_in(:classic)
 pub var unsaved: SoundTrack? = none
@@ -27,9 +27,9 @@ fn find_kept(key: Str) -> Kept? { @kept.first_where(one => one.key == key) }
 // The game goes on if another tab replaces its track, but it's no longer the one that's saved.
 pub fn is_playing(one: Kept) -> Bool { @choice == :saved(one.key) and one.track == play.track }
 
-pub fn choose_built_in(shape: Shape) {
-  @choice = :built_in(shape)
-  play.choose(built_in(shape))
+pub fn choose_built_in(which: BuiltIn) {
+  @choice = :built_in(which)
+  play.choose(built_in(which))
 }
 
 // It takes the place of any other that's unsaved.

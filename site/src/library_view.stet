@@ -9,19 +9,19 @@ import ./link
 import ./name { BadName, Name }
 import ./play
 import ./shelf { Kept, NotSaved }
-import ./track { Shape }
+import ./track { BuiltIn }
 import ./tuning { BadTuning }
 import ./workshop
 
 pub view Tracks() {
   <div class="row track-list" role="group" aria-label="Track" tabindex="-1">
     <div class="segmented">
-      for shape in Shape.all {
+      for which in BuiltIn.all {
         <button
-          aria-pressed={library.choice == :built_in(shape)}
-          on.click={library.choose_built_in(shape)}
+          aria-pressed={library.choice == :built_in(which)}
+          on.click={library.choose_built_in(which)}
         >
-          {shape.title}
+          {which.title}
         </button>
       }
       if library.unsaved is some(unsaved) {

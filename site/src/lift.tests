@@ -4,7 +4,7 @@ import ./place { steps_a_second }
 import ./plane { distance, xy }
 import ./sculpture { Sculpture }
 import ./soundness { SoundTrack, built_in }
-import ./track { Shape, Track }
+import ./track { BuiltIn, Track }
 import ./tuning
 import ./wire { Wire }
 import ./testing/bender { drawn_track }
@@ -27,7 +27,7 @@ fn off_the_lift(wire: Wire) -> F64 { distance(arrived(wire).point(1.0), xy(69.1,
 
 test "wherever the first post stands and is pushed, the wire starts at the lift and can be kept" {
   set_time_limit(120s)
-  sound = built_in(each(Shape.all))
+  sound = built_in(each(BuiltIn.all))
   slid = with_first_posts(sound, [each([2, 3, 4, 5, 7, 9, 12, 16, sound.track.posts[0]])])
   for push in pushes {
     wire = with_posts_moved(slid, [(0, push)])

@@ -4,7 +4,7 @@ import codec
 import ./plane { xy }
 import ./soundness { SoundTrack, post_count }
 import ./splice { parts_a_unit }
-import ./track { Shape, Track }
+import ./track { BuiltIn, Track }
 
 pub const prefix = "track="
 
@@ -45,7 +45,7 @@ pub fn read(fragment: Str) -> SoundTrack? {
   }
 
   // The built-in tracks aren't in whole parts of a unit, so theirs are a hair off.
-  exact = Shape.all.first_where(known => in_parts(known.track) == in_parts(shape))
+  exact = BuiltIn.all.first_where(known => in_parts(known.track) == in_parts(shape))
   SoundTrack.of(Track { ..shape, nodes: exact?.track.nodes else shape.nodes })
 }
 

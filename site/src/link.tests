@@ -7,7 +7,7 @@ import ./testing/inspector { faults }
 
 test "a link gives back exactly the track that it was made from" {
   set_time_limit(120s)
-  for sound in Shape.all.map(built_in) + List.filled_by(20, drawn_track) {
+  for sound in BuiltIn.all.map(built_in) + List.filled_by(20, drawn_track) {
     expect read(of(sound)) == sound
     slid = bending.with_post_nudged(sound, 1, true)
     expect read(of(slid)) == slid

@@ -2,7 +2,7 @@ import random
 import ./place { steps_a_second }
 import ./sculpture { Sculpture }
 import ./soundness { built_in }
-import ./track { Shape }
+import ./track { BuiltIn }
 import ./testing/bender { pulled, without_loops }
 import ./testing/inspector { faults, loop_count }
 import ./testing/landmarks { valley }
@@ -29,7 +29,7 @@ fn loop_height(shape: SoundTrack) -> F64 {
 }
 
 test "every built-in loop can be removed, which leaves the rest of the wire where it was" {
-  start = built_in(each(Shape.all))
+  start = built_in(each(BuiltIn.all))
   bare = without_loops(start)
   expect faults(bare.track) == [] and loop_count(bare.track) == 0
   expect distance(bare.track.nodes[30], start.track.nodes[30]) < 0.001
@@ -86,7 +86,7 @@ test "a loop grows or shrinks a step at a time, until there's no room" {
 test "whatever is done on the workbench, the track stays sound, and any loop can be removed" {
   set_time_limit(120s)
   seed = each(0..12)
-  var rng = random.new(u64(seed)), shape = built_in(Shape.all[seed % 3])
+  var rng = random.new(u64(seed)), shape = built_in(BuiltIn.all[seed % 3])
   for _ in 0..60 {
     shape = bender.changed(shape, edit rng)
     expect faults(shape.track) == []

@@ -1,6 +1,6 @@
 // The names that tracks are saved under.
 import unicode
-import ./track { Shape }
+import ./track { BuiltIn }
 
 pub const unsaved = "Unsaved"
 
@@ -15,7 +15,7 @@ pub type Name { pub readonly text: Text, pub readonly key: Text }
   claim 1 <= unicode.grapheme_count(@text) <= 24
   claim @key == unicode.name_key(@text)
   claim @key != unicode.name_key(unsaved)
-  claim every shape: Shape { @key != unicode.name_key(shape.title) }
+  claim every which: BuiltIn { @key != unicode.name_key(which.title) }
 
 pub fn Name.new(typed: Str) -> Name {
   claim if succeeds { result.text == unicode.trim(typed) }
@@ -25,7 +25,7 @@ pub fn Name.new(typed: Str) -> Name {
   if characters == 0 { fail BadName.blank }
   if characters > 24 { fail BadName.too_long }
   if key == unicode.name_key(unsaved)
-      or Shape.all.any(shape => key == unicode.name_key(shape.title)) {
+      or BuiltIn.all.any(which => key == unicode.name_key(which.title)) {
     fail BadName.reserved
   }
 

@@ -4,7 +4,7 @@ import random
 import ./cabinet
 import ./place { steps_a_second }
 import ./plane { xy }
-import ./track { Shape, Track }
+import ./track { BuiltIn, Track }
 import ./testing/referee { is_under_wire }
 import ./testing/scenes { run }
 
@@ -106,19 +106,19 @@ fn is_stranded(sculpture: Sculpture, id: Id) -> Bool {
 
 test "in rough play no marble jumps, merges, falls through or is stranded" {
   set_time_limit(120s)
-  expect rough_play(each(Shape.all).track, each(0..3)) is none
+  expect rough_play(each(BuiltIn.all).track, each(0..3)) is none
 }
 
 test "a wire that's crumpled into a corner doesn't fire a marble across the cabinet" {
   set_time_limit(120s)
-  (shape, seed) = each((Shape.camelback, 4), (Shape.camelback, 16), (Shape.twins, 22))
-  expect rough_play(shape.track, seed) is none
+  (which, seed) = each((BuiltIn.camelback, 4), (BuiltIn.camelback, 16), (BuiltIn.twins, 22))
+  expect rough_play(which.track, seed) is none
 }
 
 // Two fingers take the wire at these nodes, and drag it while the opening four come through.
 // None of them should come to the floor from between the ends of the wire.
-fn pinched(shape: Shape, left: (Int, Vector), right: (Int, Vector)) -> Text? {
-  var sculpture = Sculpture(shape.track), hands = Pointers()
+fn pinched(which: BuiltIn, left: (Int, Vector), right: (Int, Vector)) -> Text? {
+  var sculpture = Sculpture(which.track), hands = Pointers()
   for finger, (node, drag) in [left, right] {
     at = sculpture.wire.nodes[node]
     hands.press(edit sculpture, finger, at, :wire(node))
@@ -148,5 +148,5 @@ test "marbles don't fall through the wire, wherever and however it's pinched on 
     (xy(60.0, 60.0), xy(-60.0, -60.0)),
     (xy(60.0, 60.0), xy(-90.0, 0.0)),
   )
-  expect pinched(each(Shape.all), (node, left), (node + apart, right)) is none
+  expect pinched(each(BuiltIn.all), (node, left), (node + apart, right)) is none
 }

@@ -1,7 +1,7 @@
 import random
 import ./place { steps_a_second }
 import ./plane { distance, xy }
-import ./track { Shape }
+import ./track { BuiltIn }
 import ./testing/player { Player }
 import ./testing/referee { Seen, see }
 import ./testing/scenes { run, with_flyer, with_riders }
@@ -44,13 +44,13 @@ test "the bell rings once for a marble that flies through it and into the stop" 
 expect Score { loops: 70 }.progress(:loops) == 50
 
 test "on every track the first four marbles loop by themselves, but none reaches the bell" {
-  score = watch(Sculpture(each(Shape.all).track), 15)
+  score = watch(Sculpture(each(BuiltIn.all).track), 15)
   expect score.loops >= 4 and score.rings == 0
 }
 
 // All twelve are dropped on the wire near `x`, in any order, and left to settle.
-fn poured(shape: Shape, x: F64, seed: u64) -> Sculpture {
-  var rng = random.new(seed), sculpture = with_riders(shape.track, [])
+fn poured(which: BuiltIn, x: F64, seed: u64) -> Sculpture {
+  var rng = random.new(seed), sculpture = with_riders(which.track, [])
   heights = sculpture.wire.nodes.filter(node => node.x.is_near(x, 10.0)).map(node => node.y)
   top = heights.min() else panic("there's no wire there")
   var order = List.filled_by(marble.count, id => id)
@@ -75,7 +75,7 @@ fn poured(shape: Shape, x: F64, seed: u64) -> Sculpture {
 test "wherever marbles settle, all that are out are on" {
   set_time_limit(120s)
   spot = each(1..=13)
-  sculpture = poured(each(Shape.all), 100.0 * F64(spot), u64(spot))
+  sculpture = poured(each(BuiltIn.all), 100.0 * F64(spot), u64(spot))
   expect watch(sculpture, 2).progress(:crowd) == marble.count - sculpture.marbles.in_tray()
 }
 
@@ -116,7 +116,7 @@ fn climb_to_top(sculpture: Sculpture, before: Run?, after: Run?) -> F64? {
 // A loop's upper half reaches from 4 to 8 nodes to each side of its top.
 test "in drawn games, a loop counts just when a marble has run up its side and over its top" {
   set_time_limit(120s)
-  var sculpture = Sculpture(each(Shape.all).track), player = Player(each(0..4)), loops = 0
+  var sculpture = Sculpture(each(BuiltIn.all).track), player = Player(each(0..4)), loops = 0
   var low_runs: [Run?; marble.count] = [none; marble.count], rough_runs = copy low_runs
   for _ in 0..20 * steps_a_second {
     player.step(edit sculpture)
@@ -171,19 +171,19 @@ fn bell_fault(take sculpture: Sculpture) -> Text? {
 
 test "however a marble is thrown at the bell, it rings once for each blow" {
   set_time_limit(120s)
-  (shape, id) = (each(Shape.all), each(0, 1))
-  bell = Sculpture(shape.track).wire.bell()
+  (which, id) = (each(BuiltIn.all), each(0, 1))
+  bell = Sculpture(which.track).wire.bell()
   for height in -60..=60 by 15 {
     for speed in [200.0, 400.0, 600.0, 900.0] {
       from = bell + xy(-90.0, F64(height))
-      flying = with_flyer(from, xy(speed, -60.0), id: id, over: shape.track)
+      flying = with_flyer(from, xy(speed, -60.0), id: id, over: which.track)
       expect (height, speed, bell_fault(flying)) == (height, speed, none)
     }
   }
 }
 
 test "however a row of marbles rolls into the bell, it rings once for each blow" {
-  track = each(Shape.all).track
+  track = each(BuiltIn.all).track
   (front, speed) = (Sculpture(track).wire.end() - 8.0, each(500.0, 700.0, 900.0))
   (first, second) = each((0, 1), (1, 0), (1, 2))
   expect bell_fault(with_riders(track, [(first, front, speed), (second, front - 2.2, speed)]))

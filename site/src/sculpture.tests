@@ -1,7 +1,7 @@
 import ./curve
 import ./place { Flight, step_seconds, steps_a_second }
 import ./plane { distance, xy }
-import ./track { Shape }
+import ./track { BuiltIn }
 import ./testing/scenes { glass, run, steel, with_flyer, with_riders }
 
 // This is level from node 5 on.
@@ -112,8 +112,8 @@ test "a steel marble that's tossed against the loop's side doesn't drop through 
   expect not sculpture.run_until(steel, place => place is :floor(_))
 }
 
-fn loop_tops(shape: Shape) -> List<Vector> {
-  wire = Wire(shape.track)
+fn loop_tops(which: BuiltIn) -> List<Vector> {
+  wire = Wire(which.track)
   List
     .filled_by(wire.nodes.size - 2, i => i + 1)
     .filter(node => wire.is_loop_top(node))
@@ -122,14 +122,14 @@ fn loop_tops(shape: Shape) -> List<Vector> {
 
 test "however a marble is thrown at a loop from over the wire, the wire catches it" {
   set_time_limit(120s)
-  (shape, id, way) = (each(Shape.all), each(steel, glass), each(1.0, -1.0))
-  top = each(loop_tops(shape))
+  (which, id, way) = (each(BuiltIn.all), each(steel, glass), each(1.0, -1.0))
+  top = each(loop_tops(which))
   var lost = List<(Vector, Vector)>()
   for drop in 0..=120 by 20 {
     for across in [200.0, 300.0, 450.0, 600.0] {
       for down in [-200.0, 0.0, 200.0] {
         (from, velocity) = (top + xy(-way * 110.0, F64(drop)), xy(way * across, down))
-        var sculpture = with_flyer(from, velocity, id: id, over: shape.track)
+        var sculpture = with_flyer(from, velocity, id: id, over: which.track)
         run(edit sculpture, 1.25)
         if sculpture.marbles.places[id] is not :wire(_) | :air(_) { lost.push((from, velocity)) }
       }

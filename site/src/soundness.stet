@@ -4,7 +4,7 @@ import ./curve
 import ./loops { Loop }
 import ./marble
 import ./plane { Vector, distance, xy }
-import ./track { Shape, Track }
+import ./track { BuiltIn, Track }
 import ./wire {
   Wire, bell_clearance, floor_clearance, knob_clearance, knob_drop, strand_nodes, tightest_bend,
 }
@@ -72,8 +72,8 @@ pub fn SoundTrack.of(track: Track) -> SoundTrack? {
   if flaw(track) is none { SoundTrack { track } } else { none }
 }
 
-pub fn built_in(shape: Shape) -> SoundTrack {
-  SoundTrack.of(shape.track) else panic("a built-in track is unsound")
+pub fn built_in(which: BuiltIn) -> SoundTrack {
+  SoundTrack.of(which.track) else panic("a built-in track is unsound")
 }
 
 pub fn flaw(track: Track) -> Flaw? {

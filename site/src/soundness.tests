@@ -21,10 +21,10 @@ fn loops_in_a_row(count: Int) -> Track {
 }
 
 test "the built-in tracks are sound, and have their loops" {
-  (shape, count) = each((Shape.classic, 1), (Shape.camelback, 1), (Shape.twins, 2))
-  expect built_in(shape).track == shape.track
-  expect faults(shape.track) == []
-  expect loops.of(shape.track.nodes).size == count and inspector.loop_count(shape.track) == count
+  (which, count) = each((BuiltIn.classic, 1), (BuiltIn.camelback, 1), (BuiltIn.twins, 2))
+  expect built_in(which).track == which.track
+  expect faults(which.track) == []
+  expect loops.of(which.track.nodes).size == count and inspector.loop_count(which.track) == count
 }
 
 test "a track has none to three loops" {

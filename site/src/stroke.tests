@@ -2,7 +2,7 @@ import ./body
 import ./marble
 import ./place { steps_a_second }
 import ./plane { distance }
-import ./track { Shape }
+import ./track { BuiltIn }
 import ./testing/landmarks { valley_node }
 import ./testing/scenes { run, with_riders }
 
@@ -107,8 +107,8 @@ test "a pluck doesn't thrash the wire when the marbles are on both sides of the 
 
 test "no button thrashes the wire, whenever it's pressed, with four marbles out or all of them" {
   set_time_limit(120s)
-  (shape, is_sending) = (each(Shape.all), each(false, true))
-  var sculpture = Sculpture(shape.track), thrashed = List<(Int, Kind)>()
+  (which, is_sending) = (each(BuiltIn.all), each(false, true))
+  var sculpture = Sculpture(which.track), thrashed = List<(Int, Kind)>()
   for half_seconds in 1..=24 {
     for _ in 0..steps_a_second / 2 {
       if is_sending { _ = sculpture.marbles.send() }

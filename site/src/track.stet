@@ -55,15 +55,17 @@ const twins = Track {
   posts: [22, 79, 130, 152],
 }
 
-// The tracks that a person can choose from.
-pub table Shape | title: Str   | track: Track {
-  classic       | "Big Dipper" | classic
-  camelback     | "Camelback"  | camelback
-  twins         | "Twin Loops" | twins
+// The tracks that come with the page.
+pub table BuiltIn | title: Str   | track: Track {
+  classic         | "Big Dipper" | classic
+  camelback       | "Camelback"  | camelback
+  twins           | "Twin Loops" | twins
 }
 
 // It's none unless the track is exactly one of those.
-pub fn Shape.of(track: Track) -> Shape? { Shape.all.first_where(shape => shape.track == track) }
+pub fn BuiltIn.of(track: Track) -> BuiltIn? {
+  BuiltIn.all.first_where(which => which.track == track)
+}
 
 // The nodes of a wire that starts at the lift, and has these bends.
 pub fn curl(bends: [Bend]) -> List<Vector> {

@@ -2,7 +2,7 @@ import random
 import ./bending
 import ./plane { xy }
 import ./soundness { built_in }
-import ./track { Shape }
+import ./track { BuiltIn }
 import ./testing/bender { changed, drawn_track }
 import ./testing/inspector { faults }
 import ./testing/landmarks { valley_node }
@@ -10,7 +10,7 @@ import ./testing/referee { game_on }
 import ./testing/tuner { arrived, expect_as_left, tuned_track, with_drawn_moves, with_posts_moved }
 
 test "with no post moved, or with each put back, the track is exactly what it was" {
-  sound = built_in(each(Shape.all))
+  sound = built_in(each(BuiltIn.all))
   var wire = arrived(with_posts_moved(sound.track, [(1, xy(0.0, each(0.0, 30.0)))]))
   wire.move_post(1, zero)
   expect of(wire) == sound
@@ -31,12 +31,12 @@ test "a hand on the wire is no part of the shape, and a sliding post is where it
 test "on a built-in track, each post can be kept at the end of its range, every way" {
   set_time_limit(120s)
   way = each(xy(0.0, -1.0), xy(0.0, 1.0), xy(-1.0, 0.0), xy(1.0, 0.0))
-  wire = with_posts_moved(each(Shape.all).track, [(each(0..4), way * 100.0)])
+  wire = with_posts_moved(each(BuiltIn.all).track, [(each(0..4), way * 100.0)])
   expect_as_left(of(wire), wire)
 }
 
 test "a post that has been pressed hard against the bell's limit can be kept there" {
-  var wire = Wire(each(Shape.all).track)
+  var wire = Wire(each(BuiltIn.all).track)
   height = each(-20.0, -10.0, 0.0, 10.0, 20.0)
   for halvings in 0..20 {
     wire.move_post(3, xy(wire.posts[3].goal.x + 40.0 / F64(2.pow(halvings)), height))
@@ -77,7 +77,7 @@ test "wherever a built-in track's posts are dragged, it's kept as it stands unle
 
   // On Big Dipper, the last three are unsound.
   wire = with_drawn_moves(
-    each(Shape.all).track,
+    each(BuiltIn.all).track,
     each(List.filled_by(100, seed => seed) + [114, 202, 312]),
   )
   sound = of(wire) catch _ {
@@ -122,7 +122,7 @@ test "a track of one's own is kept as it stands, and hardly ever refused" {
 test "no rule is broken in a drawn game on a tuned track" {
   set_time_limit(120s)
   seed = each(0..6)
-  expect Shape.of(tuned_track(seed).track) is none
+  expect BuiltIn.of(tuned_track(seed).track) is none
   expect game_on(tuned_track(seed).track, seed) is none
 }
 

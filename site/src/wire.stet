@@ -2,10 +2,11 @@
 // shape that it was curled into, so it always springs back and can't be tangled.
 import ./cabinet
 import ./curve { Blend }
+import ./origin { Origin }
 import ./place { step_seconds }
 import ./plane { Vector, limited, xy, zero }
 import ./soundness
-import ./track { Shape, Track }
+import ./track { Track }
 import ./tuning
 
 // A glass marble's mass is 1.
@@ -58,13 +59,13 @@ pub type Wire {
   pub readonly nodes: List<Vector>,
   pub readonly velocities: List<Vector>,
   pub readonly posts: List<Post>,
-  // It's none for a track of someone's own.
-  pub readonly shape: Shape?,
+  pub readonly origin: Origin,
   // The tops of its hills and loops.
   summits: List<Int>,
 }
-  // A track of someone's own can have a post right by the lift, and its start still stays put.
-  claim if @shape is none {
+  // On a track of someone's own, no post moves the wire's start, which is a mix of its first three
+  // nodes. The 3 isn't taken from Origin.anchor, so that one slip can't change both.
+  claim if @origin is :own {
     every i in 0..min(3, @curled.size) { identical(@relaxed.get(i), @curled.get(i)) }
   }
 
@@ -76,7 +77,7 @@ pub fn Wire.new(track: Track) -> Wire {
     nodes,
     velocities: List.filled(nodes.size, zero),
     posts: track.posts.map(node => Post { node }),
-    shape: Shape.of(track),
+    origin: Origin.of(track),
     summits: List
       .filled_by(nodes.size - 2, i => i + 1)
       .filter(i => nodes[i].y < nodes[i - 1].y and nodes[i].y <= nodes[i + 1].y),
@@ -104,7 +105,7 @@ pub fn Wire.is_loop_top(self, node: Int) -> Bool {
 // valley. It's no more, or marbles could hold a hill's two sides crossed.
 pub fn Wire.strand(self, along: F64) -> (F64, F64) {
   (from, to) = (along - strand_nodes, along + strand_nodes)
-  if @shape is not none { return (from, to) }
+  if not @origin.may_have_narrow_valleys() { return (from, to) }
   behind = @summits.last_where(top => F64(top) <= along and @shuts_in(top, along)) else 0
   ahead = @summits.first_where(top => F64(top) > along and @shuts_in(top, along)) else @nodes.size
   (min(from, F64(behind)), max(to, F64(ahead)))
@@ -222,7 +223,7 @@ fn Wire.head_for(edit self, post: Int, wanted: Vector) {
 
 // Whether the sculpture would be whole with the post there, once all of the posts had arrived.
 fn Wire.has_room(self, post: Int, goal: Vector) -> Bool {
-  if @posts[post].node <= @anchor() { return false }
+  if @posts[post].node <= @origin.anchor() { return false }
   var trial = copy self
   trial.posts[post].goal = goal
   trial.settle()
@@ -230,8 +231,7 @@ fn Wire.has_room(self, post: Int, goal: Vector) -> Bool {
   knob.y <= cabinet.floor_at(knob.x) - knob_clearance
     and trial.bell().x <= cabinet.width - bell_clearance
     and not curve.bends_tighter(trial.nodes, tightest_bend)
-    // The built-in tracks were laid out with room to spare, and another may have none.
-    and (@shape is not none
+    and (not @origin.must_stay_sound()
       or is_fit(Track { nodes: trial.nodes, posts: @posts.map(moved => moved.node) }))
 }
 
@@ -264,19 +264,13 @@ fn Wire.slide_posts(edit self) {
   @follow_posts()
 }
 
-// No post moves this node, or any before it. A built-in track's posts are so far from the lift that
-// they can't move its start by a unit.
-fn Wire.anchor(self) -> Int {
-  if @shape is none { track.last_held_node } else { 0 }
-}
-
 fn Wire.follow_posts(edit self) {
-  for i in @anchor() + 1..@nodes.size { @relaxed[i] = @curled[i] + @shift_at(i) }
+  for i in @origin.anchor() + 1..@nodes.size { @relaxed[i] = @curled[i] + @shift_at(i) }
 }
 
 // The wire between two posts follows both, and the nearer one more.
 fn Wire.shift_at(self, node: Int) -> Vector {
-  var last = Post { node: @anchor() }
+  var last = Post { node: @origin.anchor() }
   for post in @posts {
     if node <= post.node {
       share = F64(node - last.node) / F64(post.node - last.node)

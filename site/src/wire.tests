@@ -2,7 +2,7 @@ import random
 import ./marble
 import ./place { steps_a_second }
 import ./plane { distance }
-import ./track { Shape }
+import ./track { BuiltIn }
 import ./testing/bender { drawn_track }
 import ./testing/inspector { faults }
 import ./testing/landmarks { valley_node }
@@ -63,7 +63,7 @@ fn tightest_radius(nodes: [Vector]) -> F64 {
 }
 
 test "two posts that are pushed together leave no notch in the wire" {
-  var wire = Wire(Shape.camelback.track)
+  var wire = Wire(BuiltIn.camelback.track)
   wire.move_post(1, xy(40.0, -60.0))
   wire.move_post(2, xy(-40.0, 60.0))
   run(edit wire, 6)
@@ -91,7 +91,7 @@ fn Wire.flaws(self) -> List<Text> {
 
 test "wherever the posts are dragged the sculpture is whole, and they can all be put back" {
   set_time_limit(120s)
-  var wire = Wire(each(Shape.all).track), rng = random.new(u64(each(0..4)))
+  var wire = Wire(each(BuiltIn.all).track), rng = random.new(u64(each(0..4)))
   for _ in 0..24 {
     post = rng.below(wire.posts.size)
     wire.move_post(post, xy(rng.float() - 0.5, rng.float() - 0.5) * 400.0)
@@ -104,7 +104,7 @@ test "wherever the posts are dragged the sculpture is whole, and they can all be
 }
 
 test "by itself, each post goes at least a third of its range every way" {
-  var wire = Wire(each(Shape.all).track)
+  var wire = Wire(each(BuiltIn.all).track)
   (post, way) = (each(0..wire.posts.size), xy(each(-1.0, 1.0), each(-1.0, 1.0)))
   wire.move_post(post, way * 100.0)
   goal = wire.posts[post].goal

@@ -1,5 +1,5 @@
 import test_tabs { becomes_true, wait }
-import ./track { Shape }
+import ./track { BuiltIn }
 import ./testing/landmarks { front_of_tray }
 import ./testing/reading { across_caption, drawn_at, stage }
 import ./testing/visitor { open_page, press_times }
@@ -9,7 +9,7 @@ with test_tabs
 test "when the opening four have settled, nothing crosses the dashed line's caption" {
   set_time_limit(5m)
   tab = open_page()
-  tab.click(each(Shape.all).title)
+  tab.click(each(BuiltIn.all).title)
   wait(70s)
   expect across_caption(tab) == []
 }
@@ -25,10 +25,10 @@ fn valleys(nodes: [Vector]) -> List<Vector> {
 
 test "whichever valley marbles are heaped in, the caption is clear, on a phone too" {
   set_time_limit(5m)
-  shape = each(Shape.all)
-  bottom = each(valleys(shape.track.nodes))
+  which = each(BuiltIn.all)
+  bottom = each(valleys(which.track.nodes))
   tab = open_page()
-  tab.click(shape.title)
+  tab.click(which.title)
   wait(6s)
   for i in 0..8 {
     tab.finger_down(stage, front_of_tray.x, front_of_tray.y)

@@ -5,7 +5,7 @@ import ../looping
 import ../loops
 import ../plane { Vector, xy }
 import ../soundness { SoundTrack, built_in }
-import ../track { Shape }
+import ../track { BuiltIn }
 
 type Change = drag | nudge | slide | add | remove | enlarge | shrink
 
@@ -38,7 +38,7 @@ pub fn changed(from: SoundTrack, edit rng: Rng) -> SoundTrack {
 
 // The higher the seed, the more the track has been changed, up to a hundred times.
 pub fn drawn_track(seed: Int) -> SoundTrack {
-  var rng = random.new(u64(seed)), shape = built_in(Shape.all[seed % 3])
+  var rng = random.new(u64(seed)), shape = built_in(BuiltIn.all[seed % 3])
   for _ in 0..10 + 10 * (seed % 10) { shape = changed(shape, edit rng) }
   shape
 }

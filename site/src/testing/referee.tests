@@ -211,7 +211,7 @@ fn Change.pushes(self, neighbors: [Seen], wire: Wire) -> List<Vector> {
 
   // A marble can be resting on a corner's far wall as well or, from a loop's back, on the other
   // strand. On a track of someone's own, a valley's far wall can be any way along the wire.
-  span = if @was.side == :back or wire.shape is none { wire.end() } else { 14.0 }
+  span = if @was.side == :back or wire.origin is :own { wire.end() } else { 14.0 }
   ways.extend(@pushes_of_running_side(wire, @now.along - span, @now.along - 0.9))
   ways.extend(@pushes_of_running_side(wire, @now.along + 0.9, @now.along + span))
 

@@ -5,7 +5,7 @@ import ../link
 import ../place { steps_a_second }
 import ../plane { Vector, distance, xy }
 import ../soundness { SoundTrack, built_in }
-import ../track { Shape, Track }
+import ../track { BuiltIn, Track }
 import ../tuning
 import ../wire { Wire }
 import ./bender { drawn_track }
@@ -35,7 +35,7 @@ pub fn arrived(take wire: Wire) -> Wire {
 
 // It has been tuned and kept a few times over, so its links are as uneven as they can get.
 pub fn tuned_track(seed: Int) -> SoundTrack {
-  var sound = if seed % 2 == 0 { built_in(Shape.all[seed % 3]) } else { drawn_track(seed) }
+  var sound = if seed % 2 == 0 { built_in(BuiltIn.all[seed % 3]) } else { drawn_track(seed) }
   for round in 0..4 {
     sound = tuning.of(with_drawn_moves(sound.track, 4 * seed + round)) catch _ { continue }
   }
