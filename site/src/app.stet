@@ -7,17 +7,22 @@ import ./library
 import ./library_view { Tracks }
 import ./link
 import ./play
+import ./posts
 import ./rules { Marbles }
 import ./scoreboard { Feats, Figures }
 import ./sculpture { Sculpture }
 import ./shelf
 import ./stage { Stage }
 import ./tuning
+import ./wire { Wire }
 import ./workshop
 
 // Nothing on the page gets round the rules, by making up moves or places for the marbles.
 claim never uses Marbles.step except [Sculpture.step]
 claim never uses Marbles.new except [play.opening]
+
+// Nor does anything take a post past its limits.
+claim never uses Wire.aim_post except [posts.move_post]
 
 // A saved track is lost only to Delete or to a save under its name, and both ask first.
 claim never uses Storage.set except [shelf.keep, shelf.erase]

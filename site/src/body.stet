@@ -5,6 +5,7 @@ import ./marble { Id }
 import ./place { Flight, Place, Ride, Side, step_seconds }
 import ./plane { Vector, distance, xy }
 import ./spot { Spot, approaches }
+import ./strand
 import ./wire { Wire }
 
 // This is gentler than the Earth's, so that a hand has time to act.
@@ -100,7 +101,7 @@ fn landing_spot(wire: Wire, flight: Flight, radius: F64) -> Spot? {
 // it's on a loop's back, the strand below.
 pub fn Body.prop(self, wire: Wire) -> Spot? {
   if @standoff is none { return none }
-  (from, to) = if @side == :back { (curve.start, wire.end()) } else { wire.strand(@along) }
+  (from, to) = if @side == :back { (curve.start, wire.end()) } else { strand.around(wire, @along) }
   reach = marble.radius(@id) + strand_depth
   behind = approaches(wire, @start, from, @along - 1.0, within: reach)
   ahead = approaches(wire, @start, @along + 1.0, to, within: reach)

@@ -1,4 +1,5 @@
 import ./plane
+import ./posts { move_post }
 import ./wake { Wakes }
 import ./testing/bender { drawn_track }
 import ./testing/extremes { Extreme }
@@ -40,7 +41,7 @@ test "at any height the caption is clear, or else is left out for want of room" 
   set_time_limit(120s)
   var sculpture =
     Sculpture(each(List.filled_by(8, drawn_track) + Extreme.all.map(one => one.sound())).track)
-  sculpture.wire.move_post(1, plane.xy(30.0, -30.0))
+  move_post(edit sculpture.wire, 1, plane.xy(30.0, -30.0))
   run(edit sculpture, 3.0)
   var caption = Caption {}
   points = drawn_points(sculpture)

@@ -3,9 +3,8 @@
 import ./curve
 import ./loops
 import ./plane { Vector }
-import ./soundness { downhill_links, link_slack }
+import ./soundness { downhill_links, link_slack, tightest_bend }
 import ./track { last_held_node, spacing }
-import ./wire { tightest_bend }
 
 const most_passes = 200
 

@@ -2,6 +2,7 @@
 import test_tabs { wait }
 import ./place { steps_a_second }
 import ./plane { distance, xy }
+import ./posts { move_post }
 import ./sculpture { Sculpture }
 import ./soundness { SoundTrack, built_in }
 import ./track { BuiltIn, Track }
@@ -61,7 +62,7 @@ test "sent marbles land on the wire, wherever the first post stands and is pushe
   set_time_limit(120s)
   slid = with_first_posts(built_in(:classic), [each(2, 3, 5, 9)])
   var sculpture = Sculpture(slid), orders = 8
-  sculpture.wire.move_post(0, each(pushes))
+  move_post(edit sculpture.wire, 0, each(pushes))
   for _ in 0..6 * steps_a_second {
     if orders > 0 and sculpture.marbles.send() { orders -= 1 }
     sculpture.step()

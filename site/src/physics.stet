@@ -8,6 +8,7 @@ import ./marble
 import ./place { step_seconds }
 import ./plane { Vector }
 import ./rules { Move, Moves, Places }
+import ./strand
 import ./wire { Wire, give }
 
 const rounds = 6
@@ -153,7 +154,7 @@ fn close_pairs(wire: Wire, bodies: [Body]) -> List<(Int, Int)> {
 
 fn could_meet(wire: Wire, a: Body, b: Body) -> Bool {
   if gap_between(a, b) >= 2.0 * body.top_speed * step_seconds { return false }
-  (from, to) = wire.strand(a.along)
+  (from, to) = strand.around(wire, a.along)
   a.is_clear_of_wire or b.is_clear_of_wire or from < b.along < to
 }
 

@@ -3,6 +3,7 @@ import ./marble
 import ./place { step_seconds }
 import ./plane { Vector }
 import ./pointers { Pointers, Target }
+import ./posts { move_post }
 import ./procession { Procession }
 import ./score { Score }
 import ./sculpture { Sculpture }
@@ -169,5 +170,5 @@ pub fn cancel(pointer: Int) { _ = @pointers.release(edit @sculpture, pointer) }
 
 pub fn nudge_post(post: Int, by: Vector) {
   @is_paused = false
-  @sculpture.wire.move_post(post, @sculpture.wire.posts[post].goal + by)
+  move_post(edit @sculpture.wire, post, @sculpture.wire.posts[post].goal + by)
 }

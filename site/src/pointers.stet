@@ -2,9 +2,10 @@
 import ./curve
 import ./grip { Grip }
 import ./marble { Id }
-import ./stroke { Stroke }
 import ./plane { Vector, distance }
+import ./posts { move_post }
 import ./sculpture { Sculpture }
+import ./stroke { Stroke }
 
 const most_pointers = 3
 pub const knob_radius = 14.0
@@ -83,7 +84,7 @@ pub fn Pointers.move(edit self, edit sculpture: Sculpture, pointer: Int, to: Vec
     if distance(to, hold.pressed_at) > hold.wobble { hold.is_tap = false }
     match edit hold.held {
       :wire(grip) => grip.goal = to - hold.origin
-      :post(post) => sculpture.wire.move_post(post, to - hold.origin)
+      :post(post) => move_post(edit sculpture.wire, post, to - hold.origin)
       :marble(id) => sculpture.carry(id, to - hold.origin)
     }
   }

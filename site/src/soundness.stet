@@ -4,10 +4,9 @@ import ./curve
 import ./loops { Loop }
 import ./marble
 import ./plane { Vector, distance, xy }
+import ./strand { strand_nodes }
 import ./track { BuiltIn, Track }
-import ./wire {
-  Wire, bell_clearance, floor_clearance, knob_clearance, knob_drop, strand_nodes, tightest_bend,
-}
+import ./wire { Wire, floor_clearance, knob_drop }
 
 pub const post_count = 4
 pub const most_loops = 3
@@ -18,6 +17,13 @@ pub const fewest_nodes = downhill_links + 4
 
 // The physics takes every link to be about as long as the others.
 pub const link_slack = 3.0
+
+// The middles of a knob and of the bell keep this far inside the picture.
+pub const knob_clearance = 20.0
+pub const bell_clearance = 36.0
+
+// A steel marble barely fits in a bend of this radius.
+pub const tightest_bend = 25.0
 
 const steel_width = 2.0 * marble.Kind.steel.radius
 

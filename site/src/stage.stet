@@ -5,7 +5,7 @@ import ./marble_view
 import ./plane { Vector, xy }
 import ./play
 import ./pointers { Target }
-import ./wire { post_range }
+import ./posts { post_range }
 import ./wire_view
 
 // How near a press has to be to what it takes, in the screen's pixels.

@@ -3,10 +3,10 @@
 import ./coaxing
 import ./curve
 import ./plane { Vector, distance, zero }
-import ./soundness { Flaw, SoundTrack, is_even }
+import ./soundness { Flaw, SoundTrack, is_even, tightest_bend }
 import ./splice
 import ./track { Track, last_held_node }
-import ./wire { Wire, tightest_bend }
+import ./wire { Wire }
 
 // A track counts as the same shape if its wire and its knobs are no further off than these.
 const wire_slack = 2.0
@@ -43,7 +43,7 @@ pub fn of(wire: Wire) -> SoundTrack {
       else panic("the game's track is unsound")
   }
 
-  settled = wire.settled()
+  settled = wire.settled().shape()
   for share in shares {
     sound = SoundTrack.of(remade(wire.curled, settled, share)) else continue
     nodes = sound.track.nodes[..]

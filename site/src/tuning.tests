@@ -1,6 +1,7 @@
 import random
 import ./bending
 import ./plane { xy }
+import ./posts { move_post }
 import ./soundness { built_in }
 import ./track { BuiltIn }
 import ./testing/bender { changed, drawn_track }
@@ -12,7 +13,7 @@ import ./testing/tuner { arrived, expect_as_left, tuned_track, with_drawn_moves,
 test "with no post moved, or with each put back, the track is exactly what it was" {
   sound = built_in(each(BuiltIn.all))
   var wire = arrived(with_posts_moved(sound.track, [(1, xy(0.0, each(0.0, 30.0)))]))
-  wire.move_post(1, zero)
+  move_post(edit wire, 1, zero)
   expect of(wire) == sound
 }
 
@@ -39,7 +40,7 @@ test "a post that has been pressed hard against the bell's limit can be kept the
   var wire = Wire(each(BuiltIn.all).track)
   height = each(-20.0, -10.0, 0.0, 10.0, 20.0)
   for halvings in 0..20 {
-    wire.move_post(3, xy(wire.posts[3].goal.x + 40.0 / F64(2.pow(halvings)), height))
+    move_post(edit wire, 3, xy(wire.posts[3].goal.x + 40.0 / F64(2.pow(halvings)), height))
   }
 
   expect_as_left(of(wire), wire)
@@ -59,7 +60,7 @@ test "the knobs don't creep, however often a track is tuned and kept" {
 
 test "a built-in track's posts can tip its wire backward, which is refused" {
   wire = with_posts_moved(track.classic, [(2, xy(40.0, 60.0)), (3, xy(-40.0, -60.0))])
-  expect faults(wire.settled()) == ["it runs backward"]
+  expect faults(wire.settled().shape()) == ["it runs backward"]
   expect of(wire) fails BadTuning.backward
 }
 
@@ -81,7 +82,7 @@ test "wherever a built-in track's posts are dragged, it's kept as it stands unle
     each(List.filled_by(100, seed => seed) + [114, 202, 312]),
   )
   sound = of(wire) catch _ {
-    expect faults(wire.settled()) != []
+    expect faults(wire.settled().shape()) != []
     return
   }
 

@@ -5,9 +5,7 @@ import ./curve { Blend }
 import ./origin { Origin }
 import ./place { step_seconds }
 import ./plane { Vector, limited, xy, zero }
-import ./soundness
 import ./track { Track }
-import ./tuning
 
 // A glass marble's mass is 1.
 const node_mass = 0.08
@@ -30,20 +28,11 @@ const air_damping = 5.0
 const inner_damping = 25.0
 const clamp_damping = 120.0
 
-// A post goes no further than this from where it began, and no faster.
-pub const post_range = xy(40.0, 60.0)
+// A post slides no faster than this.
 const post_speed = 360.0
+
 pub const floor_clearance = 5.0
 pub const knob_drop = 72.0
-
-// A post stops short of burying its knob, of pushing the bell out of the picture, and of bending
-// the wire to this radius, in which a steel marble barely fits.
-pub const knob_clearance = 20.0
-pub const bell_clearance = 36.0
-pub const tightest_bend = 25.0
-
-// Spots that are no further apart along the wire than this are always on the same strand.
-pub const strand_nodes = 12.0
 
 // How many nodes a hand moves, on each side of the one that it holds.
 const hand_span = 20
@@ -61,7 +50,7 @@ pub type Wire {
   pub readonly posts: List<Post>,
   pub readonly origin: Origin,
   // The tops of its hills and loops.
-  summits: List<Int>,
+  pub readonly summits: List<Int>,
 }
   // On a track of someone's own, no post moves the wire's start, which is a mix of its first three
   // nodes. The 3 isn't taken from Origin.anchor, so that one slip can't change both.
@@ -98,22 +87,6 @@ pub fn Wire.runs_backward(self, node: Int) -> Bool { @curled[node + 1].x < @curl
 pub fn Wire.is_loop_top(self, node: Int) -> Bool {
   (before, here, after) = (@curled[node - 1], @curled[node], @curled[node + 1])
   after.x < before.x and here.y < before.y and here.y <= after.y
-}
-
-// The length of wire that a marble at this spot can press against. A track of someone's own can
-// have a deep, narrow valley, whose walls are far apart along the wire. So there it's the whole
-// valley. It's no more, or marbles could hold a hill's two sides crossed.
-pub fn Wire.strand(self, along: F64) -> (F64, F64) {
-  (from, to) = (along - strand_nodes, along + strand_nodes)
-  if not @origin.may_have_narrow_valleys() { return (from, to) }
-  behind = @summits.last_where(top => F64(top) <= along and @shuts_in(top, along)) else 0
-  ahead = @summits.first_where(top => F64(top) > along and @shuts_in(top, along)) else @nodes.size
-  (min(from, F64(behind)), max(to, F64(ahead)))
-}
-
-// A valley goes on past a hill that's lower than the spot.
-fn Wire.shuts_in(self, summit: Int, along: F64) -> Bool {
-  @is_loop_top(summit) or @curled[summit].y <= @curled[along.round().to_int_clamped()].y
 }
 
 // The middle of the bell, which stands on the wire's end.
@@ -199,57 +172,20 @@ pub fn Wire.shove(edit self, spot: Blend, impulse: Vector) {
   }
 }
 
-// A post goes as far toward `shift` as there's room for, and then slides along whatever stops it.
-pub fn Wire.move_post(edit self, post: Int, shift: Vector) {
-  claim identical(@curled, old @curled)
+// The post sets off for `goal`. It's for posts.stet to say how far one may go.
+pub fn Wire.aim_post(edit self, post: Int, goal: Vector) { @posts[post].goal = goal }
 
-  (x, y) = (post_range.x, post_range.y)
-  wanted = xy(shift.x.clamp(-x, x), shift.y.clamp(-y, y))
-  @head_for(post, wanted)
-  @head_for(post, xy(wanted.x, @posts[post].goal.y))
-  @head_for(post, xy(@posts[post].goal.x, wanted.y))
-}
-
-// If there isn't room at `wanted`, this closes in on the limit by halves.
-fn Wire.head_for(edit self, post: Int, wanted: Vector) {
-  var goal = wanted, stride = wanted - @posts[post].goal
-  for _ in 0..8 {
-    if @posts[post].goal == wanted { return }
-    if @has_room(post, goal) { @posts[post].goal = goal }
-    stride = stride / 2.0
-    goal = @posts[post].goal + stride
-  }
-}
-
-// Whether the sculpture would be whole with the post there, once all of the posts had arrived.
-fn Wire.has_room(self, post: Int, goal: Vector) -> Bool {
-  if @posts[post].node <= @origin.anchor() { return false }
-  var trial = copy self
-  trial.posts[post].goal = goal
-  trial.settle()
-  knob = trial.knob(post)
-  knob.y <= cabinet.floor_at(knob.x) - knob_clearance
-    and trial.bell().x <= cabinet.width - bell_clearance
-    and not curve.bends_tighter(trial.nodes, tightest_bend)
-    and (not @origin.must_stay_sound()
-      or is_fit(Track { nodes: trial.nodes, posts: @posts.map(moved => moved.node) }))
-}
-
-fn is_fit(settled: Track) -> Bool {
-  soundness.shape_flaw(settled) is none and tuning.can_keep_start(settled)
-}
-
-// The shape that the posts give the wire once they've all arrived, with nothing else bending it.
-pub fn Wire.settled(self) -> Track {
-  var trial = copy self
-  trial.settle()
-  Track { nodes: trial.nodes, posts: @posts.map(post => post.node) }
-}
-
-fn Wire.settle(edit self) {
+// The wire as it will be once its posts have all arrived, with nothing else bending it.
+pub fn Wire.settled(take self) -> Wire {
   for edit post in @posts { post.shift = post.goal }
   @follow_posts()
   @nodes = @relaxed
+  self
+}
+
+// Its nodes where they are now, and its posts.
+pub fn Wire.shape(self) -> Track {
+  Track { nodes: @nodes, posts: @posts.map(post => post.node) }
 }
 
 fn Wire.slide_posts(edit self) {

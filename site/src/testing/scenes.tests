@@ -7,6 +7,7 @@ import ../rules { Places }
 import ../sculpture { Sculpture }
 import ../standing { Standing }
 import ../track { Track }
+import ../wire { Wire }
 
 // The numbers of a marble of each kind.
 pub const steel = 0
@@ -36,6 +37,11 @@ pub fn with_flyer(
 
 pub fn run(edit sculpture: Sculpture, seconds: F64) {
   for _ in 0..(seconds / step_seconds).to_int_clamped() { sculpture.step() }
+}
+
+// The wire has no marbles on it.
+pub fn run_empty(edit wire: Wire, seconds: Int) {
+  for _ in 0..seconds * steps_a_second { wire.step() }
 }
 
 fn strays(sculpture: Sculpture) -> List<Int> {

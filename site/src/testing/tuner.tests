@@ -2,18 +2,19 @@
 import random
 import ../curve
 import ../link
-import ../place { steps_a_second }
 import ../plane { Vector, distance, xy }
+import ../posts { move_post }
 import ../soundness { SoundTrack, built_in }
 import ../track { BuiltIn, Track }
 import ../tuning
 import ../wire { Wire }
 import ./bender { drawn_track }
 import ./inspector { faults, widest_gap }
+import ./scenes { run_empty }
 
 pub fn with_posts_moved(track: Track, moves: [(Int, Vector)]) -> Wire {
   var wire = Wire(track)
-  for (post, shift) in moves { wire.move_post(post, shift) }
+  for (post, shift) in moves { move_post(edit wire, post, shift) }
   wire
 }
 
@@ -21,7 +22,7 @@ pub fn with_posts_moved(track: Track, moves: [(Int, Vector)]) -> Wire {
 pub fn with_drawn_moves(track: Track, seed: Int) -> Wire {
   var wire = Wire(track), rng = random.new(u64(seed))
   for _ in 0..1 + rng.below(5) {
-    wire.move_post(rng.below(4), xy(rng.float() - 0.5, rng.float() - 0.5) * 160.0)
+    move_post(edit wire, rng.below(4), xy(rng.float() - 0.5, rng.float() - 0.5) * 160.0)
   }
 
   wire
@@ -29,7 +30,7 @@ pub fn with_drawn_moves(track: Track, seed: Int) -> Wire {
 
 // The posts slide there step by step, as they do in a game.
 pub fn arrived(take wire: Wire) -> Wire {
-  for _ in 0..steps_a_second { wire.step() }
+  run_empty(edit wire, 1)
   wire
 }
 
