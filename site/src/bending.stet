@@ -2,6 +2,7 @@
 // any that isn't sound.
 import ./loops
 import ./plane { Vector, distance, eased, xy, zero }
+import ./room
 import ./soundness { SoundTrack }
 import ./splice { post_gap }
 import ./track { Track }
@@ -37,48 +38,44 @@ pub fn Pull.new(from: SoundTrack, node: Int) -> Pull {
 // Where the hand has got to.
 pub fn Pull.hand(self) -> Vector { @from.nodes[@node] + @by }
 
-// The wire goes as far toward `wanted` as there's room for, and then slides along whatever stops
-// it.
+// The wire goes as far toward `wanted` as there's room for, to about half a unit.
 pub fn Pull.move(edit self, wanted: Vector) {
-  @head_for(wanted)
-  @head_for(xy(wanted.x, @by.y))
-  @head_for(xy(@by.x, wanted.y))
-}
-
-// If there isn't room at `wanted`, this closes in on the limit by halves.
-fn Pull.head_for(edit self, wanted: Vector) {
-  var by = wanted, stride = wanted - @by
-  while @by != wanted and stride.length() > 0.5 {
-    if pulled(@from, @node, by) is some(shape) { (@by, @shape) = (by, shape) }
-    stride = stride / 2.0
-    by = @by + stride
-  }
+  so_far = copy @by
+  @by = room.furthest(so_far, wanted, :within(0.5), by => {
+    @shape = pulled(@from, @node, by) else return false
+    true
+  })
 }
 
 // One press of an arrow key. Returns false if there's no room that way.
 pub fn Pull.nudge(edit self, ring: Int, step: Vector) -> Bool {
-  // The keys catch up with a leap, so that four presses go about as far as ever.
-  if @lead.dot(step) > step.length_squared() / 2.0 {
-    @lead -= step
-    return true
-  }
-
+  if @catch_up(step) { return true }
   (shape, so_far) = (@shape, @by)
-  @lead = zero
   @move(so_far + step)
   if @by == so_far + step { return true }
-
-  // A new drag from the ring can have room that this one hasn't.
   has_moved = @by != so_far
-  for share in if has_moved { leaps } else { leaps + shuffles } {
-    by = step * share
-    further = pulled(shape.track, ring, by) else continue
+  @leap(shape, ring, step, if has_moved { leaps } else { leaps + shuffles }) or has_moved
+}
+
+// After a leap, presses that way only use up its lead, so that four go about as far as ever.
+// Returns false, and forgets the lead, if this press isn't one of those.
+fn Pull.catch_up(edit self, step: Vector) -> Bool {
+  is_behind = @lead.dot(step) > step.length_squared() / 2.0
+  @lead = if is_behind { @lead - step } else { zero }
+  is_behind
+}
+
+// A new pull from the ring can have room that this one hasn't. So this one starts over from
+// `shape`, with the first of these shares of the step that fits. Returns false if none does.
+fn Pull.leap(edit self, shape: SoundTrack, ring: Int, step: Vector, shares: [F64]) -> Bool {
+  for share in shares {
+    further = pulled(shape.track, ring, step * share) else continue
     lead = step * max(share - 1.0, 0.0)
-    self = Pull { from: shape.track, node: ring, by, shape: further, lead }
+    self = Pull { from: shape.track, node: ring, by: step * share, shape: further, lead }
     return true
   }
 
-  has_moved
+  false
 }
 
 fn pulled(from: Track, node: Int, by: Vector) -> SoundTrack? {

@@ -2,6 +2,7 @@
 import ./cabinet
 import ./curve
 import ./plane { Vector, xy }
+import ./room
 import ./soundness { bell_clearance, knob_clearance, tightest_bend }
 import ./track { Track }
 import ./tuning
@@ -16,20 +17,8 @@ pub fn move_post(edit wire: Wire, post: Int, shift: Vector) {
 
   (x, y) = (post_range.x, post_range.y)
   wanted = xy(shift.x.clamp(-x, x), shift.y.clamp(-y, y))
-  head_for(edit wire, post, wanted)
-  head_for(edit wire, post, xy(wanted.x, wire.posts[post].goal.y))
-  head_for(edit wire, post, xy(wire.posts[post].goal.x, wanted.y))
-}
-
-// If there isn't room at `wanted`, this closes in on the limit by halves.
-fn head_for(edit wire: Wire, post: Int, wanted: Vector) {
-  var goal = wanted, stride = wanted - wire.posts[post].goal
-  for _ in 0..8 {
-    if wire.posts[post].goal == wanted { return }
-    if has_room(wire, post, goal) { wire.aim_post(post, goal) }
-    stride = stride / 2.0
-    goal = wire.posts[post].goal + stride
-  }
+  goal = room.furthest(wire.posts[post].goal, wanted, :after(8), at => has_room(wire, post, at))
+  wire.aim_post(post, goal)
 }
 
 // Whether the sculpture would be whole with the post there, once all of the posts had arrived. No
