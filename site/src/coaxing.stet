@@ -1,4 +1,4 @@
-// Respacing a wire that's at its limits can leave it a little too tight, or a hair past upright.
+// Evening out a wire that's at its limits can leave it a little too tight, or a hair past upright.
 // This works such spots back by small nudges, and leaves a wire that has none as it is.
 import ./curve
 import ./loops

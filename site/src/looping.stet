@@ -117,19 +117,16 @@ fn bridge(before: [Vector], after: [Vector]) -> List<Vector> {
 // that stood there moves to the nearest of the new nodes.
 fn rebent(sound: SoundTrack, from: Int, to: Int, path: [Vector], added: Int) -> SoundTrack? {
   old_nodes = sound.track.nodes[..]
-  nodes = old_nodes[..from + 1] + path + old_nodes[to..]
-  last = from + path.size + 1
-  posts = sound.track.posts.map(post => if post <= from {
-    post
-  } else if post < to {
-    List.filled_by(last - from + 1, i => from + i).min_by(i => distance(nodes[i], old_nodes[post]))
-      else from
-  } else {
-    post - to + last
+  rough = splice.replaced_between(sound.track, from, to, path, post => {
+    nearest([old_nodes[from]] + path + [old_nodes[to]], old_nodes[post])
   })
 
-  shape = try SoundTrack.of(unburied(splice.made_good(Track { nodes, posts }, from, last)))
+  shape = try SoundTrack.of(unburied(splice.made_good(rough, from, from + path.size + 1)))
   if loops.of(shape.track.nodes).size == loops.of(old_nodes).size + added { shape } else { none }
+}
+
+fn nearest(nodes: [Vector], to: Vector) -> Int {
+  List.filled_by(nodes.size, i => i).min_by(i => distance(nodes[i], to)) else panic("no nodes")
 }
 
 // A post that has come down too low for its knob moves to the nearest node that's free and has

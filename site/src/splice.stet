@@ -18,9 +18,9 @@ const samples_a_link = 6
 
 // The nodes between `from` and `to` may be any distance apart.
 pub fn made_good(rough: Track, from: Int, to: Int) -> Track {
-  var even = respaced(rough, from, to)
+  var even = with_posts_apart(evened_between(rough, from, to))
   last = to + even.nodes.size - rough.nodes.size
-  if ease(edit even.nodes, from, last) { even = respaced(even, from, last) }
+  if ease(edit even.nodes, from, last) { even = with_posts_apart(evened_between(even, from, last)) }
   rounded(even)
 }
 
@@ -32,13 +32,8 @@ pub fn rounded(take shape: Track) -> Track {
   shape
 }
 
-fn respaced(rough: Track, from: Int, to: Int) -> Track {
-  Track { nodes, posts } = take evened(rough, from, to)
-  Track { posts: spread(posts, nodes.size - 2), nodes }
-}
-
 // Spaces the nodes evenly between two that stay where they are.
-pub fn evened(rough: Track, from: Int, to: Int) -> Track {
+pub fn evened_between(rough: Track, from: Int, to: Int) -> Track {
   path = List.filled_by(
     (to - from) * samples_a_link + 1,
     i => through(
@@ -55,21 +50,39 @@ pub fn evened(rough: Track, from: Int, to: Int) -> Track {
   links = max((lengths[path.size - 1] / track.spacing).round().to_int_clamped(), 1)
   link = lengths[path.size - 1] / F64(links)
 
-  var nodes: List<Vector> = rough.nodes[..from + 1], next = 1
+  var between = List<Vector>(), next = 1
   for i in 1..links {
     wanted = F64(i) * link
     while lengths[next] < wanted { next += 1 }
     share = (wanted - lengths[next - 1]) / (lengths[next] - lengths[next - 1])
-    nodes.push(path[next - 1].mix(path[next], share))
+    between.push(path[next - 1].mix(path[next], share))
   }
 
-  nodes.extend(rough.nodes[to..])
-  posts = rough.posts.map(post => if post <= from {
+  // A post keeps its distance along the wire.
+  replaced_between(rough, from, to, between, post => {
+    (lengths[(post - from) * samples_a_link] / link).round().to_int_clamped()
+  })
+}
+
+// Puts `path` in place of the wire between two nodes, and renumbers the posts. For a post that
+// stood between those, `links_to` says how many links past `from` it stands now.
+pub fn replaced_between(
+  shape: Track,
+  from: Int,
+  to: Int,
+  path: [Vector],
+  links_to: fn(Int) -> Int,
+) -> Track {
+  var nodes: List<Vector> = shape.nodes[..from + 1]
+  nodes.extend(path)
+  nodes.extend(shape.nodes[to..])
+  gained = nodes.size - shape.nodes.size
+  posts = shape.posts.map(post => if post <= from {
     post
   } else if post < to {
-    from + (lengths[(post - from) * samples_a_link] / link).round().to_int_clamped()
+    from + links_to(post)
   } else {
-    post - to + from + links
+    post + gained
   })
 
   Track { nodes, posts }
@@ -85,15 +98,16 @@ fn through(nodes: [Vector], node: Int, t: F64) -> Vector {
 }
 
 // Posts that have been crowded together stand a little apart, in the same order.
-fn spread(take posts: List<Int>, last_node: Int) -> List<Int> {
+fn with_posts_apart(take shape: Track) -> Track {
+  edit posts = shape.posts
   for i in 1..posts.size { posts[i] = max(posts[i], posts[i - 1] + post_gap) }
-  var limit = last_node
+  var limit = shape.nodes.size - 2
   for i in reverse 0..posts.size {
     posts[i] = min(posts[i], limit)
     limit = posts[i] - post_gap
   }
 
-  posts
+  shape
 }
 
 // Returns false if there was no bend to ease.

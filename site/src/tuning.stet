@@ -54,10 +54,10 @@ pub fn of(wire: Wire) -> SoundTrack {
   fail blame(soundness.flaw(remade(wire.curled, settled, 1.0)))
 }
 
-// Whether the wire's start would be sound, and the same shape, once it had been respaced. The lift
+// Whether the wire's start would be sound, and the same shape, once it had been evened. The lift
 // leaves little room to coax it there, so a post stops short of anything less.
 pub fn can_keep_start(settled: Track) -> Bool {
-  nodes = respaced(settled).nodes
+  nodes = evened_post_to_post(settled).nodes
   if nodes.size < soundness.fewest_nodes { return false }
   start = nodes[..=soundness.downhill_links]
   is_even(start)
@@ -66,7 +66,9 @@ pub fn can_keep_start(settled: Track) -> Bool {
     and runs_along(start, settled.nodes)
 }
 
-// A sound track that isn't the same shape has cut a corner.
+// What to tell the person, from the remade track's flaw. The last row takes a wire that's bent or
+// squeezed too tightly. It also takes one with no flaw, which was refused because it had cut a
+// corner, and so wasn't the same shape.
 table blame(flaw: Flaw?) -> BadTuning {
   some(:out_of_bounds)  => :out_of_bounds
   some(:uphill_start)   => :uphill_start
@@ -83,20 +85,20 @@ fn remade(curled: [Vector], settled: Track, share: F64) -> Track {
     node = if i <= last_held_node { curled[i] } else { curled[i].mix(node, share) }
   }
 
-  shape = respaced(shape)
+  shape = evened_post_to_post(shape)
   coaxing.coax(edit shape.nodes, settled.nodes)
 
   // It's judged as a link will have it.
   splice.rounded(shape)
 }
 
-// The wire is respaced from one post to the next, so that the knobs stay where they are, however
-// often a track is tuned and saved.
-fn respaced(take shape: Track) -> Track {
+// Each post's node stays where it is, so the knobs don't creep, however often a track is tuned and
+// saved.
+fn evened_post_to_post(take shape: Track) -> Track {
   ends = [last_held_node] + shape.posts
   for i in reverse 1..ends.size {
     (from, to) = (ends[i - 1], ends[i])
-    if not is_even(shape.nodes[from..to + 1]) { shape = splice.evened(shape, from, to) }
+    if not is_even(shape.nodes[from..to + 1]) { shape = splice.evened_between(shape, from, to) }
   }
 
   shape
