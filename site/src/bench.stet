@@ -4,12 +4,13 @@ import ./bending { Pull }
 import ./curve
 import ./looping
 import ./loops { Loop }
-import ./plane { Vector, distance, xy }
-import ./pointers { knob_radius, tap_wobble }
+import ./plane { Vector, distance }
+import ./pointing { Press, distance_to_knob }
 import ./soundness { SoundTrack, most_loops }
 import ./wire { Wire }
 
-const bell_radius = 23.0
+// A press takes the bell anywhere on it as it's drawn, so this is half of its width at the rim.
+const bell_rim_radius = 23.0
 
 pub type Handle = wire(node: Int) | post(Int)
 
@@ -27,7 +28,7 @@ pub table Refusal | words: Str {
 type Held = wire(Pull) | post(Int)
 
 // What's held moves as the pointer does, from `taken_at`, once it has slid too far to be a tap.
-type Pointer { id: Int, pressed_at: Vector, taken_at: Vector, wobble: F64, is_tap: Bool = true }
+type Pointer { id: Int, press: Press, taken_at: Vector }
 
 // A drag is one change, however long it goes on. So is a run of arrow keys, which has no pointer.
 type Drag { held: Held, before: SoundTrack, pointer: Pointer? }
@@ -56,19 +57,15 @@ fn node_near(shape: SoundTrack, at: Vector) -> Int {
 
 pub fn Bench.ring(self) -> Vector { @shape.track.nodes[@spot] }
 
-// The nearest thing to take hold of, if any is within `reach`. The bell counts as the wire's end.
+// On the workbench, a press takes the wire, a knob or the bell, which counts as the wire's end.
 pub fn Bench.handle_at(self, at: Vector, reach: F64) -> Handle? {
   (wire, node) = (Wire(@shape.track), node_near(@shape, at))
   var choices: List<(Handle, F64)> = [
     (:wire(node), distance(wire.nodes[node], at)),
-    (:wire(wire.nodes.size - 2), max(distance(wire.bell(), at) - bell_radius, 0.0)),
+    (:wire(wire.nodes.size - 2), max(distance(wire.bell(), at) - bell_rim_radius, 0.0)),
   ]
-  for i in 0..wire.posts.size {
-    choices.push((:post(i), distance(wire.knob(i), at) - knob_radius))
-  }
-
-  (handle, away) = try choices.min_by(choice => choice.1)
-  if away <= reach { handle } else { none }
+  for i in 0..wire.posts.size { choices.push((:post(i), distance_to_knob(wire, i, at))) }
+  pointing.nearest(choices, reach)
 }
 
 pub fn Bench.is_holding(self) -> Bool { @drag is some(drag) and drag.pointer is not none }
@@ -77,8 +74,7 @@ fn Bench.is_held_by(self, id: Int) -> Bool {
   @drag is some(drag) and drag.pointer is some(pointer) and pointer.id == id
 }
 
-// One pointer works at a time. `pixel` is how much of the picture one of the screen's pixels
-// covers.
+// One pointer works at a time.
 pub fn Bench.press(edit self, id: Int, at: Vector, handle: Handle, pixel: F64 = 1.0) {
   if @is_holding() { return }
   taken_at = match handle {
@@ -86,7 +82,7 @@ pub fn Bench.press(edit self, id: Int, at: Vector, handle: Handle, pixel: F64 = 
     :post(post) => Wire(@shape.track).knob(post)
   }
 
-  @take_hold(handle, Pointer { id, pressed_at: at, taken_at, wobble: tap_wobble * pixel })
+  @take_hold(handle, Pointer { id, press: Press(at, pixel), taken_at })
 }
 
 fn Bench.take_hold(edit self, handle: Handle, pointer: Pointer?) {
@@ -103,9 +99,9 @@ fn Bench.take_hold(edit self, handle: Handle, pointer: Pointer?) {
 pub fn Bench.move(edit self, id: Int, to: Vector) {
   if not @is_held_by(id) { return }
   if edit @drag is some(drag) and edit drag.pointer is some(pointer) {
-    if pointer.is_tap and distance(to, pointer.pressed_at) <= pointer.wobble { return }
-    pointer.is_tap = false
-    wanted = pointer.taken_at + (to - pointer.pressed_at)
+    pointer.press.slide(to)
+    if pointer.press.is_tap { return }
+    wanted = pointer.taken_at + (to - pointer.press.at)
     match edit drag.held {
       :wire(pull) => {
         pull.move(wanted)
@@ -124,14 +120,25 @@ pub fn Bench.move_ring(edit self, nodes: Int) {
   @spot = (@spot + nodes).clamp(1, @shape.track.nodes.size - 2)
 }
 
+// A key goes on with the run of keys that has hold of the same thing, or else starts a new run.
+fn Bench.hold_by_keys(edit self, handle: Handle) {
+  if @drag is some(drag) and drag.pointer is none and is_same_thing(drag.held, handle) { return }
+  @take_hold(handle, none)
+}
+
+// The wire is one thing, wherever it's held.
+fn is_same_thing(held: Held, handle: Handle) -> Bool {
+  match held {
+    :wire(_) => handle is :wire(_)
+    :post(post) => handle == :post(post)
+  }
+}
+
 // The keys drag the wire from the ring.
 pub fn Bench.nudge_wire(edit self, by: Vector) -> Refusal? {
   claim if result is not none { identical(@shape, old @shape) }
 
-  if not (@drag is some(drag) and drag.pointer is none and drag.held is :wire(_)) {
-    @take_hold(:wire(@spot), none)
-  }
-
+  @hold_by_keys(:wire(@spot))
   if edit @drag is some(drag) and edit drag.held is :wire(pull) {
     if not pull.nudge(@spot, by) { return :blocked }
     (@shape, @spot) = (pull.shape, node_in_hand(pull))
@@ -141,13 +148,7 @@ pub fn Bench.nudge_wire(edit self, by: Vector) -> Refusal? {
 }
 
 pub fn Bench.nudge_post(edit self, post: Int, is_onward: Bool) {
-  if not (@drag is some(drag)
-      and drag.pointer is none
-      and drag.held is :post(held)
-      and held == post) {
-    @take_hold(:post(post), none)
-  }
-
+  @hold_by_keys(:post(post))
   @shape = bending.with_post_nudged(@shape, post, is_onward)
 }
 

@@ -1,4 +1,5 @@
 import random
+import ./plane { xy }
 import ./soundness { built_in }
 import ./track { BuiltIn }
 import ./testing/inspector { faults, loop_count }
@@ -44,6 +45,23 @@ test "a second finger doesn't disturb the first, and a button ends its drag" {
   expect loop_count(bench.shape.track) == 0
   bench.undo()
   expect bench.shape == raised
+}
+
+test "a run of keys is one change, until the keys turn to something else" {
+  var bench = Bench(built_in(:classic)), shapes = List<SoundTrack>()
+  for post in [0, 1, 0] {
+    shapes.push(bench.shape)
+    for _ in 0..2 { bench.nudge_post(post, true) }
+  }
+
+  shapes.push(bench.shape)
+  for _ in 0..2 { expect bench.nudge_wire(xy(0.0, -10.0)) is none }
+  for shape in shapes.reversed() {
+    bench.undo()
+    expect bench.shape == shape
+  }
+
+  expect not bench.can_undo()
 }
 
 test "a loop that's refused changes nothing, and the refusal says why" {

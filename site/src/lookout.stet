@@ -4,7 +4,8 @@ import ./marble
 import ./plane { distance }
 import ./wire { Wire }
 
-const bell_radius = 18.0
+// A marble rings the bell by striking its dome, which is narrower than the rim.
+const bell_dome_radius = 18.0
 
 // A marble that has rung the bell has to go this far from it before it can ring it again.
 const run_up = 70.0
@@ -35,7 +36,7 @@ pub fn Lookout.sees_loop(edit self, wire: Wire, body: Body, to: F64) -> Bool {
 // Whether the marble rings the bell. That swings aside, so it's only the stop that turns one back.
 pub fn Lookout.hears_bell(edit self, wire: Wire, body: Body) -> Bool {
   away = distance(body.end(), wire.bell())
-  is_striking = body.has_struck_bell or away < bell_radius + marble.radius(body.id)
+  is_striking = body.has_struck_bell or away < bell_dome_radius + marble.radius(body.id)
   had_rung = @has_rung[body.id]
   @has_rung[body.id] = is_striking or (had_rung and away < run_up)
   is_striking and not had_rung

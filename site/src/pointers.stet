@@ -3,15 +3,12 @@ import ./curve
 import ./grip { Grip }
 import ./marble { Id }
 import ./plane { Vector, distance }
+import ./pointing { Press, distance_to_knob }
 import ./posts { move_post }
 import ./sculpture { Sculpture }
 import ./stroke { Stroke }
 
 const most_pointers = 3
-pub const knob_radius = 14.0
-
-// How far a tap can slide, in the screen's pixels.
-pub const tap_wobble = 8.0
 
 pub type Target = wire(node: Int) | post(Int) | marble(Id)
 
@@ -19,22 +16,20 @@ type Held = wire(Grip) | post(Int) | marble(Id)
 
 // What's held moves as the pointer does, so it doesn't jump when it's taken. With the pointer at
 // `origin`, it would have no pull or shift.
-type Hold { held: Held, origin: Vector, pressed_at: Vector, wobble: F64, is_tap: Bool = true }
+type Hold { held: Held, origin: Vector, press: Press }
 
 pub type Pointers { holds: Map<Int, Hold> }
 
 pub fn Pointers.new() -> Pointers { Pointers { holds: Map() } }
 
-// The nearest thing to take hold of, if any is within `reach`.
+// In a game, a press takes the wire, a knob or a marble in the tray.
 pub fn target_at(sculpture: Sculpture, at: Vector, reach: F64) -> Target? {
   wire = sculpture.wire
   along = curve.nearest(wire.nodes, at)
   var choices: List<(Target, F64)> = [
     (:wire(along.round().to_int_clamped()), distance(wire.point(along), at)),
   ]
-  for i in 0..wire.posts.size {
-    choices.push((:post(i), distance(wire.knob(i), at) - knob_radius))
-  }
+  for i in 0..wire.posts.size { choices.push((:post(i), distance_to_knob(wire, i, at))) }
 
   for id in 0..marble.count {
     if sculpture.marbles.places[id] is :tray(_) {
@@ -42,8 +37,7 @@ pub fn target_at(sculpture: Sculpture, at: Vector, reach: F64) -> Target? {
     }
   }
 
-  (target, away) = try choices.min_by(choice => choice.1)
-  if away <= reach { target } else { none }
+  pointing.nearest(choices, reach)
 }
 
 // No marble is left hanging in a hand that no pointer can open.
@@ -55,7 +49,6 @@ spec fn Pointers.can_drop_all(self, sculpture: Sculpture) -> Bool {
   }
 }
 
-// `pixel` is how much of the picture one of the screen's pixels covers.
 pub fn Pointers.press(
   edit self,
   edit sculpture: Sculpture,
@@ -73,7 +66,7 @@ pub fn Pointers.press(
     :marble(id) => (Held.marble(id), sculpture.position(id))
   }
 
-  @holds[pointer] = Hold { held, origin: at - offset, pressed_at: at, wobble: tap_wobble * pixel }
+  @holds[pointer] = Hold { held, origin: at - offset, press: Press(at, pixel) }
   @move(edit sculpture, pointer, at)
 }
 
@@ -81,7 +74,7 @@ pub fn Pointers.move(edit self, edit sculpture: Sculpture, pointer: Int, to: Vec
   claim if old @can_drop_all(sculpture) { @can_drop_all(sculpture) }
 
   if edit @holds.get(pointer) is some(hold) {
-    if distance(to, hold.pressed_at) > hold.wobble { hold.is_tap = false }
+    hold.press.slide(to)
     match edit hold.held {
       :wire(grip) => grip.goal = to - hold.origin
       :post(post) => move_post(edit sculpture.wire, post, to - hold.origin)
@@ -97,7 +90,11 @@ pub fn Pointers.release(edit self, edit sculpture: Sculpture, pointer: Int) -> S
 
   hold = try @holds.swap_remove(pointer)
   if hold.held is :marble(id) { sculpture.marbles.drop(id) }
-  if hold.is_tap and hold.held is :wire(grip) { Stroke(:flick, sculpture, grip.node) } else { none }
+  if hold.press.is_tap and hold.held is :wire(grip) {
+    Stroke(:flick, sculpture, grip.node)
+  } else {
+    none
+  }
 }
 
 pub fn Pointers.step(edit self, edit sculpture: Sculpture) {
