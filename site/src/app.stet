@@ -6,6 +6,7 @@ import ./controls { Controls }
 import ./library
 import ./library_view { Tracks }
 import ./link
+import ./opening_links
 import ./play
 import ./posts
 import ./rules { Marbles }
@@ -33,11 +34,11 @@ claim before shelf.keep(_, _, may_replace) {
 }
 
 // Only Run, Cancel and a link can drop the workbench or replace "Unsaved", and a link asks first.
-claim never uses workshop.close except [workshop.run, BenchControls, library.open_linked]
-claim never uses library.choose_unsaved except [workshop.run, Tracks, library.open_linked]
+claim never uses workshop.close except [workshop.run, BenchControls, opening_links.open_linked]
+claim never uses library.choose_unsaved except [workshop.run, Tracks, opening_links.open_linked]
 
-claim before library.open_linked(track) {
-  library.loss_to(track) returned none or dialog.confirm returned true
+claim before opening_links.open_linked(track) {
+  opening_links.loss_to(track) returned none or dialog.confirm returned true
 }
 
 // Save, Copy link and Bend each take the track as it stands.

@@ -1,16 +1,11 @@
 // The tracks that there are to choose from, and which one is chosen.
-import router
 import storage
-import widgets/dialog
 import widgets/toasts
-import ./link
 import ./name { Name }
 import ./play
 import ./shelf { Kept }
 import ./soundness { SoundTrack, built_in }
 import ./track { BuiltIn }
-import ./tuning
-import ./workshop
 
 pub type Choice = built_in(BuiltIn) | unsaved | saved(key: Text)
 
@@ -20,9 +15,9 @@ pub var kept = shelf.read_all()
 
 live other_tabs = storage.watch(shelf.prefix, on.outside_change: read_again())
 
-fn read_again() { @kept = shelf.read_all() }
+pub fn read_again() { @kept = shelf.read_all() }
 
-fn find_kept(key: Str) -> Kept? { @kept.first_where(one => one.key == key) }
+pub fn find_kept(key: Str) -> Kept? { @kept.first_where(one => one.key == key) }
 
 // The game goes on if another tab replaces its track, but it's no longer the one that's saved.
 pub fn is_playing(one: Kept) -> Bool { @choice == :saved(one.key) and one.track == play.track }
@@ -48,120 +43,31 @@ pub fn choose_saved(listed: Kept) {
   }
 }
 
-task watch_for_links {
-  restart on router.fragment()
-
-  fragment = router.fragment()
-  if not fragment.starts_with(link.prefix) { return }
-
-  // Otherwise a reload would bring the link's track back, whatever had been played since.
-  router.replace("/")
-  offer_link(fragment)
-}
-
-// This isn't part of the task, which stops as the link leaves the address.
-action offer_link(fragment: Text) {
-  restart if running
-
-  track = link.read(fragment) else {
-    if workshop.is_open {
-      toasts.show("Couldn't open the track in that link.", kind: :error, duration: 0s)
-    } else {
-      turn_away("Couldn't open the track in that link, so here is Big Dipper.")
-    }
-
-    return
-  }
-
-  if loss_to(track) is some(loss) {
-    // A link's arrival counts as a no to any question that's open, so this one waits for it to end.
-    await sleep(0s)
-    agrees = await dialog.confirm(
-      "Open the track in that link?",
-      detail: loss,
-      accept: "Yes, open it",
-      decline: "No",
-      is_destructive: true,
-    )
-    if not agrees { return }
-  }
-
-  open_linked(track)
-}
-
-// What opening this track would cost, in words.
-fn loss_to(linked: SoundTrack) -> Text? {
-  match (workshop.has_changes, @unsaved is some(unsaved) and unsaved != linked) {
-    (true, true) => "Your changes on the workbench and your “Unsaved” track will be lost."
-    (true, false) => "Your changes on the workbench will be lost."
-    (false, true) => "Your “Unsaved” track will be lost."
-    (false, false) => none
-  }
-}
-
-pub fn open_linked(track: SoundTrack) {
-  if workshop.is_open { workshop.close() }
-  choose_unsaved(track)
-}
-
-fn turn_away(why: Str) {
+// A track that can't be opened gives way to Big Dipper.
+pub fn turn_away(why: Str) {
   toasts.show(why, kind: :error, duration: 0s)
   choose_built_in(:classic)
 }
 
-// Saves the track as it stands, and the game goes on. Returns false if a track would have been
-// replaced, and the answer was no.
-pub fn save(name: Name) -> Bool {
-  track = tuning.of(play.sculpture.wire)
-  (untuned, was_unsaved) = (play.track, @choice == :unsaved)
-  if shelf.keep(name, track, false) is :taken(other) {
-    agrees = await dialog.confirm(
-      "Replace “{other}”?",
-      detail: "Its saved shape will be lost.",
-      accept: "Yes, replace it",
-      decline: "No",
-      is_destructive: true,
-    )
-    if not agrees { return false }
-    _ = shelf.keep(name, track, true)
-  }
+// Which entry of the list is chosen, and the track that Start over gives.
+pub data Selection { choice: Choice, track: SoundTrack }
 
+pub fn selection() -> Selection { Selection { choice: @choice, track: play.track } }
+
+// Brings the list and the game up to date after a save. `source` is what was selected when Save was
+// pressed. Save may have waited for an answer since, while a link could bring another track.
+pub fn note_saved(name: Name, saved: SoundTrack, source: Selection) {
   read_again()
-  if play.track == untuned {
+
+  // A track that has arrived meanwhile mustn't get the saved one's name or posts.
+  is_still_playing = play.track == source.track
+  if is_still_playing {
     @choice = :saved(name.key)
-    play.start_next_on(track)
+    play.start_next_on(saved)
   }
 
-  if was_unsaved and @unsaved == untuned { @unsaved = none }
-  true
-}
-
-pub action delete(listed: Kept) {
-  skip if running
-
-  agrees = await dialog.confirm(
-    "Delete “{listed.name}”?",
-    detail: "It can't be brought back.",
-    accept: "Yes, delete it",
-    decline: "No",
-    is_destructive: true,
-  )
-  if agrees { delete_now(listed) }
-}
-
-fn delete_now(listed: Kept) {
-  // The game ends only if the list is found to mark this very track as chosen.
-  claim before play.start_over() {
-    any is_playing(one) returned true { one.key == listed.key }
-  }
-
-  // Another tab may have replaced it since it was listed.
-  was_playing = find_kept(listed.key) is some(now) and is_playing(now)
-  if not shelf.erase(listed.key) {
-    toasts.show("This browser wouldn't delete “{listed.name}”.", kind: :error)
-    return
-  }
-
-  read_again()
-  if was_playing { choose_built_in(:classic) }
+  // "Unsaved" has no other copy, so it goes only if it's what was saved. It stays if a built-in or
+  // saved track was chosen, even one of the same shape, or if another has taken its place.
+  has_named_unsaved = source.choice == :unsaved and @unsaved == source.track
+  if has_named_unsaved { @unsaved = none }
 }

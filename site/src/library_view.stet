@@ -1,13 +1,11 @@
 // The list of tracks, and the buttons that act on the current one.
-import browser
 import icons { Icon }
-import router
 import widgets/dialog
-import widgets/toasts
+import ./deleting
 import ./library
-import ./link
 import ./name { BadName, Name }
-import ./play
+import ./saving
+import ./sharing
 import ./shelf { Kept, NotSaved }
 import ./track { BuiltIn }
 import ./tuning { BadTuning }
@@ -49,7 +47,7 @@ view SavedTrack(one: Kept) {
       class="delete"
       aria-label="Delete {one.name}"
       title="Delete"
-      on.click={library.delete(one)}
+      on.click={deleting.delete(one)}
     >
       <Icon name={icons.trash_2}/>
     </button>
@@ -63,17 +61,7 @@ pub view TrackButtons() {
   action copy_link() {
     skip if running
 
-    track = tuning.of(play.sculpture.wire) catch bad {
-      toasts.show("Couldn't copy a link. {bad.words()}", kind: :error, duration: 10s)
-      return
-    }
-
-    address = "{window.origin}{router.url.cut('#').0}#{link.of(track)}"
-    if await Clipboard.write(address) {
-      toasts.show("Link copied.", kind: :success)
-    } else {
-      @uncopied = address
-    }
+    if await sharing.copy_link() is some(address) { @uncopied = address }
   }
 
   <div class="row track-buttons" role="group" aria-label="This track">
@@ -102,7 +90,7 @@ view SaveDialog(on.close) {
     skip if running
 
     @problem = ""
-    is_saved = await library.save(Name(@typed)) catch e {
+    is_saved = await saving.save(Name(@typed)) catch e {
       @problem = match e {
         BadName(bad) => bad.words
         BadTuning(bad) => bad.words()

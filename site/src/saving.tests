@@ -51,6 +51,13 @@ test "saving another track leaves the unsaved one listed" {
   expect listed(tab) == built_ins + ["Unsaved", "Hump"] and chosen(tab) == ["Hump"]
 }
 
+test "saving a built-in track leaves an unsaved one of the same shape listed" {
+  tab = open_page()
+  for button in ["Bend", "Run", "Big Dipper"] { tab.click(button) }
+  save_as(tab, "Dipper")
+  expect listed(tab) == built_ins + ["Unsaved", "Dipper"] and chosen(tab) == ["Dipper"]
+}
+
 test "a ninth track is refused, and replacing one asks first" {
   tab = open_page()
   run_raised(tab, 2)
