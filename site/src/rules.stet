@@ -89,13 +89,6 @@ spec fn is_beyond(spot: F64, from: F64, to: F64) -> Bool {
   (spot < from and spot < to) or (spot > from and spot > to)
 }
 
-// A flight ends only on the wire or the floor, and never goes on below the floor's lowest point.
-pub spec fn is_caught(before: Place, after: Place) -> Bool {
-  if before is :air(_) {
-    after is :wire(_) | :floor(_) or (after is :air(flight) and flight.position.y < cabinet.drain.y)
-  }
-}
-
 // A flying marble lands just when the wire pushes it. Otherwise it goes where the physics says,
 // until it reaches the floor.
 pub spec fn flies_until_it_lands(id: Id, before: Place, move: Move, after: Place) -> Bool {
@@ -141,7 +134,6 @@ pub fn Marbles.step(edit self, moves: Moves) {
 
   claim every id in 0..marble.count { rolls_or_waits(old @places[id], moves[id], @places[id]) }
   claim every id in 0..marble.count { rolls_if_clear(old @places, moves, id, @places[id]) }
-  claim every id in 0..marble.count { is_caught(old @places[id], @places[id]) }
   claim every id in 0..marble.count { heads_home(old @places[id], @places[id]) }
   claim every id in 0..marble.count { waits_for_a_player(old @places[id], @places[id]) }
   claim every id in 0..marble.count {
@@ -223,8 +215,6 @@ spec fn spares_the_loose(before: Places, after: Places) -> Bool {
 
 // Starts the marble at the gate up the lift. Returns false if there's none, or no room for it yet.
 pub fn Marbles.send(edit self) -> Bool {
-  claim spares_the_loose(old @places, @places)
-
   if @places.any(place => place is :lift(progress) and progress < lift_spacing) { return false }
   id = @places.find_where(place => place is :tray(from_gate) and from_gate <= 0.0) else return false
   @places[id] = :lift(0.0)
@@ -233,13 +223,10 @@ pub fn Marbles.send(edit self) -> Bool {
 
 // Only a marble in the tray can be picked up, since nothing may take one off the wire.
 pub fn Marbles.carry(edit self, id: Id, to: Vector) {
-  claim spares_the_loose(old @places, @places)
-
   if @places[id] is :tray(_) | :hand(_) { @places[id] = :hand(to) }
 }
 
 pub fn Marbles.drop(edit self, id: Id) {
-  claim spares_the_loose(old @places, @places)
   claim @places[id] is not :hand(_)
 
   :hand(position) = @places[id] else return

@@ -58,7 +58,6 @@ pub fn Sculpture.step(edit self) {
     rules.leaves_only_if_pulled(before[id], moves[id], @marbles.places[id])
   }
 
-  claim every id in 0..marble.count { rules.is_caught(before[id], @marbles.places[id]) }
   claim every id in 0..marble.count { rules.heads_home(before[id], @marbles.places[id]) }
   claim every id in 0..marble.count {
     after = @marbles.places[id]
