@@ -4,8 +4,10 @@ import ./place { steps_a_second }
 import ./plane { xy }
 import ./sculpture { Sculpture }
 import ./stroke { Stroke }
-import ./track { BuiltIn }
+import ./track { BuiltIn, Track }
 import ./testing/referee { Referee, game_on }
+import ./testing/scenes { run, strays_after }
+import ./testing/yanker { Yanker }
 
 test "no rule is broken in a drawn game" {
   set_time_limit(120s)
@@ -43,4 +45,30 @@ test "no rule is broken by a pluck while a hand holds the wire up" {
     hand.step(edit sculpture.wire)
     expect referee.step(edit sculpture) is none
   }
+}
+
+// The referee watches a hundred of a Yanker's moves. Half a minute later, no marble may be astray.
+fn yanked_game(track: Track, seed: Int) -> Text? {
+  var sculpture = Sculpture(track), yanker = Yanker(seed), referee = Referee {}
+  for move in 0..100 {
+    for _ in 0..yanker.act(edit sculpture) {
+      yanker.step(edit sculpture)
+      if referee.step(edit sculpture) is some(fault) { return "after move {move}, {fault}" }
+    }
+  }
+
+  yanker.walk_away(edit sculpture)
+  run(edit sculpture, 29.0)
+  strays_after(edit sculpture, 1).first().map(id => "marble {id} is stranded")
+}
+
+test "no rule is broken and no marble is stranded, however two hands yank the wire" {
+  set_time_limit(120s)
+  expect yanked_game(each(BuiltIn.all).track, each(0..3)) is none
+}
+
+test "a wire that's crumpled into a corner doesn't fire a marble across the cabinet" {
+  set_time_limit(120s)
+  (which, seed) = each((BuiltIn.camelback, 4), (BuiltIn.camelback, 16), (BuiltIn.twins, 22))
+  expect yanked_game(which.track, seed) is none
 }

@@ -4,7 +4,7 @@ import ../body
 import ../cabinet
 import ../curve
 import ../marble { Id }
-import ../place { Side, step_seconds, steps_a_second }
+import ../place { Place, Side, step_seconds, steps_a_second }
 import ../plane { Vector, distance, xy }
 import ../sculpture { Sculpture }
 import ../track { Track }
@@ -29,7 +29,10 @@ pub data Seen {
   foot: Vector,
 }
 
-// What one step did to a marble.
+// Where any marble is as a step begins, even one that's in the tray or the lift.
+data Start { id: Id, place: Place, at: Vector, is_flying_over: Bool }
+
+// What one step did to a loose marble.
 data Change { was: Seen, now: Seen }
 
 pub fn see(sculpture: Sculpture, id: Id) -> Seen? {
@@ -62,7 +65,7 @@ fn share_a_stretch(a: Seen, b: Seen) -> Bool {
 
 // This counts the strands straight above the marble. The top of a loop runs backward, so it cancels
 // one.
-pub fn is_under_wire(sculpture: Sculpture, id: Id) -> Bool {
+fn is_under_wire(sculpture: Sculpture, id: Id) -> Bool {
   (at, nodes) = (sculpture.position(id), sculpture.wire.nodes[..])
   var winding = 0
   for i in 1..nodes.size {
@@ -89,8 +92,8 @@ fn is_mostly_clear(sculpture: Sculpture, id: Id) -> Bool {
 }
 
 pub data Referee {
-  // For how long each pair of marbles has been sunk into each other.
-  sunk_steps: [[Int; marble.count]; marble.count] = [[0; marble.count]; marble.count],
+  // For how long each marble has been sunk into another.
+  sunk_steps: [Int; marble.count] = [0; marble.count],
   steps: Int = 0,
   was_over: [Bool; marble.count] = [false; marble.count],
 }
@@ -113,7 +116,12 @@ fn Referee.find_fall(edit self, sculpture: Sculpture) -> Id? {
 // Takes a step, and says which rule it broke.
 pub fn Referee.step(edit self, edit sculpture: Sculpture) -> Text? {
   before = List.filled_by(marble.count, id => see(sculpture, id))
+  starts = List.filled_by(marble.count, id => Start(sculpture, id))
   sculpture.step()
+  for start in starts {
+    if start.fault(sculpture) is some(fault) { return "marble {start.id} {fault}" }
+  }
+
   if @find_fall(sculpture) is some(id) { return "marble {id} fell through the wire" }
   var changes = List<Change>()
   for id in 0..marble.count {
@@ -129,24 +137,71 @@ pub fn Referee.step(edit self, edit sculpture: Sculpture) -> Text? {
     }
 
     for other in changes[..i] {
-      if @pair_fault(other, change, sculpture.wire) is some(fault) {
+      if pair_fault(other, change, sculpture.wire) is some(fault) {
         return "marbles {other.now.id} and {change.now.id} {fault}"
       }
     }
   }
 
-  none
+  @find_merger(changes.map(change => change.now)).map(id => "marble {id} has merged with another")
 }
 
-// A marble can arrive inside another, from a hand or from the other strand of a crossing. Even then
-// it mustn't come out on the other side, and they have to part.
-fn Referee.pair_fault(edit self, a: Change, b: Change, wire: Wire) -> Text? {
-  are_together = share_a_stretch(a.now, b.now)
-  edit sunk = @sunk_steps[a.now.id][b.now.id]
-  sunk = if are_together and gap(a.now, b.now) < -sunk_depth { sunk + 1 } else { 0 }
-  if sunk > steps_a_second / 4 { return "have merged" }
-  stayed_together =
-    are_together and share_a_stretch(a.was, b.was) and a.keeps_its_spot() and b.keeps_its_spot()
+fn Start.new(sculpture: Sculpture, id: Id) -> Start {
+  place = sculpture.marbles.places[id]
+  is_flying_over = place is :air(_) and not is_under_wire(sculpture, id)
+  Start { id, place, at: sculpture.position(id), is_flying_over }
+}
+
+fn Start.fault(self, sculpture: Sculpture) -> Text? {
+  now = sculpture.position(@id)
+  if not (-100.0 < now.x < cabinet.width + 100.0 and -100.0 < now.y < cabinet.height) {
+    return "is out of the cabinet"
+  }
+
+  if distance(now, @at) > 2.0 * marble.radius(@id) and not @is_let_go_under_the_floor() {
+    return "leapt more than its width"
+  }
+
+  if @is_flying_over and is_slipping_under(sculpture, @id) { "slipped through" } else { none }
+}
+
+// Such a marble is put straight onto the floor.
+fn Start.is_let_go_under_the_floor(self) -> Bool {
+  @place is :air(flight) and flight.velocity == plane.zero and @at.y > cabinet.floor_at(@at.x)
+}
+
+// Whether a flying marble's center is only just under the wire. Unlike find_fall, this looks almost
+// as far as the wire's ends.
+fn is_slipping_under(sculpture: Sculpture, id: Id) -> Bool {
+  sculpture.marbles.places[id] is :air(flight)
+    and 3.0 < flight.near < sculpture.wire.end() - 2.0
+    and distance(flight.position, sculpture.wire.point(flight.near)) < 5.0
+    and is_under_wire(sculpture, id)
+}
+
+// A marble can arrive inside another, from a hand or from the other strand of a crossing, but they
+// have to part.
+fn Referee.find_merger(edit self, loose: [Seen]) -> Id? {
+  for one in loose {
+    is_sunk = loose.any(other => other.id != one.id and are_sunk_together(one, other))
+    @sunk_steps[one.id] = if is_sunk { @sunk_steps[one.id] + 1 } else { 0 }
+  }
+
+  loose.first_where(one => @sunk_steps[one.id] > steps_a_second / 4)?.id
+}
+
+// Two riders count even if the wire is between them.
+fn are_sunk_together(a: Seen, b: Seen) -> Bool {
+  are_riding_close = a.is_riding and b.is_riding and (a.along - b.along).abs() < 4.0
+  gap(a, b) < -sunk_depth and (are_riding_close or share_a_stretch(a, b))
+}
+
+// Even a marble that's inside another mustn't come out on the other side.
+fn pair_fault(a: Change, b: Change, wire: Wire) -> Text? {
+  stayed_together = share_a_stretch(a.now, b.now)
+    and share_a_stretch(a.was, b.was)
+    and a.keeps_its_spot()
+    and b.keeps_its_spot()
   if stayed_together and have_swapped(a, b, wire) {
     return "swapped with their centers {distance(a.now.center, b.now.center)} apart"
   }
